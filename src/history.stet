@@ -1,0 +1,116 @@
+// The checks of one part, and what they say about each second. Times are seconds since 1970.
+import ./need { Health }
+
+pub data Check { at: Int, has_passed: Bool }
+
+// The times of the checks that passed, and of those that failed.
+pub type History { passes: List<Int> = [], failures: List<Int> = [] }
+  claim @passes.is_sorted() and @failures.is_sorted()
+
+// A part's health from some second on, and the first second at which it may be different.
+pub data Reading { health: Health, until: Int }
+
+pub fn History.new() -> History { History {} }
+
+pub spec fn History.has(self, at: Int, has_passed: Bool) -> Bool {
+  if has_passed { @passes.has(at) } else { @failures.has(at) }
+}
+
+// A check is believed for `trust` seconds, or until one says otherwise. So two that disagree in the
+// same second cancel out.
+spec fn vouches(times: [Int], against: [Int], trust: Int, second: Int) -> Bool {
+  any at in times {
+    at <= second < at + trust and every other in against { not (at <= other <= second) }
+  }
+}
+
+pub spec fn History.health_at(self, trust: Int, second: Int) -> Health {
+  if vouches(@passes, @failures, trust, second) { return :up }
+  if vouches(@failures, @passes, trust, second) { :down } else { :unknown }
+}
+
+// The checks may be in any order. It's quickest to add many at once.
+pub fn History.add(edit self, checks: [Check]) {
+  // No check is lost, and none is made up.
+  claim every at: Int, has_passed: Bool {
+    @has(at, has_passed) == ((old self).has(at, has_passed) or checks.has(Check { at, has_passed }))
+  }
+
+  merge(edit @passes, checks.filter(check => check.has_passed).map(check => check.at))
+  merge(edit @failures, checks.filter(check => not check.has_passed).map(check => check.at))
+}
+
+// Sorts only the end that the new times reach into, which is usually nothing but themselves.
+fn merge(edit times: List<Int>, added: [Int]) {
+  proved require times.is_sorted()
+  claim times.is_sorted()
+  claim every at: Int { times.has(at) == ((old times).has(at) or added.has(at)) }
+
+  earliest = added.min() else return
+  var tail = times.split_off(count_through(times, earliest))
+  tail.extend(added)
+  tail.sort()
+  times.append(tail)
+}
+
+// Looks no further ahead than `end`.
+pub fn History.reading(self, trust: Int, start: Int, end: Int) -> Reading {
+  require start < end
+  claim start < result.until <= end
+  claim every second in start..result.until { @health_at(trust, second) == result.health }
+
+  up_until = vouched_until(@passes, @failures, trust, start, end)
+  if up_until > start { return Reading { health: :up, until: up_until } }
+
+  down_until = vouched_until(@failures, @passes, trust, start, end)
+  if down_until > start { return Reading { health: :down, until: down_until } }
+
+  until = min(next_after(@passes, start, end), next_after(@failures, start, end))
+  Reading { health: :unknown, until }
+}
+
+// Follows `times` from `start` for as long as each check is renewed in time. Returns `start` if
+// they don't vouch for that second.
+fn vouched_until(times: [Int], against: [Int], trust: Int, start: Int, end: Int) -> Int {
+  proved require times.is_sorted(), against.is_sorted(), start < end
+  claim start <= result <= end
+  claim (result > start) == vouches(times, against, trust, start)
+  claim every second in start..result { vouches(times, against, trust, second) }
+
+  var next = count_through(times, start)
+  first = times[..next].last() else return start
+  if first + trust <= start { return start }
+  if against[..count_through(against, start)].last() is some(other) and other >= first {
+    return start
+  }
+
+  limit = next_after(against, start, end)
+  var expiry = first + trust
+  while expiry < limit and next < times.size and times[next] <= expiry {
+    invariant 0 < next <= times.size
+      and expiry == times[next - 1] + trust
+      and first <= times[next - 1]
+    invariant every second in start..min(expiry, limit) { vouches(times, against, trust, second) }
+
+    expiry = times[next] + trust
+    next += 1
+  }
+
+  min(expiry, limit)
+}
+
+// Returns the first of `times` that's after `start`, or `end` if that's sooner.
+fn next_after(times: [Int], start: Int, end: Int) -> Int {
+  proved require times.is_sorted(), start < end
+  claim start < result <= end
+  claim every at in times { at <= start or result <= at }
+
+  min(times.get(count_through(times, start)) else end, end)
+}
+
+fn count_through(times: [Int], second: Int) -> Size {
+  proved require times.is_sorted()
+  claim result <= times.size and every i in 0..times.size { (i < result) == (times[i] <= second) }
+
+  times.partition_point(at => at <= second)
+}
