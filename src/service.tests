@@ -1,0 +1,35 @@
+const working = PartState { health: :up }
+const failed = PartState { health: :down }
+const unchecked = PartState { health: :unknown }
+const switched_off = PartState { health: :down, is_in_maintenance: true }
+
+// A database and any two of three web servers.
+fn shop() -> Need {
+  :at_least(2, [:part(0), :at_least(2, [:part(1), :part(2), :part(3)])])
+}
+
+test "the allowance is rounded down to a whole second" {
+  expect allowance(99.9, 30 * 86_400) == 2592
+  expect allowance(99.9, 31 * 86_400) == 2678
+  expect allowance(99.999, 28 * 86_400) == 24
+  expect allowance(100, 31 * 86_400) == 0
+  expect allowance(0, 31 * 86_400) == 31 * 86_400
+}
+
+test "downtime that maintenance explains is planned" {
+  expect judge(shop(), [switched_off, working, working, working]) == :planned
+  expect judge(shop(), [working, switched_off, failed, working]) == :planned
+}
+
+test "maintenance doesn't excuse failures that were enough without it" {
+  expect judge(shop(), [failed, switched_off, working, working]) == :down
+  expect judge(shop(), [switched_off, failed, failed, working]) == :down
+}
+
+test "a service that keeps working through maintenance is up" {
+  expect judge(shop(), [working, switched_off, working, working]) == :up
+}
+
+test "it's unknown if unchecked parts would decide between planned and charged" {
+  expect judge(shop(), [switched_off, failed, unchecked, working]) == :unknown
+}
