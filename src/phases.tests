@@ -1,0 +1,25 @@
+import ./history { Check }
+
+test "a phase ends when a check changes or expires, or maintenance begins or ends" {
+  var checked = History.new()
+  checked.add([
+    Check { at: 0, has_passed: true },
+    Check { at: 20, has_passed: true },
+    Check { at: 40, has_passed: false },
+  ])
+  windows = [Period { start: 55, end: 80 }, Period { start: 50, end: 55 }]
+  pair = Service {
+    name: "Pair",
+    promise: 99,
+    need: :at_least(1, [:part(0), :part(1)]),
+    parts: [Part { name: "a" }, Part { name: "never-checked", maintenance: windows }],
+    trust: 30,
+  }
+
+  found = phases_of(pair, Map.of_pairs([("a", checked)]), Period { start: 10, end: 100 })
+  expect found.map(phase => phase.period.start) == [10, 40, 50, 55, 70, 80]
+  expect found.map(phase => phase.parts[0].health) == [:up, :down, :down, :down, :unknown, :unknown]
+  expect found.map(phase => phase.parts[1].is_in_maintenance)
+    == [false, false, true, true, true, false]
+  expect found.all(phase => phase.parts[1].health == :unknown)
+}
