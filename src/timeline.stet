@@ -1,0 +1,169 @@
+// One verdict for each second of a service's month so far.
+import ./phases { Histories, phases_of, states_at }
+import ./service { Period, Service, Verdict, judge, verdict_of }
+
+pub data Span { period: Period, verdict: Verdict }
+
+pub type Timeline {
+  pub readonly start: Int,
+  pub readonly end: Int,
+  pub readonly spans: List<Span> = [],
+}
+  // The spans run from start to end, with no gap and no overlap.
+  claim if @spans.size == 0 {
+    @start == @end
+  } else {
+    @spans[0].period.start == @start and @spans[@spans.size - 1].period.end == @end
+  }
+  claim every span in @spans { @start <= span.period.start < span.period.end <= @end }
+  claim every i in 1..@spans.size { @spans[i - 1].period.end == @spans[i].period.start }
+
+  // One outage is one span, however many failures took turns to keep it going.
+  claim every i in 1..@spans.size { @spans[i - 1].verdict != @spans[i].verdict }
+
+pub spec fn verdict_at(service: Service, histories: Histories, second: Int) -> Verdict {
+  opaque
+  verdict_of(service.need, states_at(service, histories, second))
+}
+
+pub spec fn Timeline.is_true_of(self, service: Service, histories: Histories) -> Bool {
+  every span in @spans { span.is_true_of(service, histories) }
+}
+
+spec fn Span.is_true_of(self, service: Service, histories: Histories) -> Bool {
+  every second in @period.start..@period.end { verdict_at(service, histories, second) == @verdict }
+}
+
+pub fn Timeline.new(start: Int) -> Timeline { Timeline { start, end: start } }
+
+// Judges the seconds before `end` that haven't been judged yet.
+pub fn Timeline.advance(edit self, service: Service, histories: Histories, end: Int) {
+  claim @start == old @start and @end == max(old @end, end)
+  claim if (old self).is_true_of(service, histories) { @is_true_of(service, histories) }
+
+  if end <= @end { return }
+  found = phases_of(service, histories, Period { start: @end, end })
+  for index, phase in found {
+    invariant @start == old @start
+    invariant @end == if index == 0 { old @end } else { found[index - 1].period.end }
+    invariant if (old self).is_true_of(service, histories) { @is_true_of(service, histories) }
+
+    span = Span { period: phase.period, verdict: judge(service.need, phase.parts) }
+    prove span.is_true_of(service, histories)
+    @push(span)
+  }
+}
+
+fn Timeline.push(edit self, span: Span) {
+  proved require @end == span.period.start < span.period.end
+
+  @end = span.period.end
+  if @spans.last() is some(last) and last.verdict == span.verdict {
+    @spans[@spans.size - 1].period.end = @end
+  } else {
+    @spans.push(span)
+  }
+}
+
+// Forgets the verdicts from `second` on, so that they can be judged again.
+pub fn Timeline.rewind(edit self, second: Int) {
+  claim @start == old @start and @end == max(@start, min(old @end, second))
+  claim @spans.size <= old @spans.size and every i, span in @spans {
+    span.verdict == (old @spans)[i].verdict
+      and span.period.start == (old @spans)[i].period.start
+      and span.period.end <= (old @spans)[i].period.end
+  }
+
+  if second >= @end { return }
+  @end = max(@start, second)
+  kept = @spans.partition_point(span => span.period.start < second)
+  @spans.truncate(kept)
+  if kept > 0 { @spans[kept - 1].period.end = second }
+}
+
+// How many seconds of `period` have this verdict.
+pub fn Timeline.seconds(self, verdict: Verdict, period: Period) -> Int {
+  // Adding up spans gives the same as looking at each second once.
+  claim every service: Service, histories: Histories {
+    if @is_true_of(service, histories) {
+      result == count_seconds(
+        service,
+        histories,
+        verdict,
+        max(period.start, @start),
+        min(period.end, @end),
+      )
+    }
+  }
+
+  start = max(period.start, @start)
+  end = min(period.end, @end)
+  if start >= end { return 0 }
+  var total = 0, at = start, index = @spans.partition_point(span => span.period.end <= start)
+  while at < end {
+    invariant start <= at <= end and 0 <= index
+    invariant if at < end {
+      index < @spans.size and @spans[index].period.start <= at < @spans[index].period.end
+    }
+
+    invariant every service: Service, histories: Histories {
+      if @is_true_of(service, histories) {
+        total == count_seconds(service, histories, verdict, start, at)
+      }
+    }
+
+    span = @spans[index]
+    until = min(span.period.end, end)
+    prove every service: Service, histories: Histories {
+      if @is_true_of(service, histories) {
+        count_seconds(service, histories, verdict, start, until)
+          == count_seconds(service, histories, verdict, start, at)
+            + if span.verdict == verdict { until - at } else { 0 }
+      }
+    } by {
+      count_grows(service, histories, verdict, start, Span {
+        ..span,
+        period: Period { start: at, end: until },
+      })
+    }
+
+    if span.verdict == verdict { total += until - at }
+    at = until
+    index += 1
+  }
+
+  total
+}
+
+pub spec fn count_seconds(
+  service: Service,
+  histories: Histories,
+  verdict: Verdict,
+  start: Int,
+  end: Int,
+) -> Int {
+  range_list(start, end).count(second => verdict_at(service, histories, second) == verdict)
+}
+
+proof fn count_grows(
+  service: Service,
+  histories: Histories,
+  verdict: Verdict,
+  start: Int,
+  span: Span,
+) {
+  require start <= span.period.start <= span.period.end, span.is_true_of(service, histories)
+  claim count_seconds(service, histories, verdict, start, span.period.end)
+    == count_seconds(service, histories, verdict, start, span.period.start)
+      + if span.verdict == verdict { span.period.end - span.period.start } else { 0 }
+}
+
+// No second is counted twice, and none is left out.
+pub proof fn totals_add_up(service: Service, histories: Histories, start: Int, end: Int) {
+  require start <= end
+  claim count_seconds(service, histories, :up, start, end)
+      + count_seconds(service, histories, :down, start, end)
+      + count_seconds(service, histories, :planned, start, end)
+      + count_seconds(service, histories, :unknown, start, end)
+    == end - start
+}
