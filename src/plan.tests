@@ -1,0 +1,70 @@
+const shop = "service shop promises 99.9% needs db and 2 of (web1, web2, web3)\n"
+const first_minute = "from 1970-01-01T00:00:00Z to 1970-01-01T01:01:00+01:00"
+
+fn refusal(text: Str) -> Text {
+  _ = parse(text) catch e { return e.text() }
+  "accepted"
+}
+
+fn need_refusal(needs: Str) -> Text { refusal("service s promises 99% needs {needs}") }
+
+test "a service is read with its promise, its parts and its need" {
+  expect parse("\u{feff}# Ours\r\n\n{shop}") == [
+    Service {
+      name: "shop",
+      promise: 99.9,
+      need: :at_least(2, [:part(0), :at_least(2, [:part(1), :part(2), :part(3)])]),
+      parts: ["db", "web1", "web2", "web3"].map(name => Part { name }),
+      trust: 300,
+    },
+  ]
+}
+
+test "a part that's named twice is one part" {
+  expect parse("service s promises 99% needs (a and b) or (a and c)  # a is shared")[0].need
+    == :at_least(1, [:at_least(2, [:part(0), :part(1)]), :at_least(2, [:part(0), :part(2)])])
+}
+
+test "trust applies to every service, wherever it's written" {
+  expect parse("{shop}trust checks for 1m30s")[0].trust == 90
+}
+
+test "a part's maintenance reaches each service that uses it, and a service's reaches no other" {
+  both = "{shop}service admin promises 99% needs db"
+  of_part = parse("maintenance of part db {first_minute}\n{both}")
+  expect of_part[0].parts.map(part => part.maintenance.size) == [1, 0, 0, 0]
+  expect of_part[1].parts[0].maintenance == [Period { start: 0, end: 60 }]
+
+  of_service = parse("maintenance of service shop {first_minute}\n{both}")
+  expect of_service[0].parts.map(part => part.maintenance.size) == [1, 1, 1, 1]
+  expect of_service[1].parts[0].maintenance.is_empty()
+}
+
+test "a need that's unclear or impossible is refused" {
+  expect need_refusal("a and b or c") == "line 1: use parentheses to mix `and` with `or`"
+  expect need_refusal("{each("0", "3", "two")} of (a, b)")
+    == "line 1: expected a number from 1 to 2 before `of`"
+  expect need_refusal("2 of (a, b, a)") == "line 1: the same choice is listed twice"
+  expect need_refusal(each("", "a and", "1 of ()")) == "line 1: expected a name"
+  expect need_refusal("a b") == "line 1: didn't expect b"
+  expect need_refusal("(".repeat(100_000)) == "line 1: the parentheses are nested too deeply"
+}
+
+test "a promise is a percentage" {
+  expect refusal("service s promises {each("100.1%", "-1%", "0.999", "99.9999999%")} needs a")
+    == "line 1: expected a promise from 0% to 100%, with at most six decimal places"
+}
+
+test "other mistakes are refused, with their line" {
+  expect refusal("# nothing") == "it describes no service"
+  expect refusal("{shop}{shop}") == "line 2: there's already a service named shop"
+  expect refusal("{shop}servise") == "line 2: expected service, maintenance or trust"
+  expect refusal("trust checks for 1m\ntrust checks for 2m") == "line 2: trust is set twice"
+  expect refusal("trust checks for {each("0s", "1.5s", "-1m", "long")}").contains("whole seconds")
+  expect refusal("{shop}maintenance of part shop {first_minute}")
+    == "line 2: there's no part named shop"
+  expect refusal("{shop}maintenance of part db from 2027-01-03T02:00:00Z to 2027-01-03T02:00:00Z")
+    == "line 2: maintenance has to end after it starts"
+}
+
+test "no text makes the parser panic" (text: Text) { expect not need_refusal(text).is_empty() }
