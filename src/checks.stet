@@ -1,0 +1,76 @@
+// Turns the bytes of the checks file into each part's history. A line is a time, a part, and up or
+// down, as in "2027-01-06T05:00:00Z db up".
+import time
+import ./history { Check, History }
+import ./phases { Histories }
+import ./service { Service }
+
+pub table Problem | message: Str {
+  wrong_shape     | "expected a time, a part, and up or down"
+  bad_time        | "expected a time such as 2027-01-06T05:00:00Z"
+  bad_result      | "expected up or down"
+  unknown_part    | "no service needs that part"
+}
+
+pub data Skipped { line: Int, problem: Problem }
+
+pub type CheckLog {
+  pub readonly histories: Histories = Map(),
+  pub readonly check_count: Size = 0,
+  pub readonly skipped_count: Size = 0,
+  pub readonly last_skipped: Skipped? = none,
+  line_count: Size = 0,
+  unfinished_line: List<u8> = [],
+
+  // Has an entry for each part that a service needs, with the checks that aren't in its history
+  // yet.
+  pending: Map<Text, List<Check>>,
+}
+
+pub fn CheckLog.new(services: [Service]) -> CheckLog {
+  parts = services.flat_map(described => described.parts)
+  CheckLog { pending: Map.of(parts, part => (part.name, List<Check>())) }
+}
+
+// Takes the file's next bytes. A line counts only once its newline has arrived.
+pub fn CheckLog.feed(edit self, bytes: [u8]) {
+  (whole_lines, some(rest)) = bytes.cut_last('\n') else return @unfinished_line.extend(bytes)
+  var text = replace(edit @unfinished_line, copy rest)
+  text.extend(whole_lines)
+  for line in text.split('\n') {
+    @line_count += 1
+    @add_line(line) catch problem {
+      @skipped_count += 1
+      @last_skipped = Skipped { line: @line_count, problem }
+    }
+  }
+}
+
+pub fn CheckLog.has_unfinished_line(self) -> Bool { not @unfinished_line.trim().is_empty() }
+
+// Moves all that's been fed into the histories, and returns the time of the earliest check in it.
+// Doing that in one go means that a file in any order is sorted just once.
+pub fn CheckLog.settle(edit self) -> Int? {
+  var starts = List<Int>()
+  for name in @pending.keys() {
+    added = replace(edit @pending[name], [])
+    earliest = added.min_by(check => check.at) else continue
+    starts.push(earliest.at)
+    @histories.get_or_insert(name, History.new()).add(added)
+  }
+
+  starts.min()
+}
+
+fn CheckLog.add_line(edit self, line: [u8]) {
+  (content, _) = (line.strip_prefix("\u{feff}") else line).cut('#')
+  words = content.words().list()
+  if words.is_empty() { return }
+  [stamp, part, outcome] = words else fail Problem.wrong_shape
+  moment = time.parse(stamp) else fail Problem.bad_time
+  if outcome != "up" and outcome != "down" { fail Problem.bad_result }
+  name = part.utf8() else fail Problem.unknown_part
+  edit waiting = @pending.get(name) else fail Problem.unknown_part
+  waiting.push(Check { at: moment.seconds(), has_passed: outcome == "up" })
+  @check_count += 1
+}
