@@ -1,0 +1,62 @@
+// One service's figures for one month.
+import ./phases { Histories, phases_of }
+import ./service { Period, Service, Verdict, judge }
+import ./timeline { Timeline }
+
+pub const day_seconds = 86_400
+
+// Seconds, by verdict.
+pub data Totals { up: Int = 0, down: Int = 0, planned: Int = 0, unknown: Int = 0 }
+
+// A promise is in doubt if the unknown time could be hiding enough downtime to break it.
+pub type Standing = kept | in_doubt | broken
+
+pub type Account {
+  pub readonly service: Service,
+  pub readonly month: Period,
+  pub readonly timeline: Timeline,
+  pub readonly totals: Totals = Totals {},
+  pub readonly current: Verdict = :unknown,  // at this second, whichever month this is
+}
+
+pub fn Account.new(take described: Service, month: Period) -> Account {
+  Account { service: described, month, timeline: Timeline.new(month.start) }
+}
+
+// `changed_since` is the time of the earliest check that was added since the last update. A check
+// says nothing about the seconds before it, so their verdicts are kept.
+pub fn Account.update(edit self, histories: Histories, changed_since: Int?, now: Int) {
+  if changed_since is some(second) { @timeline.rewind(second) }
+  @timeline.rewind(now)  // The clock may have been set back.
+  @timeline.advance(@service, histories, min(now, @month.end))
+  @totals = @totals_in(@month)
+  this_second = phases_of(@service, histories, Period { start: now, end: now + 1 })
+  @current = judge(@service.need, this_second[0].parts)
+}
+
+pub fn Account.totals_in(self, period: Period) -> Totals {
+  Totals {
+    up: @timeline.seconds(:up, period),
+    down: @timeline.seconds(:down, period),
+    planned: @timeline.seconds(:planned, period),
+    unknown: @timeline.seconds(:unknown, period),
+  }
+}
+
+pub fn Account.allowance(self) -> Int { service.allowance(@service.promise, @month.seconds()) }
+
+// This is negative once the allowance is overspent.
+pub fn Account.remaining(self) -> Int { @allowance() - @totals.down }
+
+pub fn Account.standing(self) -> Standing {
+  if @remaining() < 0 { return :broken }
+  if @totals.unknown > @remaining() { :in_doubt } else { :kept }
+}
+
+pub fn Account.day_count(self) -> Size { @month.seconds() / day_seconds }
+
+// The first day's index is 0.
+pub fn Account.day(self, index: Size) -> Period {
+  start = @month.start + index * day_seconds
+  Period { start, end: start + day_seconds }
+}
