@@ -1,0 +1,53 @@
+// Times and needs, as the board writes them.
+import time
+import ./need { Need }
+import ./service { Part }
+
+// This is always exact, since a promise can turn on one second.
+pub fn duration(seconds: Size) -> Text {
+  (days, hours, minutes) = (seconds / 86_400, seconds / 3600 % 24, seconds / 60 % 60)
+  last = "{(seconds % 60).zero_pad(2)}s"
+  if days > 0 {
+    return "{days}d {hours.zero_pad(2)}h {minutes.zero_pad(2)}m {last}"
+  }
+
+  if hours > 0 { return "{hours}h {minutes.zero_pad(2)}m {last}" }
+  if minutes > 0 { "{minutes}m {last}" } else { "{seconds}s" }
+}
+
+expect duration(0) == "0s"
+expect duration(2678) == "44m 38s"
+expect duration(3605) == "1h 00m 05s"
+expect duration(90_060) == "1d 01h 01m 00s"
+
+const weekdays = ["Mon", "Tue", "Wed", "Thu", "Fri", "Sat", "Sun"]
+
+pub fn day(second: Int) -> Text {
+  date = time.date(Moment.from_seconds(second))
+  "{weekdays[date.weekday() - 1]} {date.day.zero_pad(2)}"
+}
+
+pub fn clock(second: Int) -> Text {
+  at = time.time_of_day(Moment.from_seconds(second))
+  "{at.hour.zero_pad(2)}:{at.minute.zero_pad(2)}:{at.second.zero_pad(2)}"
+}
+
+pub fn day_and_clock(second: Int) -> Text { "{day(second)} {clock(second)}" }
+
+expect day_and_clock(90_061) == "Fri 02 01:01:01"
+
+// Writes a need as the services file would.
+pub fn formula(needed: Need, parts: [Part], is_operand: Bool = false) -> Text {
+  match needed {
+    :part(index) => parts[index].name
+    :at_least(_, [only]) => formula(only, parts, is_operand)
+    :at_least(count, choices) if 1 < count < choices.size => {
+      "{count} of ({choices.map(choice => formula(choice, parts)).join(", ")})"
+    }
+    :at_least(count, choices) => {
+      operands = choices.map(choice => formula(choice, parts, is_operand: true))
+      text = operands.join(if count == 1 { " or " } else { " and " })
+      if is_operand { "({text})" } else { text }
+    }
+  }
+}
