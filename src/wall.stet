@@ -1,0 +1,83 @@
+// The front page, with a card for each service.
+import extra/term_ui as ui
+import extra/tui { Run, Style }
+import ./account { Account, Standing }
+import ./app { App }
+import ./strips { muted }
+import ./wording { duration }
+
+const indent = 2
+const min_gauge_width = 10
+
+table standing_look(standing: Standing) -> (Str, tui.Color) {
+  :kept     => ("kept", :green)
+  :in_doubt => ("in doubt", :yellow)
+  :broken   => ("broken", :red)
+}
+
+pub fn show(edit state: App) {
+  ui.with_size((columns, _) => {
+    accounts = state.board.accounts
+    ruler(accounts[0], columns)
+    state.selected_service = ui.list("services", accounts.size, state.selected_service, index => {
+      card(accounts[index], columns, is_selected: index == state.selected_service)
+      ui.label("")
+    })
+  })
+}
+
+// The days of the month, to go above cards.
+pub fn ruler(shown: Account, columns: Size) {
+  width = day_width(columns)
+  step = if width >= 3 { 1 } else { 7 }
+  var text = " ".repeat(indent)
+  for day in 1..=shown.day_count() by step { text.add("{day}".pad_end(width * step)) }
+  ui.label(text.trim_end(), style: muted)
+}
+
+pub fn card(shown: Account, columns: Size, is_selected: Bool = false) {
+  (standing, color) = standing_look(shown.standing())
+  ui.row(gap: 1, () => {
+    ui.styled_text(
+      [
+        Run { text: if is_selected { "▶ " } else { "  " } },
+        Run { text: shown.service.name, style: Style { bold: true } },
+        Run { text: "  ● {shown.current.name}", style: strips.style_of(shown.current) },
+        Run { text: "  {shown.service.promise.text().without_trailing_zeros()}% " },
+        Run { text: standing, style: Style { color } },
+      ],
+      wraps: false,
+      width: :fill,
+    )
+    ui.label(countdown(shown), style: Style { color, bold: true })
+  })
+
+  ui.row(() => {
+    ui.styled_text(day_cells(shown, day_width(columns)), wraps: false)
+    ui.progress_bar(max(shown.remaining(), 0), shown.allowance(), style: Style { color })
+  })
+
+  totals = shown.totals
+  ui.label(
+    "  down {duration(totals.down)} · planned {duration(totals.planned)} · unknown {duration(totals.unknown)}",
+    style: muted,
+  )
+}
+
+fn countdown(shown: Account) -> Text {
+  left = shown.remaining()
+  "{duration(left.abs())} {if left < 0 { "over its" } else { "left of" }} {duration(shown.allowance())}"
+}
+
+fn day_width(columns: Size) -> Size { ((columns - indent - min_gauge_width) / 31).clamp(1, 4) }
+
+fn day_cells(shown: Account, width: Size) -> List<Run> {
+  gap = if width > 1 { 1 } else { 0 }
+  var runs: List<Run> = [Run { text: " ".repeat(indent) }]
+  for index in 0..shown.day_count() {
+    runs.push(strips.cell(strips.worst(shown.timeline, shown.day(index)), width - gap))
+    runs.push(Run { text: " ".repeat(gap) })
+  }
+
+  runs + [Run { text: " " }]
+}
