@@ -42,7 +42,7 @@ pub fn card(shown: Account, columns: Size, is_selected: Bool = false) {
       [
         Run { text: if is_selected { "▶ " } else { "  " } },
         Run { text: shown.service.name, style: Style { bold: true } },
-        Run { text: "  ● {shown.current.name}", style: strips.style_of(shown.current) },
+        Run { text: "  ● {shown.current.name} now", style: strips.style_of(shown.current) },
         Run { text: "  {shown.service.promise.text().without_trailing_zeros()}% " },
         Run { text: standing, style: Style { color } },
       ],
