@@ -45,9 +45,10 @@ pub fn formula(needed: Need, parts: [Part], is_operand: Bool = false) -> Text {
       "{count} of ({choices.map(choice => formula(choice, parts)).join(", ")})"
     }
     :at_least(count, choices) => {
-      operands = choices.map(choice => formula(choice, parts, is_operand: true))
+      // A cause can reach one part by two routes, and "a and a" is just "a".
+      operands = Set.of(choices.map(choice => formula(choice, parts, is_operand: true))).keys()
       text = operands.join(if count == 1 { " or " } else { " and " })
-      if is_operand { "({text})" } else { text }
+      if is_operand and operands.size > 1 { "({text})" } else { text }
     }
   }
 }
