@@ -4,6 +4,7 @@ import extra/term_ui as ui
 import extra/tui { Style }
 import ./app { App }
 import ./board { Board }
+import ./outages
 import ./strips
 import ./wall
 import ./wording
@@ -15,12 +16,23 @@ pub fn show(edit state: App) {
   ui.column(padding: (1, 0), () => {
     title(state.board)
     ui.separator()
-    wall.show(edit state)
+    match state.page {
+      :wall => wall.show(edit state)
+      :outages | :unknown_time => {
+        wall.heading(state)
+        outages.show(edit state)
+      }
+    }
+
     footer(state)
   })
 
-  if ui.is_pressed(:left, help: "earlier") { state.board.turn_month(-1) }
-  if ui.is_pressed(:right, help: "later") { state.board.turn_month(1) }
+  if ui.is_pressed(:enter, help: "outages") { state.open(:outages) }
+  if ui.is_pressed(:char('u'), help: "unknown") { state.open(:unknown_time) }
+  if state.page is not :wall and ui.is_pressed(:escape, help: "wall") { state.open(:wall) }
+
+  if ui.is_pressed(:left, help: "earlier") { state.turn_month(-1) }
+  if ui.is_pressed(:right, help: "later") { state.turn_month(1) }
   if ui.is_pressed(:char('q'), help: "quit") { ui.quit() }
 }
 

@@ -26,8 +26,22 @@ pub fn show(edit state: App) {
   })
 }
 
+// The selected service's card, for the top of its own pages.
+pub fn heading(state: App) {
+  shown = state.board.accounts[state.selected_service]
+  ui.with_size(height: :fixed(4), (columns, _) => {
+    ruler(shown, columns)
+    card(shown, columns)
+  })
+
+  ui.column(
+    padding: (indent, 0),
+    () => ui.text("needs {wording.formula(shown.service.need, shown.service.parts)}"),
+  )
+}
+
 // The days of the month, to go above cards.
-pub fn ruler(shown: Account, columns: Size) {
+fn ruler(shown: Account, columns: Size) {
   width = day_width(columns)
   step = if width >= 3 { 1 } else { 7 }
   var text = " ".repeat(indent)
@@ -35,7 +49,7 @@ pub fn ruler(shown: Account, columns: Size) {
   ui.label(text.trim_end(), style: muted)
 }
 
-pub fn card(shown: Account, columns: Size, is_selected: Bool = false) {
+fn card(shown: Account, columns: Size, is_selected: Bool = false) {
   (standing, color) = standing_look(shown.standing())
   ui.row(gap: 1, () => {
     ui.styled_text(

@@ -1,0 +1,153 @@
+// The page that lists a service's outages, and explains the selected one.
+import extra/term_ui as ui
+import extra/tui { Run, Style }
+import ./app { App, Page }
+import ./cause
+import ./phases { Histories, phases_of }
+import ./service { Part, PartState, Period, Service, Verdict }
+import ./strips { muted }
+import ./timeline { Span, Timeline }
+import ./wording { day_and_clock, duration, formula }
+
+const list_width = 39
+
+// A stretch of an outage that has one explanation.
+data Stage { period: Period, explanation: Text }
+
+pub fn show(edit state: App) {
+  shown = state.board.accounts[state.selected_service]
+  listed = shown.timeline.spans.filter(span => is_listed(span.verdict, state.page)).reversed()
+  title = if state.page is :unknown_time { "Unknown time" } else { "Outages" }
+  if listed.is_empty() {
+    return ui.panel(title, height: :fill, () => ui.label("None in this month."))
+  }
+
+  selected = position_of(state.selected_second, listed)
+  ui.row(() => {
+    ui.panel("{title} ({listed.size})", width: :fixed(list_width), () => {
+      chosen = ui.list(
+        "outages",
+        listed.size,
+        selected,
+        index => list_row(listed[index], index == selected),
+      )
+      if chosen != selected or state.selected_second is none {
+        state.selected_second = listed[chosen].period.start
+      }
+    })
+
+    span = listed[selected]
+    ui.component(
+      "{span.period.start}",
+      () => details(shown.service, state.board.log.histories, span, state.board.now),
+    )
+  })
+}
+
+table is_listed(verdict: Verdict, page: Page) -> Bool {
+  :down or :planned | :outages      => true
+  :unknown          | :unknown_time => true
+  _                 | _             => false
+}
+
+// If a late check has done away with the selected outage, this finds the next one in time.
+fn position_of(second: Int?, newest_first: [Span]) -> Size {
+  wanted = second else return 0
+  newest_first.find_last_where(span => span.period.end > wanted) else 0
+}
+
+fn list_row(span: Span, is_selected: Bool) {
+  text = " {day_and_clock(span.period.start)} {duration(span.period.seconds()).pad_start(15)}"
+  ui.styled_text(
+    [
+      Run { text: if is_selected { "▶ " } else { "  " } },
+      strips.cell(span.verdict),
+      Run { text, style: Style { bold: is_selected } },
+    ],
+    wraps: false,
+  )
+}
+
+fn details(described: Service, histories: Histories, span: Span, now: Moment) {
+  until = if span.period.end == now.seconds() { "now" } else { day_and_clock(span.period.end) }
+  stages = stages_of(described, histories, span)
+  name_width = described.parts.map(part => part.name.size).max() else panic("a service has a part")
+  ui.panel("{span.verdict.name} until {until}", width: :fill, () => {
+    ui.scroll_list("details", stages.size + 1 + described.parts.size, index => {
+      if index < stages.size {
+        stage_rows(stages[index], span.verdict)
+      } else if index == stages.size {
+        ui.separator()
+      } else {
+        part_strip(
+          described,
+          described.parts[index - stages.size - 1],
+          name_width,
+          histories,
+          span.period,
+        )
+      }
+    })
+  })
+}
+
+fn stage_rows(stage: Stage, verdict: Verdict) {
+  ui.label(
+    "{day_and_clock(stage.period.start)} for {duration(stage.period.seconds())}",
+    style: muted,
+  )
+  ui.text(stage.explanation, style: strips.style_of(verdict))
+}
+
+// A part's strip is that of a service that needs nothing else.
+fn part_strip(
+  described: Service,
+  part: Part,
+  name_width: Size,
+  histories: Histories,
+  period: Period,
+) {
+  var line = Timeline.new(period.start)
+  line.advance(Service { ..described, need: :part(0), parts: [part] }, histories, period.end)
+  ui.row(gap: 1, () => {
+    ui.label(part.name, width: :fixed(name_width))
+    ui.canvas(
+      height: :fixed(1),
+      (edit frame) => frame.put_row(0, 0, strips.strip(line, period, frame.columns)),
+    )
+  })
+}
+
+fn stages_of(described: Service, histories: Histories, span: Span) -> List<Stage> {
+  var stages = List<Stage>()
+  for phase in phases_of(described, histories, span.period) {
+    explanation = explanation_of(described, phase.parts, span.verdict)
+    if edit stages.last() is some(last) and last.explanation == explanation {
+      last.period.end = phase.period.end
+    } else {
+      stages.push(Stage { period: phase.period, explanation })
+    }
+  }
+
+  stages
+}
+
+fn explanation_of(described: Service, states: [PartState], verdict: Verdict) -> Text {
+  if verdict is :unknown {
+    return "No usable check: {names_where(described, states, part => part.health is :unknown)}"
+  }
+
+  found = cause.explain(described.need, states, verdict) else panic("every outage has a cause")
+  text = "Enough to cause it: {formula(found, described.parts)}"
+  excused = names_where(described, states, part => part.health is :down and part.is_in_maintenance)
+  if excused.is_empty() { text } else { "{text}\nDown for maintenance: {excused}" }
+}
+
+fn names_where(described: Service, states: [PartState], is_wanted: fn(PartState) -> Bool) -> Text {
+  var names = List<Text>()
+  for index, part in described.parts {
+    if is_wanted(states[index]) { names.push(part.name) }
+  }
+
+  names.join(", ")
+}
