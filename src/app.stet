@@ -1,7 +1,7 @@
 // The board, and where the user is in it.
 import ./board { Board }
 
-pub type Page = wall | outages | unknown_time
+pub type Page = wall | days | outages | unknown_time
 
 pub data App {
   board: Board,

@@ -4,6 +4,7 @@ import extra/term_ui as ui
 import extra/tui { Style }
 import ./app { App }
 import ./board { Board }
+import ./days
 import ./outages
 import ./strips
 import ./wall
@@ -18,6 +19,10 @@ pub fn show(edit state: App) {
     ui.separator()
     match state.page {
       :wall => wall.show(edit state)
+      :days => {
+        wall.heading(state)
+        days.show(state.board.accounts[state.selected_service])
+      }
       :outages | :unknown_time => {
         wall.heading(state)
         outages.show(edit state)
@@ -28,11 +33,12 @@ pub fn show(edit state: App) {
   })
 
   if ui.is_pressed(:enter, help: "outages") { state.open(:outages) }
+  if ui.is_pressed(:char('d'), help: "days") { state.open(:days) }
   if ui.is_pressed(:char('u'), help: "unknown") { state.open(:unknown_time) }
   if state.page is not :wall and ui.is_pressed(:escape, help: "wall") { state.open(:wall) }
 
-  if ui.is_pressed(:left, help: "earlier") { state.turn_month(-1) }
-  if ui.is_pressed(:right, help: "later") { state.turn_month(1) }
+  if ui.is_pressed(:left, help: "back") { state.turn_month(-1) }
+  if ui.is_pressed(:right, help: "next") { state.turn_month(1) }
   if ui.is_pressed(:char('q'), help: "quit") { ui.quit() }
 }
 

@@ -12,3 +12,20 @@ test "skipped lines are reported" {
   shown.add_check("2027-01-03T12:00:00Z db broken")
   expect shown.text().contains("1 line skipped. Line 12: expected up or down")
 }
+
+type Columns = Int where 1 <= it <= 150
+type Rows = Int where 1 <= it <= 40
+
+test "no keys change the figures or break the screen, whatever its size" (
+  choices: [u8; 8],
+  columns: Columns,
+  rows: Rows,
+) {
+  keys = ["\r", "d", "u", "\t", "\x1b", left, right, screen.up, screen.down]
+  var shown = Screen.new((columns, rows))
+  before = shown.text()
+  for choice in choices { _ = shown.after(keys[choice % keys.size]) }
+
+  _ = shown.after("\x1b")
+  expect shown.after((right + screen.up).repeat(choices.size)) == before
+}
