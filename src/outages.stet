@@ -10,6 +10,7 @@ import ./timeline { Span, Timeline }
 import ./wording { day_and_clock, duration, formula }
 
 const list_width = 39
+const min_details_width = 36
 
 // A stretch of an outage that has one explanation.
 data Stage { period: Period, explanation: Text }
@@ -22,25 +23,32 @@ pub fn show(edit state: App) {
     return ui.panel(title, height: :fill, () => ui.label("None in this month."))
   }
 
+  ui.with_size((columns, _) => {
+    if columns >= list_width + min_details_width {
+      ui.row(() => panels(edit state, title, listed, :fixed(list_width)))
+    } else {
+      panels(edit state, title, listed, :fill)
+    }
+  })
+}
+
+fn panels(edit state: App, title: Str, listed: [Span], width: ui.Length) {
   selected = position_of(state.selected_second, listed)
-  ui.row(() => {
-    ui.panel("{title} ({listed.size})", width: :fixed(list_width), () => {
-      chosen = ui.list(
-        "outages",
-        listed.size,
-        selected,
-        index => list_row(listed[index], index == selected),
-      )
-      if chosen != selected or state.selected_second is none {
-        state.selected_second = listed[chosen].period.start
-      }
+  ui.panel("{title} ({listed.size})", width: width, () => {
+    chosen = ui.list("outages", listed.size, selected, index => {
+      list_row(listed[index], index == selected)
     })
 
-    span = listed[selected]
-    ui.component(
-      "{span.period.start}",
-      () => details(shown.service, state.board.log.histories, span, state.board.now),
-    )
+    if chosen != selected or state.selected_second is none {
+      state.selected_second = listed[chosen].period.start
+    }
+  })
+
+  // Each outage's details have their own scroll position.
+  span = listed[selected]
+  described = state.board.accounts[state.selected_service].service
+  ui.component("{span.period.start}", () => {
+    details(described, state.board.log.histories, span, state.board.now)
   })
 }
 

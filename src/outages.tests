@@ -50,3 +50,8 @@ test "Tab moves to an explanation that's too long for the screen, to scroll it" 
   expect not shown.after("\r").contains("web3 ▄")
   expect shown.after("\t" + down.repeat(12)).contains("web3 ▄")
 }
+
+test "on a narrow screen, the explanation goes below the list" {
+  var shown = Screen.new((44, 24))
+  expect shown.after("\r").contains("Enough to cause it: db")
+}
