@@ -12,3 +12,18 @@
 4. Planned maintenance costs no allowance, and never hides a failure that would have been an outage anyway.
 5. The parts that are blamed for an outage really had failed, and really were enough to cause it.
 6. The figures depend on which checks the file holds, and not on their order or on when they arrived.
+
+## Other rules
+- Times are cut to whole seconds. Two checks of a part that disagree in the same second leave it unknown until its next check.
+- A check says nothing about the time before it, so a month is unknown until its checks begin. A check that's dated in the future takes effect when its time comes.
+- Maintenance doesn't stand in for checks: unchecked time in a window is still unknown, and a service that keeps working through one is up.
+- If a service is broken by maintenance, and unchecked parts would decide whether it would have been broken anyway, that time is unknown.
+- An outage that overruns its window is listed as two, one planned and one charged. One that crosses the end of a month is shared between the months.
+- A service's maintenance doesn't excuse other services that use the same parts.
+- A cell of a strip shows the worst second in it: down, then unknown, then planned, then up.
+- A line of checks counts once its newline is written. One that can't be read, or that names a part which no service needs, is skipped, and the foot of the screen says so.
+- If the checks file is replaced, cut short or rewritten, the board forgets its checks and reads it again, so rotating the file loses that history. An edit in place is missed only if it leaves the last 4 KB where they were and lines are added in the same half second.
+- If the checks file becomes unreadable, the board warns, keeps what it has and tries again. At the start, that's an error, as is any mistake in the services file. The checks can't come from a pipe.
+- The services file is read once, at the start.
+- Names are made of ASCII letters, digits and `- _ . : / +`. A name after `needs` is always a part, even if a service has the same name.
+- Mixing `and` with `or` takes parentheses, which can nest about 500 deep. `N of (…)` can't list the same choice twice.
