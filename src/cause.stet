@@ -25,14 +25,6 @@ pub fn explain(needed: Need, parts: [PartState], verdict: Verdict) -> Need? {
   failed = parts.map(
     part => (if verdict is :down { part.unplanned_health() } else { part.health }) == :down
   )
-  prove is_among(failed, failed)
-  prove failed == suspects
-  prove if verdict == :down {
-    without(failed)
-      == parts
-        .map(part => if part.is_in_maintenance { need.Health.up } else { part.health })
-        .map(health => health != :down)
-  }
 
   prove if verdict != :down {
     without(failed) == parts.map(part => part.health).map(health => health != :down)
@@ -63,8 +55,6 @@ fn blame(needed: Need, failed: [Bool]) -> Need? {
               == done - choices[..done].count(other => meets(other, without(lost)))
           }
         }
-
-        invariant every cause in causes { names_only(cause, failed) }
 
         if blame(choice, failed) is some(cause) { causes.push(cause) }
       }

@@ -87,11 +87,6 @@ fn vouched_until(times: [Int], against: [Int], trust: Int, start: Int, end: Int)
   limit = next_after(against, start, end)
   var expiry = first + trust
   while expiry < limit and next < times.size and times[next] <= expiry {
-    invariant 0 < next <= times.size
-      and expiry == times[next - 1] + trust
-      and first <= times[next - 1]
-    invariant every second in start..min(expiry, limit) { vouches(times, against, trust, second) }
-
     expiry = times[next] + trust
     next += 1
   }

@@ -48,6 +48,8 @@ pub proof fn health_is_certain(need: Need, parts: [Health], working: [Bool]) {
   claim if health_of(need, parts) == :down { not meets(need, working) }
 
   more_parts_never_hurt(need, parts.map(health => health == :up), working)
+
+  // What really worked is no less than the worst case, and no more than the best.
   more_parts_never_hurt(need, working, parts.map(health => health != :down))
 }
 

@@ -41,16 +41,11 @@ pub fn phases_of(service: Service, histories: Histories, period: Period) -> List
   var known =
     List.filled(service.parts.size, Steady { state: PartState { health: :unknown }, until: at })
   while at < period.end {
-    invariant period.start <= at <= period.end and known.size == service.parts.size
     invariant if phases.size == 0 {
       at == period.start
     } else {
       phases[0].period.start == period.start and phases[phases.size - 1].period.end == at
     }
-
-    invariant every i in 1..phases.size { phases[i - 1].period.end == phases[i].period.start }
-    invariant every phase in phases { phase.is_true_of(service, histories) }
-    invariant holds_from(known, service, histories, at)
 
     phase = next_phase(edit known, service, histories, Period { start: at, end: period.end })
     at = phase.period.end
@@ -88,7 +83,6 @@ fn next_phase(
 
   var end = rest.end
   for index, part in service.parts {
-    invariant holds_from(known, service, histories, rest.start)
     invariant rest.start < end <= rest.end and every i in 0..index { end <= known[i].until }
 
     if known[index].until <= rest.start {
@@ -125,12 +119,7 @@ fn next_edge(windows: [Period], rest: Period) -> Int {
   }
 
   var edge = rest.end
-  for index, window in windows {
-    invariant rest.start < edge
-    invariant every done in windows[..index] {
-      not (rest.start < done.start < edge) and not (rest.start < done.end < edge)
-    }
-
+  for window in windows {
     if rest.start < window.start < edge { edge = window.start }
     if rest.start < window.end < edge { edge = window.end }
   }

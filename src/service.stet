@@ -80,6 +80,7 @@ pub proof fn verdict_is_certain(need: Need, parts: [PartState], working: [Bool],
     not meets(need, working) and meets(need, repaired)
   }
 
+  // A verdict comes from two healths, with and without the maintenance, and each is certain.
   health_is_certain(need, parts.map(part => part.health), working)
   health_is_certain(
     need,

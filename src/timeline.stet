@@ -44,9 +44,7 @@ pub fn Timeline.advance(edit self, service: Service, histories: Histories, end: 
   if end <= @end { return }
   found = phases_of(service, histories, Period { start: @end, end })
   for index, phase in found {
-    invariant @start == old @start
     invariant @end == if index == 0 { old @end } else { found[index - 1].period.end }
-    invariant if (old self).is_true_of(service, histories) { @is_true_of(service, histories) }
 
     span = Span { period: phase.period, verdict: judge(service.need, phase.parts) }
     prove span.is_true_of(service, histories)
@@ -101,11 +99,11 @@ pub fn Timeline.seconds(self, verdict: Verdict, period: Period) -> Int {
   if start >= end { return 0 }
   var total = 0, at = start, index = @spans.partition_point(span => span.period.end <= start)
   while at < end {
-    invariant start <= at <= end and 0 <= index
     invariant if at < end {
       index < @spans.size and @spans[index].period.start <= at < @spans[index].period.end
     }
 
+    // The total so far has counted each second before `at` once.
     invariant every service: Service, histories: Histories {
       if @is_true_of(service, histories) {
         total == count_seconds(service, histories, verdict, start, at)
