@@ -109,3 +109,12 @@ fn count_through(times: [Int], second: Int) -> Size {
 
   times.partition_point(at => at <= second)
 }
+
+// With the claim on `add`, this means that the order and the batching of checks don't matter.
+pub proof fn same_checks_same_health(a: History, b: History, trust: Int, second: Int) {
+  require every at: Int {
+    a.has(at, true) == b.has(at, true) and a.has(at, false) == b.has(at, false)
+  }
+
+  claim a.health_at(trust, second) == b.health_at(trust, second)
+}
