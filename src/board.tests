@@ -1,3 +1,6 @@
+import random
+import ./account { Standing }
+import ./model { Team, february }
 import ./plan
 
 fn at(stamp: Str) -> Moment { time.parse(stamp) else panic("that's a time") }
@@ -39,4 +42,73 @@ test "forgotten checks leave the month unknown" {
   var board = failing_board()
   board.forget_checks()
   expect board.accounts[0].totals == account.Totals { unknown: 29 * day_seconds - 60 }
+}
+
+test "late checks of two parts that arrive together both count" {
+  services = plan.parse("service s promises 99% needs a and b")
+  var board = Board.new(services, at("2028-02-01T00:01:00Z"))
+  (early, late) = each(("a", "b"), ("b", "a"))
+  board.feed("2028-02-01T00:00:10Z {early} down\n2028-02-01T00:00:40Z {late} down\n")
+  board.update(board.now)
+  expect board.accounts[0].totals == account.Totals { down: 50, unknown: 10 }
+}
+
+fn expect_figures_of(team: Team, board: Board) {
+  now = board.now.seconds()
+  (start, end, allowance) = match "{board.month}" {
+    "1970-01" => (0, february, 5)
+    "1970-02" => (february, february + 28 * 86_400, 4)
+    else => (-february, 0, 5)
+  }
+
+  expect board.accounts.size == team.rules.size
+  for index, shown in board.accounts {
+    [up, down, planned, unknown] = team.totals(index, start, min(now, end)) else panic("four")
+    expect shown.totals == account.Totals { up, down, planned, unknown }
+    expect shown.current == team.verdict(index, now)
+    expect shown.remaining() == allowance - down
+    expect (shown.standing() == Standing.broken) == (down > allowance)
+    expect (shown.standing() == Standing.kept) == (down + unknown <= allowance)
+  }
+}
+
+test "any team's figures match the model, however its checks arrive and the clock moves" (
+  seed: Int,
+) {
+  var rng = random.new(seed), team = model.any_team(edit rng)
+  var board = Board.new(plan.parse(team.services_file()), Moment.from_seconds(model.last_second))
+  for _ in 0..12 {
+    // Checks that were fed may still be waiting when the month is turned.
+    samples = List.filled_by(rng.below(7), _ => model.any_sample(edit rng))
+    text = samples.map(sample => sample.line()).join("")
+    cut = rng.between(0, text.size)
+    board.feed(text[..cut])
+    board.feed(text[cut..])
+    team.samples.extend(samples)
+
+    match rng.below(12) {
+      0 => {
+        board.forget_checks()
+        team.samples.clear()
+      }
+      1 | 2 => board.turn_month(if board.is_present_month() { -1 } else { 1 })
+      3..=6 => board.update(Moment.from_seconds(model.any_second(edit rng)))
+      else => board.update(board.now)
+    }
+
+    expect_figures_of(team, board)
+  }
+}
+
+test "a month has all of its days, and begins where the one before it ended" {
+  var board = Board.new(plan.parse("service s promises 99% needs db"), at("2101-01-01T00:00:00Z"))
+  expect board.accounts[0].month.start == board.now.seconds()
+  for year in reverse 1968..2101 {
+    leap_days = Int(year % 4 == 0 and year != 2100)
+    for days in [31, 28 + leap_days, 31, 30, 31, 30, 31, 31, 30, 31, 30, 31].reversed() {
+      end = board.accounts[0].month.start
+      board.turn_month(-1)
+      expect board.accounts[0].month == Period { start: end - days * 86_400, end }
+    }
+  }
 }

@@ -1,0 +1,150 @@
+// Made-up teams, and a slow, plain model of the rules to compare the board with. The model shares
+// no code with the board, and they meet only in the text of the two files.
+import random { Rng }
+import time
+import ./service { Verdict }
+
+pub type PartName = a | b | c | d
+pub type Rule = part(PartName) | at_least(Int, List<Rule>)
+
+pub data Sample { at: Int, part: PartName, is_up: Bool }
+pub data Window { start: Int, end: Int, target: Target }
+pub type Target = part(PartName) | service(Size)
+
+// The services are named s0, s1 and so on. Each promises 99.9998%, which allows 5 seconds in
+// January and 4 in February.
+pub data Team { trust: Int, rules: List<Rule>, windows: List<Window>, samples: List<Sample> = [] }
+
+// Everything happens within half a minute that has the end of January 1970 in it.
+pub const february = 31 * 86_400
+pub const first_second = february - 10
+pub const last_second = february + 20
+
+pub fn any_second(edit rng: Rng) -> Int { rng.between(first_second, last_second) }
+
+fn any_part(edit rng: Rng) -> PartName { PartName.all[rng.below(4)] }
+
+pub fn any_sample(edit rng: Rng) -> Sample {
+  Sample { at: any_second(edit rng), part: any_part(edit rng), is_up: rng.chance(0.6) }
+}
+
+// A part often comes up in several places.
+pub fn any_rule(edit rng: Rng, depth: Int) -> Rule {
+  if depth == 0 or rng.chance(0.2) { return :part(any_part(edit rng)) }
+  var choices = List<Rule>()
+  for _ in 0..rng.between(1, 4) { choices.push_unique(any_rule(edit rng, depth - 1)) }
+  :at_least(rng.between(1, choices.size), choices)
+}
+
+pub fn any_team(edit rng: Rng) -> Team {
+  rules: List<Rule> = [any_rule(edit rng, 2), any_rule(edit rng, 2)]
+  var windows = List<Window>()
+  for _ in 0..rng.below(5) {
+    (start, part) = (any_second(edit rng), any_part(edit rng))
+    is_of_part = rules.any(rule => rule.parts().has(part)) and rng.chance(0.7)
+    target: Target = if is_of_part { :part(part) } else { :service(rng.below(2)) }
+    windows.push(Window { start, end: start + rng.between(1, 12), target })
+  }
+
+  Team { trust: rng.between(1, 20), rules, windows }
+}
+
+// Each is given once, in the order that they're first named.
+pub fn Rule.parts(self) -> List<PartName> {
+  match self {
+    :part(name) => [name]
+    :at_least(_, choices) => Set.of(choices.flat_map(choice => choice.parts())).keys()
+  }
+}
+
+pub fn Rule.holds(self, working: [PartName]) -> Bool {
+  match self {
+    :part(name) => working.has(name)
+    :at_least(count, choices) => choices.count(choice => choice.holds(working)) >= count
+  }
+}
+
+pub fn Rule.text(self) -> Text {
+  match self {
+    :part(name) => name.name
+    :at_least(count, choices) => {
+      texts = choices.map(choice => choice.text())
+      if texts.size > 1 and count == 1 { return "({texts.join(" or ")})" }
+      if texts.size > 1 and count == texts.size { return "({texts.join(" and ")})" }
+      "{count} of ({texts.join(", ")})"
+    }
+  }
+}
+
+fn stamp(second: Int) -> Text { time.format(Moment.from_seconds(second)) }
+
+pub fn Sample.line(self) -> Text {
+  "{stamp(@at)} {@part.name} {if @is_up { "up" } else { "down" }}\n"
+}
+
+pub fn Team.services_file(self) -> Text {
+  var text = "trust checks for {@trust}s\n"
+  for index, rule in @rules {
+    text.add("service s{index} promises 99.9998% needs {rule.text()}\n")
+  }
+
+  for window in @windows {
+    target = match window.target {
+      :part(name) => "part {name.name}"
+      :service(index) => "service s{index}"
+    }
+
+    text.add("maintenance of {target} from {stamp(window.start)} to {stamp(window.end)}\n")
+  }
+
+  text
+}
+
+pub fn subsets(parts: [PartName]) -> List<List<PartName>> {
+  [first, ..] = parts else return [[]]
+  others = subsets(parts[1..])
+  others + others.map(other => other + [first])
+}
+
+// The parts whose latest fresh checks all had this result.
+pub fn Team.known(self, is_up: Bool, second: Int) -> List<PartName> {
+  PartName.all.filter(part => {
+    fresh = @samples.filter(sample => sample.part == part and second - @trust < sample.at <= second)
+    latest = fresh.filter(sample => fresh.all(other => other.at <= sample.at))
+    not latest.is_empty() and latest.all(sample => sample.is_up == is_up)
+  })
+}
+
+pub fn Team.in_maintenance(self, index: Size, second: Int) -> List<PartName> {
+  open = @windows.filter(window => window.start <= second < window.end)
+  PartName.all.filter(
+    part => open.any(window => window.target == :part(part) or window.target == :service(index))
+  )
+}
+
+// Tries all that the unchecked parts might have done.
+pub fn Team.verdict(self, index: Size, second: Int) -> Verdict {
+  (up, down) = (@known(true, second), @known(false, second))
+  excused = @in_maintenance(index, second)
+  var outcomes = List<Verdict>()
+  for lucky in subsets(PartName.all.filter(part => not up.has(part) and not down.has(part))) {
+    outcomes.push_unique(
+      if @rules[index].holds(up + lucky) {
+        :up
+      } else if @rules[index].holds(up + lucky + excused) {
+        :planned
+      } else {
+        :down
+      }
+    )
+  }
+
+  if outcomes is [only] { only } else { :unknown }
+}
+
+// How many seconds are up, down, planned and unknown. Those before `first_second` have no checks.
+pub fn Team.totals(self, index: Size, start: Int, end: Int) -> List<Int> {
+  var totals: List<Int> = [0, 0, 0, max(min(end, first_second) - start, 0)]
+  for second in max(start, first_second)..end { totals[Int(@verdict(index, second))] += 1 }
+  totals
+}
