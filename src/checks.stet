@@ -2,7 +2,7 @@
 // down, as in "2027-01-06T05:00:00Z db up".
 import time
 import ./history { Check, History }
-import ./phases { Histories }
+import ./phases { Histories, agree_before, has_check }
 import ./service { Service }
 
 pub table Problem | message: Str {
@@ -32,8 +32,21 @@ pub fn CheckLog.new(services: [Service]) -> CheckLog {
   CheckLog { pending: Map.of(parts, part => (part.name, List<Check>())) }
 }
 
+// Whether this check has been read, though it may not be in its part's history yet.
+pub spec fn CheckLog.has(self, name: Text, at: Int, has_passed: Bool) -> Bool {
+  has_check(@histories, name, at, has_passed)
+    or (@pending.get(name) is some(waiting) and waiting.has(Check { at, has_passed }))
+}
+
 // Takes the file's next bytes. A line counts only once its newline has arrived.
 pub fn CheckLog.feed(edit self, bytes: [u8]) {
+  claim identical(@histories, old @histories)
+
+  // No check that has been read is lost, whatever comes after it.
+  claim every name: Text, at: Int, has_passed: Bool {
+    if (old self).has(name, at, has_passed) { @has(name, at, has_passed) }
+  }
+
   (whole_lines, some(rest)) = bytes.cut_last('\n') else return @unfinished_line.extend(bytes)
   var text = replace(edit @unfinished_line, copy rest)
   text.extend(whole_lines)
@@ -51,8 +64,30 @@ pub fn CheckLog.has_unfinished_line(self) -> Bool { not @unfinished_line.trim().
 // Moves all that's been fed into the histories, and returns the time of the earliest check in it.
 // Doing that in one go means that a file in any order is sorted just once.
 pub fn CheckLog.settle(edit self) -> Int? {
+  // The histories then have each check that was read, and no other.
+  claim every name: Text, at: Int, has_passed: Bool {
+    has_check(@histories, name, at, has_passed) == (old self).has(name, at, has_passed)
+      and @has(name, at, has_passed) == (old self).has(name, at, has_passed)
+  }
+
+  // No part's history has changed before the time that's returned.
+  claim agree_before(old @histories, @histories, result)
+
   var starts = List<Int>()
-  for name in @pending.keys() {
+  names = @pending.keys()
+  for done, name in names {
+    invariant every other: Text, at: Int, has_passed: Bool {
+      @has(other, at, has_passed) == (old self).has(other, at, has_passed)
+    }
+
+    invariant every other: Text { @pending.has(other) == (old @pending).has(other) }
+    invariant every i in 0..done { @pending[names[i]].is_empty() }
+    invariant every other: Text, at: Int, has_passed: Bool {
+      has_check(@histories, other, at, has_passed)
+          == has_check(old @histories, other, at, has_passed)
+        or any start in starts { start <= at }
+    }
+
     added = replace(edit @pending[name], [])
     earliest = added.min_by(check => check.at) else continue
     starts.push(earliest.at)

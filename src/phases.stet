@@ -10,6 +10,18 @@ pub data Phase { period: Period, parts: List<PartState> }
 // A part's state from some second on, and the first second at which it may be different.
 data Steady { state: PartState, until: Int }
 
+pub spec fn has_check(histories: Histories, name: Text, at: Int, has_passed: Bool) -> Bool {
+  histories.get(name) is some(known) and known.has(at, has_passed)
+}
+
+// Whether both have the same checks before `limit`, or the same checks altogether if it's none.
+pub spec fn agree_before(a: Histories, b: Histories, limit: Int?) -> Bool {
+  every name: Text, at: Int, has_passed: Bool {
+    (limit is some(second) and at >= second)
+      or has_check(a, name, at, has_passed) == has_check(b, name, at, has_passed)
+  }
+}
+
 pub spec fn state_at(part: Part, histories: Histories, trust: Int, second: Int) -> PartState {
   PartState {
     health: if histories.get(part.name) is some(known) {
