@@ -1,7 +1,7 @@
 // One service's figures for one month.
-import ./phases { Histories, phases_of }
+import ./phases { Histories, agree_before, phases_of }
 import ./service { Period, Service, Verdict, judge }
-import ./timeline { Timeline }
+import ./timeline { Timeline, count_seconds, stays_true, verdict_at }
 
 pub const day_seconds = 86_400
 
@@ -18,6 +18,19 @@ pub type Account {
   pub readonly totals: Totals = Totals {},
   pub readonly current: Verdict = :unknown,  // at this second, whichever month this is
 }
+  claim @timeline.start == @month.start and @timeline.end <= max(@month.start, @month.end)
+
+// Every figure is what judging each second of the month so far, from these checks, would give.
+pub spec fn Account.is_true_of(self, histories: Histories, now: Int) -> Bool {
+  end = max(@month.start, min(now, @month.end))
+  @timeline.end == end
+    and @timeline.is_true_of(@service, histories)
+    and @totals.up == count_seconds(@service, histories, :up, @month.start, end)
+    and @totals.down == count_seconds(@service, histories, :down, @month.start, end)
+    and @totals.planned == count_seconds(@service, histories, :planned, @month.start, end)
+    and @totals.unknown == count_seconds(@service, histories, :unknown, @month.start, end)
+    and @current == verdict_at(@service, histories, now)
+}
 
 pub fn Account.new(take described: Service, month: Period) -> Account {
   Account { service: described, month, timeline: Timeline.new(month.start) }
@@ -26,7 +39,24 @@ pub fn Account.new(take described: Service, month: Period) -> Account {
 // `changed_since` is the time of the earliest check that was added since the last update. A check
 // says nothing about the seconds before it, so their verdicts are kept.
 pub fn Account.update(edit self, histories: Histories, changed_since: Int?, now: Int) {
+  claim @service == old @service and @month == old @month
+  claim every before: Histories {
+    if (old @timeline).is_true_of(@service, before)
+        and agree_before(before, histories, changed_since) {
+      @is_true_of(histories, now)
+    }
+  }
+
   if changed_since is some(second) { @timeline.rewind(second) }
+  prove every before: Histories {
+    if (old @timeline).is_true_of(@service, before)
+        and agree_before(before, histories, changed_since) {
+      @timeline.is_true_of(@service, histories)
+    }
+  } by {
+    stays_true(@timeline, @service, before, histories, changed_since)
+  }
+
   @timeline.rewind(now)  // The clock may have been set back.
   @timeline.advance(@service, histories, min(now, @month.end))
   @totals = @totals_in(@month)

@@ -110,10 +110,13 @@ fn count_through(times: [Int], second: Int) -> Size {
   times.partition_point(at => at <= second)
 }
 
-// With the claim on `add`, this means that the order and the batching of checks don't matter.
+// A check says nothing about the time before it. With the claim on `add`, this also means that the
+// order and the batching of checks don't matter.
 pub proof fn same_checks_same_health(a: History, b: History, trust: Int, second: Int) {
   require every at: Int {
-    a.has(at, true) == b.has(at, true) and a.has(at, false) == b.has(at, false)
+    if at <= second {
+      a.has(at, true) == b.has(at, true) and a.has(at, false) == b.has(at, false)
+    }
   }
 
   claim a.health_at(trust, second) == b.health_at(trust, second)

@@ -1,5 +1,5 @@
 // Cuts a period into phases, during each of which none of a service's parts changes.
-import ./history { History }
+import ./history { History, same_checks_same_health }
 import ./service { Part, PartState, Period, Service }
 
 // Each part's history, by its name. A part that has never been checked needn't have one.
@@ -137,4 +137,33 @@ fn next_edge(windows: [Period], rest: Period) -> Int {
   }
 
   edge
+}
+
+// A check changes nothing before its own time.
+pub proof fn same_checks_same_states(
+  service: Service,
+  a: Histories,
+  b: Histories,
+  limit: Int?,
+  second: Int,
+) {
+  require agree_before(a, b, limit), if limit is some(end) { second < end }
+  claim states_at(service, a, second) == states_at(service, b, second)
+
+  prove every part in service.parts {
+    state_at(part, a, service.trust, second) == state_at(part, b, service.trust, second)
+  } by {
+    prove every at: Int, has_passed: Bool {
+      if at <= second {
+        has_check(a, part.name, at, has_passed) == has_check(b, part.name, at, has_passed)
+      }
+    }
+
+    same_checks_same_health(
+      a.get(part.name) else History.new(),
+      b.get(part.name) else History.new(),
+      service.trust,
+      second,
+    )
+  }
 }

@@ -1,5 +1,5 @@
 // One verdict for each second of a service's month so far.
-import ./phases { Histories, phases_of, states_at }
+import ./phases { Histories, agree_before, phases_of, same_checks_same_states, states_at }
 import ./service { Period, Service, Verdict, judge, verdict_of }
 
 pub data Span { period: Period, verdict: Verdict }
@@ -72,11 +72,34 @@ pub fn Timeline.rewind(edit self, second: Int) {
       and span.period.end <= (old @spans)[i].period.end
   }
 
+  claim every service: Service, histories: Histories {
+    if (old self).is_true_of(service, histories) { @is_true_of(service, histories) }
+  }
+
   if second >= @end { return }
   @end = max(@start, second)
   kept = @spans.partition_point(span => span.period.start < second)
   @spans.truncate(kept)
   if kept > 0 { @spans[kept - 1].period.end = second }
+}
+
+// The verdicts from before the earliest new check are still true.
+pub proof fn stays_true(
+  line: Timeline,
+  service: Service,
+  before: Histories,
+  after: Histories,
+  changed_since: Int?,
+) {
+  require line.is_true_of(service, before), agree_before(before, after, changed_since)
+  require if changed_since is some(second) { line.end <= max(line.start, second) }
+  claim line.is_true_of(service, after)
+
+  prove every second in line.start..line.end {
+    verdict_at(service, before, second) == verdict_at(service, after, second)
+  } by {
+    same_checks_same_states(service, before, after, changed_since, second)
+  }
 }
 
 // How many seconds of `period` have this verdict.
