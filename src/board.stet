@@ -2,6 +2,7 @@
 import time { YearMonth }
 import ./account { Account, day_seconds }
 import ./checks { CheckLog }
+import ./phases { Histories, has_check }
 import ./service { Period, Service }
 
 pub type Board {
@@ -9,53 +10,101 @@ pub type Board {
   pub readonly log: CheckLog,
   pub readonly now: Moment,
   pub readonly month: YearMonth,
-  pub readonly accounts: List<Account> = [],
+  pub readonly accounts: List<Account>,
+}
+  // Each service has its account for the month, and no figure in it is ever stale.
+  claim are_true_of(@accounts, @services, period_of(@month), @log.histories, @now.seconds())
+  claim every method { @services == old @services }
+
+  // No check that has been read is lost.
+  claim every method except [forget_checks] {
+    every name: Text, at: Int, has_passed: Bool {
+      if (old @log).has(name, at, has_passed) { @log.has(name, at, has_passed) }
+    }
+  }
+
+spec fn are_true_of(
+  accounts: [Account],
+  services: [Service],
+  month: Period,
+  histories: Histories,
+  now: Int,
+) -> Bool {
+  accounts.size == services.size and every i, shown in accounts {
+    shown.service == services[i] and shown.month == month and shown.is_true_of(histories, now)
+  }
 }
 
 pub fn Board.new(take services: List<Service>, now: Moment) -> Board {
+  claim result.services == old services and result.now == now
+
   log = CheckLog.new(services)
-  var board = Board { services, log, now, month: month_of(now) }
-  board.open_month(month_of(now))
-  board
+  accounts = open_accounts(services, month_of(now), log.histories, now)
+  Board { services, log, now, month: month_of(now), accounts }
 }
 
 // The figures don't show these bytes until the next `update`.
 pub fn Board.feed(edit self, bytes: [u8]) { @log.feed(bytes) }
 
 pub fn Board.forget_checks(edit self) {
+  claim every name: Text, at: Int, has_passed: Bool { not @log.has(name, at, has_passed) }
+
   @log = CheckLog.new(@services)
-  @open_month(@month)
+  @accounts = open_accounts(@services, @month, @log.histories, @now)
 }
 
 // A board that's showing the present month moves on to the next by itself.
 pub fn Board.update(edit self, now: Moment) {
+  // The figures are then those of this time, and of just the checks that have been read.
+  claim @now == now
+  claim every name: Text, at: Int, has_passed: Bool {
+    has_check(@log.histories, name, at, has_passed) == (old @log).has(name, at, has_passed)
+  }
+
   month = if @is_present_month() { month_of(now) } else { min(@month, month_of(now)) }
+  if month != @month { return @open_month(month, now) }
+
   @now = now
-  if month == @month { @update_accounts() } else { @open_month(month) }
+  changed_since = @log.settle()
+  for edit each_account in @accounts {
+    each_account.update(@log.histories, changed_since, now.seconds())
+  }
 }
 
 pub fn Board.is_present_month(self) -> Bool { @month == month_of(@now) }
 
 // Stops at the present month.
 pub fn Board.turn_month(edit self, months: Int) {
-  if @month.plus_months(months) is some(month) and month <= month_of(@now) { @open_month(month) }
+  if @month.plus_months(months) is some(month) and month <= month_of(@now) {
+    @open_month(month, @now)
+  }
 }
 
-fn Board.open_month(edit self, month: YearMonth) {
-  period = Period {
+fn Board.open_month(edit self, month: YearMonth, now: Moment) {
+  _ = @log.settle()
+  (@month, @now) = (month, now)
+  @accounts = open_accounts(@services, month, @log.histories, now)
+}
+
+fn open_accounts(
+  services: [Service],
+  month: YearMonth,
+  histories: Histories,
+  now: Moment,
+) -> List<Account> {
+  claim are_true_of(result, services, period_of(month), histories, now.seconds())
+
+  services.map(described => {
+    var opened = Account.new(described, period_of(month))
+    opened.update(histories, none, now.seconds())
+    opened
+  })
+}
+
+fn period_of(month: YearMonth) -> Period {
+  Period {
     start: month.first_day().start_of_day().seconds(),
     end: month.last_day().start_of_day().seconds() + day_seconds,
-  }
-
-  @month = month
-  @accounts = @services.map(described => Account.new(described, period))
-  @update_accounts()
-}
-
-fn Board.update_accounts(edit self) {
-  changed_since = @log.settle()
-  for edit each_account in @accounts {
-    each_account.update(@log.histories, changed_since, @now.seconds())
   }
 }
 
