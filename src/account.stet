@@ -1,12 +1,14 @@
 // One service's figures for one month.
-import ./phases { Histories, agree_before, phases_of }
+import ./phases { Histories, agree_before, phases_of, same_checks_same_states }
 import ./service { Period, Service, Verdict, judge }
-import ./timeline { Timeline, count_seconds, stays_true, verdict_at }
+import ./timeline {
+  Timeline, count_seconds, only_one_is_true, stays_true, totals_add_up, verdict_at,
+}
 
 pub const day_seconds = 86_400
 
 // Seconds, by verdict.
-pub data Totals { up: Int = 0, down: Int = 0, planned: Int = 0, unknown: Int = 0 }
+pub data Totals { up: Size = 0, down: Size = 0, planned: Size = 0, unknown: Size = 0 }
 
 // A promise is in doubt if the unknown time could be hiding enough downtime to break it.
 pub type Standing = kept | in_doubt | broken
@@ -73,12 +75,32 @@ pub fn Account.totals_in(self, period: Period) -> Totals {
   }
 }
 
-pub fn Account.allowance(self) -> Int { service.allowance(@service.promise, @month.seconds()) }
+// Whether the promised share of the month is left once this many seconds are lost.
+spec fn Account.can_afford(self, lost: Int) -> Bool {
+  length = @month.end - @month.start
+  (length - lost) * 100_000_000 >= length * @service.promise.units
+}
+
+pub fn Account.allowance(self) -> Int {
+  claim @can_afford(result) and not @can_afford(result + 1)
+
+  service.allowance(@service.promise, @month.seconds())
+}
 
 // This is negative once the allowance is overspent.
-pub fn Account.remaining(self) -> Int { @allowance() - @totals.down }
+pub fn Account.remaining(self) -> Int {
+  // Only down time is charged, and the countdown is exact to the second.
+  claim @can_afford(@totals.down + result) and not @can_afford(@totals.down + result + 1)
+
+  @allowance() - @totals.down
+}
 
 pub fn Account.standing(self) -> Standing {
+  claim (result == :broken) == not @can_afford(@totals.down)
+
+  // A promise is called kept just when it would be even if all the unknown time was down.
+  claim (result == :kept) == @can_afford(@totals.down + @totals.unknown)
+
   if @remaining() < 0 { return :broken }
   if @totals.unknown > @remaining() { :in_doubt } else { :kept }
 }
@@ -89,4 +111,35 @@ pub fn Account.day_count(self) -> Size { @month.seconds() / day_seconds }
 pub fn Account.day(self, index: Size) -> Period {
   start = @month.start + index * day_seconds
   Period { start, end: start + day_seconds }
+}
+
+// The four totals add up to the month so far.
+pub proof fn nothing_is_uncounted(shown: Account, histories: Histories, now: Int) {
+  require shown.is_true_of(histories, now), shown.month.start <= now <= shown.month.end
+  claim shown.totals.up + shown.totals.down + shown.totals.planned + shown.totals.unknown
+    == now - shown.month.start
+
+  totals_add_up(shown.service, histories, shown.month.start, now)
+}
+
+// The figures depend on which checks there are, and not on their order or on when they arrived.
+pub proof fn same_checks_same_figures(
+  a: Account,
+  a_checks: Histories,
+  b: Account,
+  b_checks: Histories,
+  now: Int,
+) {
+  require a.service == b.service, a.month == b.month, agree_before(a_checks, b_checks, none)
+  require a.is_true_of(a_checks, now), b.is_true_of(b_checks, now)
+  claim a.timeline.spans == b.timeline.spans and a.totals == b.totals and a.current == b.current
+
+  prove every second: Int {
+    verdict_at(a.service, a_checks, second) == verdict_at(a.service, b_checks, second)
+  } by {
+    same_checks_same_states(a.service, a_checks, b_checks, none, second)
+  }
+
+  stays_true(a.timeline, a.service, a_checks, b_checks, none)
+  only_one_is_true(a.timeline, b.timeline, a.service, b_checks)
 }

@@ -102,6 +102,44 @@ pub proof fn stays_true(
   }
 }
 
+// The checks leave no choice about where an outage begins or ends.
+pub proof fn only_one_is_true(a: Timeline, b: Timeline, service: Service, histories: Histories) {
+  require a.start == b.start, a.end == b.end
+  require a.is_true_of(service, histories), b.is_true_of(service, histories)
+  claim a.spans == b.spans
+
+  first_spans_match(a, b, service, histories, min(a.spans.size, b.spans.size))
+}
+
+proof fn first_spans_match(
+  a: Timeline,
+  b: Timeline,
+  service: Service,
+  histories: Histories,
+  count: Int,
+) {
+  require a.start == b.start, a.end == b.end, 0 <= count <= min(a.spans.size, b.spans.size)
+  require a.is_true_of(service, histories), b.is_true_of(service, histories)
+  claim every i in 0..count { a.spans[i] == b.spans[i] }
+
+  if count > 0 {
+    i = count - 1
+    first_spans_match(a, b, service, histories, i)
+    prove a.spans[i].period.start == b.spans[i].period.start
+    prove verdict_at(service, histories, a.spans[i].period.start) == a.spans[i].verdict
+    prove a.spans[i].verdict == b.spans[i].verdict
+    prove if count < a.spans.size {
+      verdict_at(service, histories, a.spans[count].period.start) == a.spans[count].verdict
+    }
+
+    prove if count < b.spans.size {
+      verdict_at(service, histories, b.spans[count].period.start) == b.spans[count].verdict
+    }
+
+    prove a.spans[i].period.end == b.spans[i].period.end
+  }
+}
+
 // How many seconds of `period` have this verdict.
 pub fn Timeline.seconds(self, verdict: Verdict, period: Period) -> Int {
   // Adding up spans gives the same as looking at each second once.
