@@ -89,6 +89,26 @@ pub proof fn verdict_is_certain(need: Need, parts: [PartState], working: [Bool],
   )
 }
 
+// How a second would be counted if it was known that just these parts were working.
+spec fn outcome(need: Need, parts: [PartState], working: [Bool]) -> Verdict {
+  if meets(need, working) { return :up }
+  repaired =
+    range_list(0, parts.size).map(i => (working.get(i) else false) or parts[i].is_in_maintenance)
+  if meets(need, repaired) { :planned } else { :down }
+}
+
+// A second is unknown only if the unchecked parts really could change how it's counted: they might
+// all have been down, or all up, and those would be counted differently.
+pub proof fn unknown_is_undecided(need: Need, parts: [PartState]) {
+  require verdict_of(need, parts) == :unknown
+
+  spec healths = parts.map(part => part.health)
+  spec all_down = healths.map(health => health == :up)
+  spec all_up = healths.map(health => health != :down)
+  claim is_possible(all_down, healths) and is_possible(all_up, healths)
+  claim outcome(need, parts, all_down) != outcome(need, parts, all_up)
+}
+
 // Nothing is called unknown while every part has a check to go by.
 pub proof fn checked_parts_decide(need: Need, parts: [PartState]) {
   require every part in parts { part.health != :unknown }
