@@ -11,3 +11,14 @@ test "each day so far has a strip, at half an hour to a cell" {
 
     """
 }
+
+test "a second without a check shows on the day's strip, and on the wall" {
+  var shown = Screen.new()
+  shown.add_check("""
+    2027-01-03T06:00:00Z db up
+    2027-01-03T06:00:00Z db down
+    2027-01-03T06:00:01Z db up
+    """)
+  expect screen.has_row(shown.text(), ["  ▒ █ ? · ·"])
+  expect shown.after("d").contains("Sun 03 {"▄".repeat(12)}?{"▄".repeat(11)}·")
+}

@@ -1,7 +1,8 @@
 // Draws stretches of time as rows of cells.
 import extra/tui { Color, Run, Style }
-import ./service { Period, Verdict }
-import ./timeline { Timeline }
+import ./phases { Histories }
+import ./service { Period, Service, Verdict }
+import ./timeline { Timeline, verdict_at }
 
 // Each verdict has a shape of its own, so the board can be read without color.
 table look(verdict: Verdict) -> (Str, Color) {
@@ -21,14 +22,55 @@ pub fn cell(verdict: Verdict?, width: Size = 1) -> Run {
   Run { text: look(known).0.repeat(width), style: style_of(known) }
 }
 
+spec fn severity(verdict: Verdict) -> Int {
+  match verdict {
+    :up => 0
+    :planned => 1
+    :unknown => 2
+    :down => 3
+  }
+}
+
+// One of the seconds has the verdict that's shown, and none has a worse one.
+spec fn is_worst(
+  shown: Verdict?,
+  service: Service,
+  histories: Histories,
+  start: Int,
+  end: Int,
+) -> Bool {
+  verdict = shown else return start >= end
+  (any second in start..end { verdict_at(service, histories, second) == verdict })
+    and every second in start..end {
+      severity(verdict_at(service, histories, second)) <= severity(verdict)
+    }
+}
+
 // A cell shows the worst of its seconds, so that no outage is too short to see.
 pub fn worst(line: Timeline, period: Period) -> Verdict? {
+  spec start = max(period.start, line.start)
+  spec end = min(period.end, line.end)
+  claim every service: Service, histories: Histories {
+    if line.is_true_of(service, histories) { is_worst(result, service, histories, start, end) }
+  }
+
   worst_first: [Verdict; 4] = [:down, :unknown, :planned, :up]
-  worst_first.first_where(verdict => line.seconds(verdict, period) > 0)
+  worst_first.first_where(verdict => line.has(verdict, period))
 }
 
 // Cuts a period into equal pieces. If there are more pieces than seconds, they repeat.
 pub fn pieces(period: Period, count: Size) -> List<Period> {
+  require period.start < period.end
+  claim result.size == count
+  claim every piece in result { period.start <= piece.start < piece.end <= period.end }
+
+  // No second falls between two pieces, or off either end.
+  claim if count > 0 {
+    result[0].start == period.start and result[count - 1].end == period.end
+  }
+
+  claim every i in 1..count { result[i - 1].start <= result[i].start <= result[i - 1].end }
+
   List.filled_by(count, index => {
     start = period.start + period.seconds() * index / count
     Period { start, end: max(start + 1, period.start + period.seconds() * (index + 1) / count) }
@@ -36,6 +78,9 @@ pub fn pieces(period: Period, count: Size) -> List<Period> {
 }
 
 pub fn strip(line: Timeline, period: Period, width: Size) -> List<Run> {
+  claim result.size == width
+  claim every i, piece in pieces(period, width) { result[i] == cell(worst(line, piece)) }
+
   pieces(period, width).map(piece => cell(worst(line, piece)))
 }
 

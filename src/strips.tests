@@ -17,3 +17,27 @@ test "a strip shows the worst second of each cell, and dots for what's to come" 
 test "a one-second outage shows at any width" {
   expect drawn(each(0..70), each(1, 7, 100, 333)).contains("█")
 }
+
+test "each verdict has its own shape and color" {
+  expect Verdict.all.map(verdict => (cell(verdict).text, cell(verdict).style)) == [
+    ("▄", Style { color: :green }),
+    ("█", Style { color: :red }),
+    ("▒", Style { color: :cyan }),
+    ("?", Style { color: :yellow }),
+  ]
+}
+
+test "a second that's unknown shows, unless its cell has one that's down" {
+  // These are the shapes of four seconds: ▄▒?█
+  var checked = History.new(), line = Timeline.new(0)
+  checked.add([0, 1, 3].map(at => Check { at, has_passed: at == 0 }))
+  services = plan.parse("""
+    trust checks for 1s
+    service s promises 99% needs db
+    maintenance of part db from 1970-01-01T00:00:01Z to 1970-01-01T00:00:02Z
+    """)
+  line.advance(services[0], Map.of_pairs([("db", checked)]), 4)
+  shown = [1, 2, 3, 4].map(end => strip(line, Period { start: 0, end }, 1)[0].text)
+  expect shown == ["▄", "▒", "?", "█"]
+  expect strip(line, Period { start: 0, end: 4 }, 8).map(run => run.text).join("") == "▄▄▒▒??██"
+}

@@ -194,6 +194,28 @@ pub fn Timeline.seconds(self, verdict: Verdict, period: Period) -> Int {
   total
 }
 
+// Whether any second of `period` has this verdict.
+pub fn Timeline.has(self, verdict: Verdict, period: Period) -> Bool {
+  claim every service: Service, histories: Histories {
+    if @is_true_of(service, histories) {
+      result == any second in max(period.start, @start)..min(period.end, @end) {
+        verdict_at(service, histories, second) == verdict
+      }
+    }
+  }
+
+  spec start = max(period.start, @start)
+  spec end = min(period.end, @end)
+  prove every service: Service, histories: Histories {
+    (count_seconds(service, histories, verdict, start, end) > 0)
+      == any second in start..end { verdict_at(service, histories, second) == verdict }
+  } by {
+    count_finds_any(service, histories, verdict, start, end)
+  }
+
+  @seconds(verdict, period) > 0
+}
+
 pub spec fn count_seconds(
   service: Service,
   histories: Histories,
@@ -202,6 +224,20 @@ pub spec fn count_seconds(
   end: Int,
 ) -> Int {
   range_list(start, end).count(second => verdict_at(service, histories, second) == verdict)
+}
+
+proof fn count_finds_any(
+  service: Service,
+  histories: Histories,
+  verdict: Verdict,
+  start: Int,
+  end: Int,
+) {
+  decreases max(end - start, 0)
+  claim (count_seconds(service, histories, verdict, start, end) > 0)
+    == any second in start..end { verdict_at(service, histories, second) == verdict }
+
+  if start < end { count_finds_any(service, histories, verdict, start, end - 1) }
 }
 
 proof fn count_grows(
