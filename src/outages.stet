@@ -2,18 +2,15 @@
 import extra/term_ui as ui
 import extra/tui { Run, Style }
 import ./app { App, Page }
-import ./cause
-import ./phases { Histories, phases_of }
-import ./service { Part, PartState, Period, Service, Verdict }
+import ./phases { Histories }
+import ./service { Part, Period, Service, Verdict }
+import ./stages { Stage, stages_of }
 import ./strips { muted }
 import ./timeline { Span, Timeline }
-import ./wording { day_and_clock, duration, formula }
+import ./wording { day_and_clock, duration }
 
 const list_width = 39
 const min_details_width = 36
-
-// A stretch of an outage that has one explanation.
-data Stage { period: Period, explanation: Text }
 
 pub fn show(edit state: App) {
   shown = state.board.accounts[state.selected_service]
@@ -124,38 +121,4 @@ fn part_strip(
       (edit frame) => frame.put_row(0, 0, strips.strip(line, period, frame.columns)),
     )
   })
-}
-
-fn stages_of(described: Service, histories: Histories, span: Span) -> List<Stage> {
-  var stages = List<Stage>()
-  for phase in phases_of(described, histories, span.period) {
-    explanation = explanation_of(described, phase.parts, span.verdict)
-    if edit stages.last() is some(last) and last.explanation == explanation {
-      last.period.end = phase.period.end
-    } else {
-      stages.push(Stage { period: phase.period, explanation })
-    }
-  }
-
-  stages
-}
-
-fn explanation_of(described: Service, states: [PartState], verdict: Verdict) -> Text {
-  if verdict is :unknown {
-    return "No usable check: {names_where(described, states, part => part.health is :unknown)}"
-  }
-
-  found = cause.explain(described.need, states, verdict) else panic("every outage has a cause")
-  text = "Enough to cause it: {formula(found, described.parts)}"
-  excused = names_where(described, states, part => part.health is :down and part.is_in_maintenance)
-  if excused.is_empty() { text } else { "{text}\nDown for maintenance: {excused}" }
-}
-
-fn names_where(described: Service, states: [PartState], is_wanted: fn(PartState) -> Bool) -> Text {
-  var names = List<Text>()
-  for index, part in described.parts {
-    if is_wanted(states[index]) { names.push(part.name) }
-  }
-
-  names.join(", ")
 }

@@ -1,0 +1,111 @@
+// Explains an outage, or a stretch of unknown time, one stage after another.
+import ./cause
+import ./need { Need }
+import ./phases { Histories, phases_of, states_at }
+import ./service { Part, PartState, Period, Service, Verdict }
+import ./timeline { Span }
+import ./wording { formula }
+
+// A stretch of an outage that has one explanation.
+pub data Stage { period: Period, explanation: Text }
+
+// What an explanation says, before it's put into words.
+type Finding = unchecked(names: List<Text>) | failed(enough: Need, excused: List<Text>)
+
+pub fn stages_of(described: Service, histories: Histories, span: Span) -> List<Stage> {
+  // The stages run through the whole span, and each is the explanation of every second in it.
+  claim run_from(result, span.period.start, span.period.end)
+  claim every stage in result { stage.is_true_of(described, histories, span.verdict) }
+
+  var stages = List<Stage>()
+  found = phases_of(described, histories, span.period)
+  for index, phase in found {
+    invariant run_from(
+      stages,
+      span.period.start,
+      if index == 0 { span.period.start } else { found[index - 1].period.end },
+    )
+    invariant every stage in stages { stage.is_true_of(described, histories, span.verdict) }
+
+    explanation = explanation_of(described, phase.parts, span.verdict)
+    if edit stages.last() is some(last) and last.explanation == explanation {
+      last.period.end = phase.period.end
+    } else {
+      stages.push(Stage { period: phase.period, explanation })
+    }
+  }
+
+  stages
+}
+
+// Whether they go from `start` to `end`, with no gap and no overlap.
+spec fn run_from(stages: [Stage], start: Int, end: Int) -> Bool {
+  if stages.size == 0 { return start == end }
+  stages[0].period.start == start
+    and stages[stages.size - 1].period.end == end
+    and (every stage in stages { stage.period.start < stage.period.end })
+    and every i in 1..stages.size { stages[i - 1].period.end == stages[i].period.start }
+}
+
+spec fn Stage.is_true_of(self, described: Service, histories: Histories, verdict: Verdict) -> Bool {
+  every second in @period.start..@period.end {
+    @explanation == explanation_of(described, states_at(described, histories, second), verdict)
+  }
+}
+
+fn explanation_of(described: Service, states: [PartState], verdict: Verdict) -> Text {
+  match finding_of(described, states, verdict) {
+    :unchecked(names) => "No usable check: {names.join(", ")}"
+    :failed(enough, excused) => {
+      text = "Enough to cause it: {formula(enough, described.parts)}"
+      if excused.is_empty() { text } else { "{text}\nDown for maintenance: {excused.join(", ")}" }
+    }
+  }
+}
+
+fn finding_of(described: Service, states: [PartState], verdict: Verdict) -> Finding {
+  claim (result is :unchecked(_)) == (verdict == :unknown)
+
+  // Unknown time names each part that had no usable check, and no other.
+  claim if result is :unchecked(names) {
+    are_names_of(names, described.parts, states.map(state => state.health == :unknown))
+  }
+
+  // An outage gives its proved cause, and excuses just the parts that were down in maintenance.
+  claim if result is :failed(enough, excused) {
+    cause.explain(described.need, states, verdict) == enough
+      and are_names_of(
+        excused,
+        described.parts,
+        states.map(state => state.health == :down and state.is_in_maintenance),
+      )
+  }
+
+  if verdict is :unknown {
+    return :unchecked(names_where(described, states, part => part.health is :unknown))
+  }
+
+  :failed(
+    cause.explain(described.need, states, verdict) else panic("every outage has a cause"),
+    names_where(described, states, part => part.health is :down and part.is_in_maintenance),
+  )
+}
+
+spec fn are_names_of(names: [Text], parts: [Part], is_wanted: [Bool]) -> Bool {
+  every name: Text {
+    names.has(name) == any i, part in parts { part.name == name and is_wanted.get(i) == true }
+  }
+}
+
+fn names_where(
+  described: Service,
+  states: [PartState],
+  is_wanted: fn(PartState) -> Bool,
+) -> List<Text> {
+  var names = List<Text>()
+  for index, part in described.parts {
+    if is_wanted(states[index]) { names.push(part.name) }
+  }
+
+  names
+}
