@@ -33,3 +33,8 @@ test "maintenance is blamed for planned time, but not for charged time" {
   expect cause_of(shop, "web1 web2", in_maintenance: "web1") == "web1 and web2"
   expect cause_of(shop, "db web1 web2", in_maintenance: "db") == "web1 and web2"
 }
+
+test "a part that breaks two of the choices is counted for each" {
+  expect cause_of("2 of (power and east, power and west, spare)", "power spare")
+    == "2 of (power, power, spare)"
+}

@@ -2,6 +2,8 @@
 // no code with the board, and they meet only in the text of the two files.
 import random { Rng }
 import time
+import ./board { Board }
+import ./plan
 import ./service { Verdict }
 
 pub type PartName = a | b | c | d
@@ -76,6 +78,43 @@ pub fn Rule.text(self) -> Text {
   }
 }
 
+// Reads a need or a cause off the screen, as a person would. It fails on `and` mixed with `or`.
+pub fn read_rule(text: Str) -> Rule {
+  spaced = text.replace("(", " ( ").replace(")", " ) ").replace(",", " , ")
+  var words = spaced.words().list().map(word => "{word}").reversed()
+  rule = read_terms(edit words)
+  expect words.is_empty()
+  rule
+}
+
+// The next word is the last in `words`.
+fn read_terms(edit words: List<Text>) -> Rule {
+  var terms: List<Rule> = [read_term(edit words)]
+  joint: Text = words.last() else ""
+  if joint is not "and" | "or" { return terms[0] }
+  while words.last() == joint {
+    _ = words.pop()
+    terms.push(read_term(edit words))
+  }
+
+  :at_least(if joint == "or" { 1 } else { terms.size }, terms)
+}
+
+fn read_term(edit words: List<Text>) -> Rule {
+  word = words.pop() else panic("it ends too soon")
+  if PartName.from_name(word) is some(name) { return :part(name) }
+  count = if word == "(" { 1 } else { word.to_int() else panic("didn't expect {word}") }
+  if word != "(" { expect words.pop() == "of" and words.pop() == "(" }
+  var choices: List<Rule> = [read_terms(edit words)]
+  while word != "(" and words.last() == "," {
+    _ = words.pop()
+    choices.push(read_terms(edit words))
+  }
+
+  expect words.pop() == ")"
+  :at_least(count, choices)
+}
+
 fn stamp(second: Int) -> Text { time.format(Moment.from_seconds(second)) }
 
 pub fn Sample.line(self) -> Text {
@@ -140,6 +179,21 @@ pub fn Team.verdict(self, index: Size, second: Int) -> Verdict {
   }
 
   if outcomes is [only] { only } else { :unknown }
+}
+
+// Has enough checks, close enough together, to make outages with several stages.
+pub fn checked_team(seed: Int) -> Team {
+  var rng = random.new(seed), team = any_team(edit rng)
+  team.samples = List.filled_by(rng.between(5, 40), _ => any_sample(edit rng))
+  team
+}
+
+// The real board, on this team's files, at `last_second`.
+pub fn Team.board(self) -> Board {
+  var board = Board.new(plan.parse(@services_file()), Moment.from_seconds(last_second))
+  for sample in @samples { board.feed(sample.line()) }
+  board.update(board.now)
+  board
 }
 
 // How many seconds are up, down, planned and unknown. Those before `first_second` have no checks.

@@ -55,3 +55,9 @@ test "on a narrow screen, the explanation goes below the list" {
   var shown = Screen.new((44, 24))
   expect shown.after("\r").contains("Enough to cause it: db")
 }
+
+test "unknown time doesn't name a part that's known to be down" {
+  var shown = Screen.new()
+  shown.add_check("2027-01-03T11:00:00Z web1 up\n2027-01-03T11:00:00Z web1 down")
+  expect shown.after("u").contains("No usable check: web1 ")  // web2 has been down since Saturday.
+}

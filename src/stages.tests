@@ -1,0 +1,53 @@
+import ./model { PartName, Team }
+
+fn listed(parts: [PartName]) -> Text { parts.map(part => part.name).join(", ") }
+
+// Takes the words at face value, and tries them on every combination of the failures.
+fn expect_true_words(explanation: Str, team: Team, index: Size, second: Int) {
+  rule = team.rules[index]
+  (up, down) = (team.known(true, second), team.known(false, second))
+  verdict = team.verdict(index, second)
+  if verdict is :unknown {
+    unchecked = rule.parts().filter(part => not up.has(part) and not down.has(part))
+    expect not unchecked.is_empty() and explanation == "No usable check: {listed(unchecked)}"
+    return
+  }
+
+  planned = team.in_maintenance(index, second)
+  excused = rule.parts().filter(part => down.has(part) and planned.has(part))
+  (first_line, rest) = explanation.cut('\n')
+  if excused.is_empty() {
+    expect rest is none
+  } else {
+    expect rest == "Down for maintenance: {listed(excused)}"
+  }
+
+  words = first_line.strip_prefix("Enough to cause it: ") else panic("it says {first_line}")
+  blamed = model.read_rule(words)
+  suspects = down.filter(part => verdict is :planned or not planned.has(part))
+  expect blamed.parts().all(part => suspects.has(part)) and blamed.holds(suspects)
+  for lost in model.subsets(suspects) {
+    expect blamed.holds(lost) == not rule.holds(PartName.all.filter(part => not lost.has(part)))
+  }
+}
+
+test "each stage's words are true of every second in it, for any team" (seed: Int) {
+  team = model.checked_team(seed)
+  board = team.board()
+  for index, shown in board.accounts {
+    for span in shown.timeline.spans.filter(each_span => each_span.verdict != :up) {
+      stages = stages_of(shown.service, board.log.histories, span)
+      expect stages.flat_map(stage => seconds_of(stage.period)) == seconds_of(span.period)
+      for at, stage in stages {
+        expect at == 0 or stages[at - 1].explanation != stage.explanation
+        for second in seconds_of(stage.period) {
+          expect_true_words(stage.explanation, team, index, second)
+        }
+      }
+    }
+  }
+}
+
+fn seconds_of(period: Period) -> List<Int> {
+  List.filled_by(period.seconds(), i => period.start + i)
+}
