@@ -1,13 +1,17 @@
+import ./model { Team }
 import ./screen { Screen, down, has_row, left }
+
+fn explanation_rows(text: Str) -> List<Text> {
+  text.lines().filter_map(
+    row => row.cut_text("││").1.map(rest => "{rest.trim_suffix(" ").trim_suffix("│").trim()}")
+  )
+}
 
 test "an outage is explained stage by stage" {
   var shown = Screen.new((100, 24))
   text = shown.after("\r")
   expect text.contains("Outages (2)") and has_row(text, ["▶ █ Sat 02 10:00:00", "20m 00s"])
-  right_panel = text.lines().filter_map(
-    row => row.cut_text("││").1.map(rest => rest.trim_suffix(" ").trim_suffix("│").trim())
-  )
-  expect right_panel[..6] == [
+  expect explanation_rows(text)[..6] == [
     "Sat 02 10:00:00 for 5m 00s",
     "Enough to cause it: db",
     "Sat 02 10:05:00 for 5m 00s",
@@ -60,4 +64,39 @@ test "unknown time doesn't name a part that's known to be down" {
   var shown = Screen.new()
   shown.add_check("2027-01-03T11:00:00Z web1 up\n2027-01-03T11:00:00Z web1 down")
   expect shown.after("u").contains("No usable check: web1 ")  // web2 has been down since Saturday.
+}
+
+// February's runs of one verdict, found a second at a time.
+fn model_spans(team: Team, index: Size) -> List<Span> {
+  seconds = List.filled_by(model.last_second - model.february, i => model.february + i)
+  seconds.chunks_by(second => team.verdict(index, second)).map(run => Span {
+    period: Period { start: run[0], end: run[0] + run.size },
+    verdict: team.verdict(index, run[0]),
+  })
+}
+
+test "each of the model's outages is listed once, and selecting it shows its stages" (seed: Int) {
+  team = model.checked_team(seed)
+  board = team.board()
+  var shown = Screen.of(board, (200, 70))
+  _ = shown.after(down)
+  for (key, is_unknown) in [("\r", false), ("u", true)] {
+    spans = model_spans(team, 1)
+      .filter(span => span.verdict != :up and (span.verdict == :unknown) == is_unknown)
+    var text = shown.after(key)
+    expect text.contains(if spans.is_empty() { "None in this month." } else { "({spans.size})" })
+    for span in spans.reversed() {
+      row = "▶ {strips.cell(span.verdict).text} {day_and_clock(span.period.start)}"
+      expect text.contains("{row} {"{span.period.seconds()}s".pad_start(15)}")
+      expect text.contains("{span.verdict.name} until")
+      var expected = List<Text>()
+      for stage in stages_of(board.accounts[1].service, board.log.histories, span) {
+        expected.push("{day_and_clock(stage.period.start)} for {stage.period.seconds()}s")
+        expected.extend(stage.explanation.lines().map(line => "{line}"))
+      }
+
+      expect explanation_rows(text)[..expected.size] == expected
+      text = shown.after(down)
+    }
+  }
 }

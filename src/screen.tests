@@ -43,6 +43,10 @@ pub fn Screen.new(size: (Int, Int) = (80, 24)) -> Screen {
   screen
 }
 
+pub fn Screen.of(take shown: Board, size: (Int, Int)) -> Screen {
+  Screen { state: App { board: shown }, session: ui.Session.new(size, view.theme) }
+}
+
 pub fn Screen.add_check(edit self, line: Str) {
   @state.board.feed("{line}\n")
   @wait(0s)

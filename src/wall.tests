@@ -1,3 +1,6 @@
+import ./board
+import ./model
+import ./plan
 import ./screen { Screen, down, has_row }
 
 test "each service has its state, its allowance, its days and its totals" {
@@ -22,4 +25,51 @@ test "a short screen scrolls to the selected service" {
   var shown = Screen.new((80, 10))
   expect not shown.text().contains("mail")
   expect shown.after(down + down).contains("▶ mail")
+}
+
+test "each card has the model's figures, for any team" (seed: Int) {
+  team = model.checked_team(seed)
+  var shown = Screen.of(team.board(), (80, 24))
+  rows = shown.text().lines().map(row => "{row.trim()}")
+  for index in 0..team.rules.size {
+    [_, charged, planned, unknown] =
+      team.totals(index, model.february, model.last_second) else panic("there are four")
+    standing = if charged > 4 {
+      "broken"
+    } else if charged + unknown > 4 {
+      "in doubt"
+    } else {
+      "kept"
+    }
+
+    left = if charged > 4 { "{charged - 4}s over its 4s" } else { "{4 - charged}s left of 4s" }
+    today = if charged > 0 {
+      "█"
+    } else if unknown > 0 {
+      "?"
+    } else if planned > 0 {
+      "▒"
+    } else {
+      "▄"
+    }
+
+    now = team.verdict(index, model.last_second)
+
+    top = rows.find_where(row => row.contains("s{index}  ●")) else panic("it has no card")
+    expect rows[top].contains("● {now.name} now  99.9998% {standing} ")
+    expect rows[top].ends_with(" {left}")
+    expect rows[top + 1].starts_with("{today}{" ·".repeat(27)}")
+    expect rows[top + 2] == "down {charged}s · planned {planned}s · unknown {unknown}s"
+  }
+}
+
+test "a promise of 100% is kept until the first second that's down" {
+  var shown = Screen.of(
+    board.Board.new(plan.parse("service s promises 100% needs db"), Moment.epoch()),
+    (80, 24),
+  )
+  shown.add_check("1970-01-01T00:00:00Z db down")
+  expect has_row(shown.text(), ["100% kept", " 0s left of 0s"])
+  shown.wait(1s)
+  expect has_row(shown.text(), ["100% broken", " 1s over its 0s"])
 }
