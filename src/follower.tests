@@ -64,3 +64,76 @@ test "a file that goes missing is a failure, and its checks are kept" {
   expect watcher.seconds_down() fails io.Error { reason: :missing, .. }
   expect watcher.shown.log.check_count == 1
 }
+
+type Second = Int where 0 <= it < 60
+type Cut = Int where 0 <= it <= 30
+type Line = check(Second, Bool) | nonsense
+type Change = add(Line, pause_at: Cut) | replace(List<Line>) | cut_short(Cut) | remove
+type Changes = List<Change> where it.size <= 12
+
+fn Line.text(self) -> Text {
+  match self {
+    :check(second, is_up) =>
+      "{Moment.from_seconds(second)} db {if is_up { "up" } else { "down" }}\n"
+    :nonsense => "nonsense\n"
+  }
+}
+
+// The board has to be the one that a restart would give.
+fn Watcher.expect_as_new(edit self) {
+  var fresh = Watcher {
+    follower: Follower.new("checks.log"),
+    shown: Board.new([@shown.accounts[0].service], @shown.now),
+  }
+
+  expect @seconds_down() == fresh.seconds_down()
+  expect @shown.accounts[0].timeline.spans == fresh.shown.accounts[0].timeline.spans
+  (log, fresh_log) = (@shown.log, fresh.shown.log)
+  expect log.check_count == fresh_log.check_count and log.last_skipped == fresh_log.last_skipped
+}
+
+test "the figures are those of what the file holds, however it came to hold it" (changes: Changes) {
+  var watcher = watch(failure)
+  for change in changes {
+    file = io.open_to_write("checks.log")
+    match change {
+      :add(line, pause_at) => {
+        text = line.text()
+        file.add(text[..min(pause_at, text.size)])
+        watcher.expect_as_new()
+        file.add(text[min(pause_at, text.size)..])
+      }
+      :replace(lines) => io.save("checks.log", lines.map(line => line.text()).join(""))
+      :cut_short(count) => file.resize(max(file.size() - count, 0))
+      :remove => {
+        io.remove("checks.log")
+        expect watcher.seconds_down() fails io.Error { reason: :missing, .. }
+        continue
+      }
+    }
+
+    watcher.expect_as_new()
+  }
+}
+
+test "a read that fails partway loses no check, and repeats none" {
+  var watcher = watch(failure)
+  expect watcher.seconds_down() == 90
+  is_replaced = each(false, true)
+  more = recovery.repeat(5000)  // This takes several reads.
+  if is_replaced { io.save("checks.log", more) } else { io.open_to_write("checks.log").add(more) }
+  simulate(() => {
+    watcher.follower.catch_up(edit watcher.shown) catch _ {}
+  })
+
+  expect watcher.seconds_down() == if is_replaced { 0 } else { 20 }
+  expect watcher.shown.log.check_count == if is_replaced { 5000 } else { 5001 }
+  expect watcher.shown.log.skipped_count == 0
+}
+
+test "a file that's replaced is read again, even if only its start is different" {
+  var watcher = watch(failure + recovery.repeat(500))
+  expect watcher.seconds_down() == 20
+  io.save("checks.log", "1970-01-01T00:00:25Z db down\n" + recovery.repeat(501))
+  expect watcher.seconds_down() == 5
+}
