@@ -22,3 +22,19 @@ test "a second without a check shows on the day's strip, and on the wall" {
   expect screen.has_row(shown.text(), ["  ▒ █ ? · ·"])
   expect shown.after("d").contains("Sun 03 {"▄".repeat(12)}?{"▄".repeat(11)}·")
 }
+
+test "the days are the selected service's, and unknown time isn't called down" {
+  var shown = Screen.new()
+  shown.add_check("2027-01-03T06:00:00Z smtp down\n2027-01-03T06:00:01Z smtp up")
+  text = shown.after("{screen.down}{screen.down}d")
+  expect text.contains("mail  ● up now") and text.contains("needs smtp")
+  expect text.contains("Sun 03 {"?".repeat(12)}█{"▄".repeat(11)}{"·".repeat(24)} 1s down")
+  expect text.lines().any(row => row.trim() == "Sat 02 {"?".repeat(48)}")
+}
+
+test "a month that's over shows its own days, and no others" {
+  var shown = Screen.new((80, 50))
+  rows = shown.after("d{screen.left}").lines().filter(row => row.contains("?".repeat(48)))
+  expect rows.size == 31 and rows[0].contains("Thu 31") and rows[30].contains("Tue 01")
+  expect not shown.text().contains("·".repeat(48))
+}

@@ -27,6 +27,7 @@ test "a planned outage names the maintenance" {
   text = shown.after("\r{down}")
   expect text.contains("planned until Fri 01 02:30:00")
     and text.contains("Down for maintenance: db")
+  expect text.contains("db   ▒▒▒")
 }
 
 test "a new outage doesn't move the selection" {
@@ -99,4 +100,11 @@ test "each of the model's outages is listed once, and selecting it shows its sta
       text = shown.after(down)
     }
   }
+}
+
+test "an outage that overruns its window is listed as two, and either can be selected" {
+  var shown = Screen.new()
+  shown.add_check("2027-01-01T02:50:00Z db down\n2027-01-01T03:10:00Z db up")
+  expect has_row(shown.after("\r{down}"), ["▶ █ Fri 01 03:00:00", "10m 00s"])
+  expect has_row(shown.after(down), ["▶ ▒ Fri 01 02:50:00", "10m 00s"])
 }

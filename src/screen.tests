@@ -1,6 +1,7 @@
 // A sample board on a screen with no terminal, for the tests of each page.
 import time
 import extra/term_ui as ui
+import extra/tui
 import ./app { App }
 import ./board { Board }
 import ./plan
@@ -54,9 +55,17 @@ pub fn Screen.add_check(edit self, line: Str) {
 
 pub fn Screen.wait(edit self, length: Duration) { @state.board.update(@state.board.now + length) }
 
+fn Screen.frame(edit self) -> tui.Frame {
+  @session.render((edit provider) => with ui.View = edit provider { view.show(edit @state) })
+}
+
 pub fn Screen.after(edit self, keys: Str) -> Text {
   @session.send_keys(keys)
-  @session.render((edit provider) => with ui.View = edit provider { view.show(edit @state) }).text()
+  @frame().text()
+}
+
+pub fn Screen.has_in_color(edit self, phrase: Str, color: tui.Color) -> Bool {
+  @frame().runs().any(row => row.any(run => run.text.contains(phrase) and run.style.color == color))
 }
 
 pub fn Screen.text(edit self) -> Text { @after("") }

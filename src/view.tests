@@ -1,3 +1,4 @@
+import ./plan
 import ./screen { Screen, left, right }
 
 test "the arrows turn the month" {
@@ -28,4 +29,11 @@ test "no keys change the figures or break the screen, whatever its size" (
 
   _ = shown.after("\x1b")
   expect shown.after((right + screen.up).repeat(choices.size)) == before
+}
+
+test "a line that's waiting for its newline is reported" {
+  var waiting = Board.new(plan.parse("service s promises 99% needs db"), Moment.epoch())
+  waiting.feed("1970-01-01T00:00:00Z db down")
+  var shown = Screen.of(waiting, (80, 24))
+  expect shown.text().contains("0 checks, 1 unfinished line")
 }

@@ -73,3 +73,22 @@ test "a promise of 100% is kept until the first second that's down" {
   shown.wait(1s)
   expect has_row(shown.text(), ["100% broken", " 1s over its 0s"])
 }
+
+test "only good news is green" {
+  var shown = Screen.new()
+  expect shown.has_in_color("● up", :green) and shown.has_in_color("kept", :green)
+  expect shown.has_in_color("● unknown", :yellow) and shown.has_in_color("in doubt", :yellow)
+  expect shown.has_in_color("broken", :red) and shown.has_in_color("5m 33s over", :red)
+}
+
+test "the gauge is as empty once the allowance is overspent as when it ran out" {
+  var shown = Screen.new()
+  gauge_row = shown.text().lines().find_where(row => row.contains("▶ shop")) else panic("no card")
+  partly_spent = "{shown.text().lines()[gauge_row + 1]}"
+  shown.add_check("2027-01-03T12:00:00Z db down")
+  shown.wait(24m + 38s)
+  spent = "{shown.text().lines()[gauge_row + 1]}"
+  expect spent.cut_text("· ").1 != partly_spent.cut_text("· ").1
+  shown.wait(1h)
+  expect shown.text().lines()[gauge_row + 1] == spent
+}
