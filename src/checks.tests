@@ -32,6 +32,7 @@ test "a line that can't be used is reported, and the rest are still read" {
     ("1970-01-01T00:00:20 db up", Problem.bad_time),
     ("1970-01-01T00:00:20Z db fine", Problem.bad_result),
     ("1970-01-01T00:00:20Z bd up", Problem.unknown_part),
+    ("1970-01-01T00:00:20Z DB up", Problem.unknown_part),
   )
   var log = empty_log()
   log.feed("{two_checks}{line}\n{two_checks}")

@@ -137,3 +137,13 @@ test "a file that's replaced is read again, even if only its start is different"
   io.save("checks.log", "1970-01-01T00:00:25Z db down\n" + recovery.repeat(501))
   expect watcher.seconds_down() == 5
 }
+
+test "a correction within the last 4 KB is seen, though lines were added too" {
+  // The correction is 4,079 bytes from the end.
+  var watcher = watch(recovery + failure + recovery.repeat(150))
+  expect watcher.seconds_down() == 20
+  file = io.open_to_write("checks.log")
+  file.write_at(recovery.size, "1970-01-01T00:00:25Z")
+  file.add(recovery)
+  expect watcher.seconds_down() == 5
+}

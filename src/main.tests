@@ -71,3 +71,14 @@ test "it says so if there's no terminal" {
   Terminal.attached = false
   expect main() == 1 and Log.lines.any(line => line.contains("can't use the terminal"))
 }
+
+test "the warning goes once the checks can be read again" {
+  services = plan.parse(io.read_text("services.txt"))
+  var state = App { board: Board.new(services, Clock.now()) }, checks = Follower.new("checks.log")
+  io.remove("checks.log")
+  refresh(edit state, edit checks)
+  expect state.read_problem is not none
+  io.save("checks.log", "")
+  refresh(edit state, edit checks)
+  expect state.read_problem is none
+}

@@ -65,6 +65,9 @@ test "other mistakes are refused, with their line" {
     == "line 2: there's no part named shop"
   expect refusal("{shop}maintenance of part db from 2027-01-03T02:00:00Z to 2027-01-03T02:00:00Z")
     == "line 2: maintenance has to end after it starts"
+  expect refusal("{shop}maintenance of db {first_minute}") == "line 2: expected `part` or `service`"
+  expect refusal("{shop}maintenance of part db from 2027-01-03T02:00:00 to 2027-01-03T03:00:00Z")
+    == "line 2: expected a time such as 2027-01-03T02:00:00Z"
 }
 
 test "no text makes the parser panic" (text: Text) { expect not need_refusal(text).is_empty() }
