@@ -1,8 +1,9 @@
 // One service's figures for one month.
-import ./phases { Histories, agree_before, phases_of, same_checks_same_states }
+import ./phases { Histories, agree_before, phases_of }
 import ./service { Period, Service, Verdict, judge }
 import ./timeline {
-  Timeline, count_seconds, only_one_is_true, stays_true, totals_add_up, verdict_at,
+  Timeline, count_seconds, only_one_is_true, same_checks_same_verdict, stays_true, totals_add_up,
+  verdict_at,
 }
 
 pub const day_seconds = 86_400
@@ -130,16 +131,21 @@ pub proof fn same_checks_same_figures(
   b_checks: Histories,
   now: Int,
 ) {
-  require a.service == b.service, a.month == b.month, agree_before(a_checks, b_checks, none)
+  require identical(a.service, b.service),
+    a.month == b.month,
+    agree_before(a_checks, b_checks, none)
   require a.is_true_of(a_checks, now), b.is_true_of(b_checks, now)
   claim a.timeline.spans == b.timeline.spans and a.totals == b.totals and a.current == b.current
 
   prove every second: Int {
     verdict_at(a.service, a_checks, second) == verdict_at(a.service, b_checks, second)
   } by {
-    same_checks_same_states(a.service, a_checks, b_checks, none, second)
+    same_checks_same_verdict(a.service, a_checks, b_checks, none, second)
   }
 
+  same_checks_same_verdict(a.service, a_checks, b_checks, none, now)
+
+  // So both timelines are true of the same checks, and only one can be.
   stays_true(a.timeline, a.service, a_checks, b_checks, none)
   only_one_is_true(a.timeline, b.timeline, a.service, b_checks)
 }

@@ -26,6 +26,7 @@ pub fn explain(needed: Need, parts: [PartState], verdict: Verdict) -> Need? {
     part => (if verdict is :down { part.unplanned_health() } else { part.health }) == :down
   )
 
+  // For planned time, losing all the failed parts leaves the best case, which was still down.
   prove if verdict != :down {
     without(failed) == parts.map(part => part.health).map(health => health != :down)
   }

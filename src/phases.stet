@@ -153,12 +153,6 @@ pub proof fn same_checks_same_states(
   prove every part in service.parts {
     state_at(part, a, service.trust, second) == state_at(part, b, service.trust, second)
   } by {
-    prove every at: Int, has_passed: Bool {
-      if at <= second {
-        has_check(a, part.name, at, has_passed) == has_check(b, part.name, at, has_passed)
-      }
-    }
-
     same_checks_same_health(
       a.get(part.name) else History.new(),
       b.get(part.name) else History.new(),

@@ -25,7 +25,6 @@ pub fn stages_of(described: Service, histories: Histories, span: Span) -> List<S
       span.period.start,
       if index == 0 { span.period.start } else { found[index - 1].period.end },
     )
-    invariant every stage in stages { stage.is_true_of(described, histories, span.verdict) }
 
     explanation = explanation_of(described, phase.parts, span.verdict)
     if edit stages.last() is some(last) and last.explanation == explanation {

@@ -83,6 +83,19 @@ pub fn Timeline.rewind(edit self, second: Int) {
   if kept > 0 { @spans[kept - 1].period.end = second }
 }
 
+pub proof fn same_checks_same_verdict(
+  service: Service,
+  a: Histories,
+  b: Histories,
+  limit: Int?,
+  second: Int,
+) {
+  require agree_before(a, b, limit), if limit is some(end) { second < end }
+  claim verdict_at(service, a, second) == verdict_at(service, b, second)
+
+  same_checks_same_states(service, a, b, limit, second)
+}
+
 // The verdicts from before the earliest new check are still true.
 pub proof fn stays_true(
   line: Timeline,
@@ -98,7 +111,7 @@ pub proof fn stays_true(
   prove every second in line.start..line.end {
     verdict_at(service, before, second) == verdict_at(service, after, second)
   } by {
-    same_checks_same_states(service, before, after, changed_since, second)
+    same_checks_same_verdict(service, before, after, changed_since, second)
   }
 }
 
@@ -125,18 +138,17 @@ proof fn first_spans_match(
   if count > 0 {
     i = count - 1
     first_spans_match(a, b, service, histories, i)
+
+    // The next two begin at the same second, so they have the same verdict.
     prove a.spans[i].period.start == b.spans[i].period.start
     prove verdict_at(service, histories, a.spans[i].period.start) == a.spans[i].verdict
-    prove a.spans[i].verdict == b.spans[i].verdict
-    prove if count < a.spans.size {
-      verdict_at(service, histories, a.spans[count].period.start) == a.spans[count].verdict
-    }
 
-    prove if count < b.spans.size {
-      verdict_at(service, histories, b.spans[count].period.start) == b.spans[count].verdict
+    // If one ended sooner, the second after it would have two verdicts.
+    prove every line in [a, b] {
+      if count < line.spans.size {
+        verdict_at(service, histories, line.spans[count].period.start) != line.spans[i].verdict
+      }
     }
-
-    prove a.spans[i].period.end == b.spans[i].period.end
   }
 }
 
