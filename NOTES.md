@@ -20,6 +20,8 @@
 - If a service is broken by maintenance, and unchecked parts would decide whether it would have been broken anyway, that time is unknown.
 - An outage that overruns its window is listed as two, one planned and one charged. One that crosses the end of a month is shared between the months.
 - A service's maintenance doesn't excuse other services that use the same parts.
+- Unknown time is explained by every part of the service that had no usable check, even one that couldn't have changed the verdict.
+- A cause can list a part twice, as in `2 of (power, power, spare)`, if it broke two of the choices. It counts once for each.
 - A cell of a strip shows the worst second in it: down, then unknown, then planned, then up.
 - A line of checks counts once its newline is written. One that can't be read, or that names a part which no service needs, is skipped, and the foot of the screen says so.
 - If the checks file is replaced, cut short or rewritten, the board forgets its checks and reads it again, so rotating the file loses that history. An edit in place is missed only if it leaves the last 4 KB where they were and lines are added in the same half second.

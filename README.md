@@ -47,11 +47,22 @@ A promise is **kept** until its allowance is overspent, and then it's **broken**
 
 ## What's proved, and what's only tested
 
-These are proved of the calculation, for any needs, checks and maintenance:
-- No second is counted twice or left out. When a period is judged from a set of checks, each total is the number of seconds with that verdict, and the four add up to the period.
-- A verdict of up, down or planned means what the list above says, whatever the unchecked parts were really doing. Nothing is unknown while every part has a check to go by.
-- A part's health depends only on which checks it has, and not on their order.
-- Every second that's down or planned has a cause. It names only parts that had failed, and gives exactly the combinations of them that were enough. Charged time is never blamed on a part in maintenance.
-- The allowance is the most whole seconds of downtime that keep the promise.
+These are proved for any needs, checks and maintenance. The proofs start from the services and checks as they were parsed, and stop short of the text on the screen.
+- **The figures are never stale.** After any batch of late checks, any jump of the clock and any turn of the month, each service's outages, totals and present state are what judging each second afresh would give. An update takes in every check that has been read, and none is lost unless the board is told to forget them all.
+- **No second is counted twice or left out.** Each total is the number of seconds with that verdict, and the four add up to the month so far.
+- **A verdict means what the list above says.** Up, down and planned are right whatever the unchecked parts were really doing. A second is unknown only if it would be counted one way with those parts all up, and another with them all down.
+- **The order of checks doesn't matter,** and nor does when they arrived. The same checks give the same outages and totals.
+- **The allowance and what remains of it are exact** to the second, and only down time is charged. A promise is broken just when that's more than it allows, and kept just when it would hold even if all the unknown time was down.
+- **Every second that's down or planned has a cause.** It names only parts that had failed, and gives exactly the combinations of them that were enough. Charged time is never blamed on a part in maintenance.
+- **An outage's stages cover all of it,** and each has the explanation of every second in it. Unknown time names just the parts that had no usable check, and an outage excuses just those that were down in maintenance. Putting those into words is only tested.
+- **A cell of a strip stands for the worst of its seconds,** so unknown time is never passed off as up, and a strip's cells leave no second out. The shapes and colors, and which period a page asks for, are only tested.
 
-These are only tested: reading both files, following the checks as they grow, judging the right seconds again after a late check or a clock change (against a second-by-second model), where months begin and end, the remaining allowance and the promise's standing, and all that's drawn, including the wording of causes. One script runs a month of two million checks for 20 services through the built program, which takes about a second and 70 MB.
+These are only tested:
+- **Reading both files,** from made-up teams and by examples. The whole board is compared with a second-by-second model that shares no code with it, as checks arrive in any order and the clock jumps.
+- **Following the checks file** as it grows, is cut short or replaced, or can't be read.
+- **The calendar:** where months and days begin and end, and which month is shown.
+- **The words of needs and causes,** which are read back and tried on every combination of failures, for made-up teams.
+- **All that's drawn.** The wall's cards and the list of outages are compared with the model, and the rest with examples.
+- **Speed.** One script runs a month of two million checks for 20 services through the built program, which takes about a second and 70 MB.
+
+Nothing proves that the program can't panic. Indexes and arithmetic are checked as it runs, such as that a need refers only to its own service's parts.
