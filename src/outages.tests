@@ -108,3 +108,11 @@ test "an outage that overruns its window is listed as two, and either can be sel
   expect has_row(shown.after("\r{down}"), ["▶ █ Fri 01 03:00:00", "10m 00s"])
   expect has_row(shown.after(down), ["▶ ▒ Fri 01 02:50:00", "10m 00s"])
 }
+
+test "an outage of a service with forty servers can be seen on an ordinary screen" {
+  servers = List.filled_by(40, i => "web-{i}.eu-west-1.example.com").join(", ")
+  var shown = Screen.describing("service shop promises 99.9% needs db and 38 of ({servers})")
+  shown.add_check("2027-01-02T00:00:00Z db down")
+  text = shown.after("\r")
+  expect text.contains("▶ █ Sat 02 00:00:00") and text.contains("Enough to cause it: db")
+}

@@ -37,11 +37,15 @@ const checks = """
 pub type Screen { state: App, session: ui.Session }
 
 pub fn Screen.new(size: (Int, Int) = (80, 24)) -> Screen {
-  now = time.parse("2027-01-03T12:00:00Z") else panic("that's a time")
-  state = App { board: Board.new(plan.parse(services), now) }
-  var screen = Screen { state, session: ui.Session.new(size, view.theme) }
+  var screen = Screen.describing(services, size)
   screen.add_check(checks)
   screen
+}
+
+// It has no checks yet.
+pub fn Screen.describing(services_file: Str, size: (Int, Int) = (80, 24)) -> Screen {
+  now = time.parse("2027-01-03T12:00:00Z") else panic("that's a time")
+  Screen.of(Board.new(plan.parse(services_file), now), size)
 }
 
 pub fn Screen.of(take shown: Board, size: (Int, Int)) -> Screen {
