@@ -34,7 +34,7 @@ const checks = """
   2027-01-02T10:20:00Z web1 up
   """
 
-pub type Screen { state: App, session: ui.Session }
+pub type Screen { pub state: App, session: ui.Session }
 
 pub fn Screen.new(size: (Int, Int) = (80, 24)) -> Screen {
   var screen = Screen.describing(services, size)

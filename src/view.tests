@@ -37,3 +37,25 @@ test "a line that's waiting for its newline is reported" {
   var shown = Screen.of(waiting, (80, 24))
   expect shown.text().contains("0 checks, 1 unfinished line")
 }
+
+const ordinary_sizes = [(80, 24), (80, 50), (100, 30), (200, 24)]
+
+// The names differ only at their ends.
+fn long_names(count: Size, length: Size) -> List<Text> {
+  List.filled_by(count, index => index.zero_pad(3).pad_start(length, 'w'))
+}
+
+test "each page has room for what it's about, however much a service needs" {
+  servers = long_names(each(1, 4, 12, 40, 200), each(3, 20, 40, 100)).join(" or ")
+  var shown =
+    Screen.describing("service s promises 99% needs db and ({servers})", each(ordinary_sizes))
+  shown.add_check("2027-01-02T00:00:00Z db down\nnonsense")
+  shown.state.read_problem = "it's gone"  // With both warnings, the page is at its shortest.
+
+  outages = shown.after("\r")
+  expect outages.contains("▶ █ Sat 02 00:00:00") and outages.contains("Enough to cause it: db")
+  unknown = shown.after("u")
+  expect unknown.contains("▶ ? Sat 02 00:05:00") and unknown.contains("No usable check: db")
+  days = shown.after("d")
+  expect ["Sun 03 ?", "Sat 02 █", "Fri 01 ?"].all(day => days.contains(day))
+}
