@@ -23,6 +23,7 @@
 - Unknown time is explained by every part of the service that had no usable check, even one that couldn't have changed the verdict.
 - A cause can list a part twice, as in `2 of (power, power, spare)`, if it broke two of the choices. It counts once for each.
 - A cell of a strip shows the worst second in it: down, then unknown, then planned, then up.
+- The pages are laid out for 80 by 24 or more. The line that says what a service needs gets at most a fifth of the page, and ends in `…` if it's longer.
 - A line of checks counts once its newline is written. One that can't be read, or that names a part which no service needs, is skipped, and the foot of the screen says so.
 - If the checks file is replaced, cut short or rewritten, the board forgets its checks and reads it again, so rotating the file loses that history. An edit in place is missed only if it leaves the last 4 KB where they were and lines are added in the same half second.
 - If the checks file becomes unreadable, the board warns, keeps what it has and tries again. At the start, that's an error, as is any mistake in the services file. The checks can't come from a pipe.

@@ -17,18 +17,7 @@ pub fn show(edit state: App) {
   ui.column(padding: (1, 0), () => {
     title(state.board)
     ui.separator()
-    match state.page {
-      :wall => wall.show(edit state)
-      :days => {
-        wall.heading(state)
-        days.show(state.board.accounts[state.selected_service])
-      }
-      :outages | :unknown_time => {
-        wall.heading(state)
-        outages.show(edit state)
-      }
-    }
-
+    ui.with_size((_, rows) => page(edit state, rows))
     footer(state)
   })
 
@@ -40,6 +29,20 @@ pub fn show(edit state: App) {
   if ui.is_pressed(:left, help: "back") { state.turn_month(-1) }
   if ui.is_pressed(:right, help: "next") { state.turn_month(1) }
   if ui.is_pressed(:char('q'), help: "quit") { ui.quit() }
+}
+
+fn page(edit state: App, rows: Size) {
+  match state.page {
+    :wall => wall.show(edit state)
+    :days => {
+      wall.heading(state, rows)
+      days.show(state.board.accounts[state.selected_service])
+    }
+    :outages | :unknown_time => {
+      wall.heading(state, rows)
+      outages.show(edit state)
+    }
+  }
 }
 
 fn title(shown: Board) {

@@ -26,8 +26,9 @@ pub fn show(edit state: App) {
   })
 }
 
-// The selected service's card, for the top of its own pages.
-pub fn heading(state: App) {
+// The selected service's card, for the top of its own pages. What it needs is cut short if that
+// would crowd the page.
+pub fn heading(state: App, page_rows: Size) {
   shown = state.board.accounts[state.selected_service]
   ui.with_size(height: :fixed(4), (columns, _) => {
     ruler(shown, columns)
@@ -35,6 +36,7 @@ pub fn heading(state: App) {
   })
 
   ui.column(
+    height: :at_most(max(page_rows / 5, 1)),
     padding: (indent, 0),
     () => ui.text("needs {wording.formula(shown.service.need, shown.service.parts)}"),
   )
