@@ -116,3 +116,12 @@ test "an outage of a service with forty servers can be seen on an ordinary scree
   text = shown.after("\r")
   expect text.contains("▶ █ Sat 02 00:00:00") and text.contains("Enough to cause it: db")
 }
+
+test "parts with long names can be told apart, and have their strips" {
+  (a, b) =
+    ("db.eu-west-1.compute.internal.example:5432", "db.eu-west-1.compute.internal.example:5433")
+  var shown = Screen.describing("service s promises 99% needs {a} and {b}", (80, 30))
+  shown.add_check("2027-01-02T00:00:00Z {a} up\n2027-01-02T00:00:00Z {b} down")
+  details = explanation_rows(shown.after("\r")).join("")
+  expect details.contains("5432▄▄▄▄") and details.contains("5433████")
+}

@@ -92,3 +92,10 @@ test "the gauge is as empty once the allowance is overspent as when it ran out" 
   shown.wait(1h)
   expect shown.text().lines()[gauge_row + 1] == spent
 }
+
+test "a long name doesn't hide that a service is down, or how its promise stands" {
+  var shown =
+    Screen.describing("service payments-gateway-production-eu-west-1 promises 99% needs db")
+  shown.add_check("2027-01-01T00:00:00Z db down\n2027-01-03T12:00:00Z db down")
+  expect shown.text().contains("● down now  99% in doubt")
+}
