@@ -3,6 +3,7 @@ import sockets { FakeSignals }
 import system { FakeDisk, FakeEnv, FakeLog, FakeStdin, FakeStdout }
 import tasks
 import unix { FakeTerminal }
+import ./screen
 
 fn disk_with_files() -> FakeDisk {
   var disk = FakeDisk.new()
@@ -81,4 +82,10 @@ test "the warning goes once the checks can be read again" {
   io.save("checks.log", "")
   refresh(edit state, edit checks)
   expect state.read_problem is none
+}
+
+test "the warning says why the checks can't be read, however long their path is" {
+  var shown = screen.Screen.new(), checks = Follower.new("./{"c".repeat(each(1, 50, 200))}")
+  refresh(edit shown.state, edit checks)
+  expect screen.has_row(shown.text(), ["Can't read the checks", "no such file or folder"])
 }

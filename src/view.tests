@@ -59,3 +59,32 @@ test "each page has room for what it's about, however much a service needs" {
   days = shown.after("d")
   expect ["Sun 03 ?", "Sat 02 █", "Fri 01 ?"].all(day => days.contains(day))
 }
+
+test "a card has all of its words, whatever the length of the service's name" {
+  name = long_names(1, each(3..=75))[0]
+  (promise, countdown) = each(
+    ("99.99%", "4m 27s left of 4m 27s"),
+    ("10.000001%", "27d 21h 35m 59s left of 27d 21h 35m 59s"),
+  )
+  standing = if promise == "99.99%" { "in doubt" } else { "kept" }
+
+  // There are enough services to need a scrollbar.
+  others = List.filled_by(20, index => "service s{index} promises 99% needs db").join("\n")
+  var shown = Screen.describing("service {name} promises {promise} needs db\n{others}")
+  text = shown.after(each("", "d"))
+  expect text.contains(" {name}")
+  expect screen.has_row(text, ["● unknown now  {promise} {standing}", countdown])
+}
+
+test "each part has its whole name and a strip, whatever the length of the name" {
+  names = long_names(2, each(3, 18, 19, 30, 37, 38, 75, 100))
+  var shown =
+    Screen.describing("service s promises 99% needs {names.join(" and ")}", each(ordinary_sizes))
+  shown.add_check("2027-01-02T00:00:00Z {names[0]} up\n2027-01-02T00:00:00Z {names[1]} down")
+
+  // Names may wrap, so this joins up the rows of the explanation, once it's scrolled to its end.
+  rows = shown.after("\r\t" + screen.down.repeat(20)).lines()
+  details = rows.filter_map(row => row.cut_text("││").1).join("")
+  joined = details.replace(" ", "").replace("│", "").replace("┃", "")
+  expect joined.contains(names[0] + "▄".repeat(16)) and joined.contains(names[1] + "█".repeat(16))
+}
