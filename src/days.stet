@@ -4,11 +4,11 @@ import extra/tui { Run }
 import ./account { Account, day_seconds }
 import ./service { Period }
 import ./strips { muted }
+import ./wall { scrollbar_width }
 import ./wording
 
 const label_width = "  Mon 01 ".size
 const total_width = " 1d 00h 00m 00s down".size
-const scrollbar_width = 1
 
 pub fn show(shown: Account) {
   days_begun = (shown.timeline.end - shown.month.start).ceil_div(day_seconds)

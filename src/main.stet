@@ -30,7 +30,10 @@ const refresh_interval = 500ms
 // If the file can't be read, the wall stays up, and its checks age into unknown time.
 fn refresh(edit state: App, edit checks: Follower) {
   state.read_problem = none
-  checks.catch_up(edit state.board) catch e { state.read_problem = "{e}" }
+  checks.catch_up(edit state.board) catch e {
+    state.read_problem = "{e.reason} ({e.path})"  // The path is last, since it may not fit.
+  }
+
   state.board.update(Clock.now())
 }
 

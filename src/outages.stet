@@ -114,11 +114,23 @@ fn part_strip(
 ) {
   var line = Timeline.new(period.start)
   line.advance(Service { ..described, need: :part(0), parts: [part] }, histories, period.end)
-  ui.row(gap: 1, () => {
-    ui.label(part.name, width: :fixed(name_width))
-    ui.canvas(
-      height: :fixed(1),
-      (edit frame) => frame.put_row(0, 0, strips.strip(line, period, frame.columns)),
-    )
+  ui.with_size(height: :fit, (columns, _) => {
+    if name_width <= columns / 2 {
+      ui.row(gap: 1, () => {
+        ui.label(part.name, width: :fixed(name_width))
+        strip_row(line, period)
+      })
+    } else {
+      // Long names go above their strips, where they have room to wrap.
+      ui.text(part.name)
+      strip_row(line, period)
+    }
   })
+}
+
+fn strip_row(line: Timeline, period: Period) {
+  ui.canvas(
+    height: :fixed(1),
+    (edit frame) => frame.put_row(0, 0, strips.strip(line, period, frame.columns)),
+  )
 }

@@ -8,6 +8,7 @@ import ./wording { duration }
 
 const indent = 2
 const min_gauge_width = 10
+pub const scrollbar_width = 1
 
 table standing_look(standing: Standing) -> (Str, tui.Color) {
   :kept     => ("kept", :green)
@@ -30,7 +31,7 @@ pub fn show(edit state: App) {
 // would crowd the page.
 pub fn heading(state: App, page_rows: Size) {
   shown = state.board.accounts[state.selected_service]
-  ui.with_size(height: :fixed(4), (columns, _) => {
+  ui.with_size(height: :fit, (columns, _) => {
     ruler(shown, columns)
     card(shown, columns)
   })
@@ -53,19 +54,23 @@ fn ruler(shown: Account, columns: Size) {
 
 fn card(shown: Account, columns: Size, is_selected: Bool = false) {
   (standing, color) = standing_look(shown.standing())
+  var headline: List<Run> = [
+    Run { text: if is_selected { "▶ " } else { "  " } },
+    Run { text: shown.service.name, style: Style { bold: true } },
+  ]
+  status: List<Run> = [
+    Run { text: "  ● {shown.current.name} now", style: strips.style_of(shown.current) },
+    Run { text: "  {shown.service.promise.text().without_trailing_zeros()}% " },
+    Run { text: standing, style: Style { color } },
+  ]
+  left = countdown(shown)
+
+  // A long name gets a row of its own, so that it can't hide the status.
+  width = (headline + status).sum(run => run.text.char_count()) + 1 + left.size
+  if width > columns - scrollbar_width { ui.styled_text(replace(edit headline, []), wraps: false) }
   ui.row(gap: 1, () => {
-    ui.styled_text(
-      [
-        Run { text: if is_selected { "▶ " } else { "  " } },
-        Run { text: shown.service.name, style: Style { bold: true } },
-        Run { text: "  ● {shown.current.name} now", style: strips.style_of(shown.current) },
-        Run { text: "  {shown.service.promise.text().without_trailing_zeros()}% " },
-        Run { text: standing, style: Style { color } },
-      ],
-      wraps: false,
-      width: :fill,
-    )
-    ui.label(countdown(shown), style: Style { color, bold: true })
+    ui.styled_text(headline + status, wraps: false, width: :fill)
+    ui.label(left, style: Style { color, bold: true })
   })
 
   ui.row(() => {
