@@ -1,15 +1,8 @@
 #!/usr/bin/env python3
 """Shows the built program a month of checks, newest first, in which parts fail every minute."""
-import fcntl
-import os
-import pty
-import re
-import select
-import struct
-import subprocess
-import termios
-import time
 from datetime import datetime, timedelta, timezone
+
+from screen import Screen
 
 PARTS = ["db", "web1", "web2", "web3", "dead", "cache", "queue", "smtp"]
 
@@ -32,35 +25,14 @@ with open("checks.log", "w") as checks:
             result = "down" if second % 60 in failures.get(part, ()) else "up"
             checks.write(f"{stamp} {part} {result}\n")
 
-ours, theirs = pty.openpty()
-fcntl.ioctl(theirs, termios.TIOCSWINSZ, struct.pack("HHHH", 30, 120, 0, 0))
-command = [os.environ["PROGRAM"], "services.txt", "checks.log"]
-program = subprocess.Popen(
-    command, stdin=theirs, stdout=theirs, env={"TERM": "xterm"}, start_new_session=True
-)
-os.close(theirs)
-
-
-def press(keys, *expected):
-    began, output = time.monotonic(), b""
-    os.write(ours, keys.encode())
-    while not all(text.encode() in re.sub(rb"\x1b\[[0-9;]*m", b"", output) for text in expected):
-        assert time.monotonic() - began < 60, f"it didn't show {expected}: {output[-3000:]}"
-        if select.select([ours], [], [], 1)[0]:
-            output += os.read(ours, 65536)
-    print(f"{time.monotonic() - began:.2f} s until {expected[0]!r}")
-
-
-try:
-    press("", f"{days * 8640 * len(PARTS):,} checks")
+with Screen() as screen:
+    screen.press("", f"{days * 8640 * len(PARTS):,} checks")
     half = f"{days // 2}d {days % 2 * 12:02}h 00m 00s"
-    press("\x1b[D", f" 0s left of {half}", f"down {half} · planned 0s · unknown 0s")
-    press("\r", f"Outages ({days * 1440})", "db or (web1 and web2)")
-    press("d", "12h 00m 00s down")
-    press("\x1b", "doomed")
-    press("\x1b[B\r", "Outages (1)", "dead or db")
-    press("d", "1d 00h 00m 00s down")
-    press("q", "\x1b[?1049l")
-    assert program.wait(10) == 0
-finally:
-    program.kill()
+    screen.press("\x1b[D", f" 0s left of {half}", f"down {half} · planned 0s · unknown 0s")
+    screen.press("\r", f"Outages ({days * 1440})", "db or (web1 and web2)")
+    screen.press("d", "12h 00m 00s down")
+    screen.press("\x1b", "doomed")
+    screen.press("\x1b[B\r", "Outages (1)", "dead or db")
+    screen.press("d", "1d 00h 00m 00s down")
+    screen.press("q", "\x1b[?1049l")
+    assert screen.program.wait(10) == 0
