@@ -10,6 +10,10 @@ import termios
 import time
 
 
+def plain(output):
+    return re.sub(rb"\x1b\[[0-9;]*m", b"", output).decode(errors="replace")
+
+
 class Screen:
     def __enter__(self):
         self.terminal, theirs = pty.openpty()
@@ -25,15 +29,15 @@ class Screen:
         self.program.kill()
 
     def press(self, keys, *expected):
-        """Waits until all that's expected is drawn, and returns the seconds of CPU time used."""
-        began, used, output = time.monotonic(), self.cpu_time(), b""
+        """Waits until all that's expected is drawn, and returns what was."""
+        began, output = time.monotonic(), b""
         os.write(self.terminal, keys.encode())
-        while not all(text.encode() in re.sub(rb"\x1b\[[0-9;]*m", b"", output) for text in expected):
+        while not all(text in plain(output) for text in expected):
             assert time.monotonic() - began < 60, f"it didn't show {expected}: {output[-3000:]}"
             if select.select([self.terminal], [], [], 1)[0]:
                 output += os.read(self.terminal, 65536)
         print(f"{time.monotonic() - began:.2f} s until {expected[0]!r}")
-        return self.cpu_time() - used
+        return plain(output)
 
     def cpu_time(self):
         with open(f"/proc/{self.program.pid}/stat") as stat:
