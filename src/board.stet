@@ -3,7 +3,9 @@ import time { YearMonth }
 import ./account { Account, day_seconds }
 import ./checks { CheckLog }
 import ./phases { Histories, has_check }
+import ./postmortem { Postmortem }
 import ./service { Period, Service }
+import ./timeline { Span }
 
 pub type Board {
   services: List<Service>,
@@ -11,9 +13,11 @@ pub type Board {
   pub readonly now: Moment,
   pub readonly month: YearMonth,
   pub readonly accounts: List<Account>,
+  pub readonly examined: Postmortem? = none,
 }
   // Each service has its account for the month, and no figure in it is ever stale.
   claim are_true_of(@accounts, @services, period_of(@month), @log.histories, @now.seconds())
+  claim if @examined is some(kept) { kept.is_true_of(@log.histories) }
   claim every method { @services == old @services }
 
   // No check that has been read is lost.
@@ -50,6 +54,7 @@ pub fn Board.forget_checks(edit self) {
   claim every name: Text, at: Int, has_passed: Bool { not @log.has(name, at, has_passed) }
 
   @log = CheckLog.new(@services)
+  @examined = none
   @accounts = open_accounts(@services, @month, @log.histories, @now)
 }
 
@@ -66,9 +71,24 @@ pub fn Board.update(edit self, now: Moment) {
 
   @now = now
   changed_since = @log.settle()
+  if changed_since is some(second) and edit @examined is some(kept) { kept.rewind(second) }
   for edit each_account in @accounts {
     each_account.update(@log.histories, changed_since, now.seconds())
   }
+}
+
+// Makes `examined` the postmortem of a span in this service's timeline, other than one that's up.
+pub fn Board.examine(edit self, index: Size, span: Span) {
+  require span.period.start < span.period.end
+  claim @examined is some(made) and made.service == @services[index] and made.stages.span == span
+
+  described = @services[index]
+  if not (@examined is some(last) and last.is_about(described, span)) {
+    @examined = Postmortem.new(described, span.period.start, span.verdict)
+  }
+
+  edit kept = @examined else panic("it has just been made")
+  kept.cover(@log.histories, span.period.end)
 }
 
 pub fn Board.is_present_month(self) -> Bool { @month == month_of(@now) }
@@ -82,6 +102,7 @@ pub fn Board.turn_month(edit self, months: Int) {
 
 fn Board.open_month(edit self, month: YearMonth, now: Moment) {
   _ = @log.settle()
+  @examined = none
   (@month, @now) = (month, now)
   @accounts = open_accounts(@services, month, @log.histories, now)
 }

@@ -112,3 +112,37 @@ test "a month has all of its days, and begins where the one before it ended" {
     }
   }
 }
+
+test "an explanation that was kept is the one that a restart would give" (seed: Int) {
+  var rng = random.new(seed), team = model.checked_team(seed), board = team.board()
+  var index = 0, second = model.any_second(edit rng)
+  for _ in 0..20 {
+    match rng.below(12) {
+      0 => {
+        board.forget_checks()
+        team.samples.clear()
+      }
+      1 => index = 1 - index
+      2 => second = model.any_second(edit rng)
+      3 => board.turn_month(if board.is_present_month() { -1 } else { 1 })
+      4..=6 => board.update(Moment.from_seconds(model.any_second(edit rng)))
+      else => {
+        sample = model.any_sample(edit rng)
+        team.samples.push(sample)
+        board.feed(sample.line())
+
+        // A month that's turned to itself takes in the new check too.
+        if rng.chance(0.8) { board.update(board.now) } else { board.turn_month(0) }
+      }
+    }
+
+    spans = board.accounts[index].timeline.spans
+    span =
+      copy (spans.last_where(it => it.verdict != :up and it.period.start <= second) else continue)
+    var fresh = team.board()
+    expected = model.postmortem_of(edit fresh, index, span)
+    kept = model.postmortem_of(edit board, index, span)
+    expect kept.stages.list == expected.stages.list
+    expect kept.part_lines.map(line => line.spans) == expected.part_lines.map(line => line.spans)
+  }
+}

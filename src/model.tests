@@ -4,7 +4,9 @@ import random { Rng }
 import time
 import ./board { Board }
 import ./plan
+import ./postmortem { Postmortem }
 import ./service { Verdict }
+import ./timeline { Span }
 
 pub type PartName = a | b | c | d
 pub type Rule = part(PartName) | at_least(Int, List<Rule>)
@@ -194,6 +196,12 @@ pub fn Team.board(self) -> Board {
   for sample in @samples { board.feed(sample.line()) }
   board.update(board.now)
   board
+}
+
+// What the real board has to say about one of its spans.
+pub fn postmortem_of(edit board: Board, index: Size, span: Span) -> Postmortem {
+  board.examine(index, span)
+  board.examined else panic("it has just been examined")
 }
 
 // How many seconds are up, down, planned and unknown. Those before `first_second` have no checks.

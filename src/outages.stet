@@ -2,9 +2,9 @@
 import extra/term_ui as ui
 import extra/tui { Run, Style }
 import ./app { App, Page }
-import ./phases { Histories }
-import ./service { Part, Period, Service, Verdict }
-import ./stages { Stage, stages_of }
+import ./postmortem { Postmortem }
+import ./service { Period, Verdict }
+import ./stages { Stage }
 import ./strips { muted }
 import ./timeline { Span, Timeline }
 import ./wording { day_and_clock, duration }
@@ -43,10 +43,9 @@ fn panels(edit state: App, title: Str, listed: [Span], width: ui.Length) {
 
   // Each outage's details have their own scroll position.
   span = listed[selected]
-  described = state.board.accounts[state.selected_service].service
-  ui.component("{span.period.start}", () => {
-    details(described, state.board.log.histories, span, state.board.now)
-  })
+  state.board.examine(state.selected_service, span)
+  found = state.board.examined else panic("it has just been examined")
+  ui.component("{span.period.start}", () => details(found, state.board.now))
 }
 
 table is_listed(verdict: Verdict, page: Page) -> Bool {
@@ -73,24 +72,21 @@ fn list_row(span: Span, is_selected: Bool) {
   )
 }
 
-fn details(described: Service, histories: Histories, span: Span, now: Moment) {
+fn details(found: Postmortem, now: Moment) {
+  span = found.stages.span
+  stages = found.stages.list
+  parts = found.service.parts
   until = if span.period.end == now.seconds() { "now" } else { day_and_clock(span.period.end) }
-  stages = stages_of(described, histories, span)
-  name_width = described.parts.map(part => part.name.size).max() else panic("a service has a part")
+  name_width = parts.map(part => part.name.size).max() else panic("a service has a part")
   ui.panel("{span.verdict.name} until {until}", width: :fill, () => {
-    ui.scroll_list("details", stages.size + 1 + described.parts.size, index => {
+    ui.scroll_list("details", stages.size + 1 + parts.size, index => {
       if index < stages.size {
         stage_rows(stages[index], span.verdict)
       } else if index == stages.size {
         ui.separator()
       } else {
-        part_strip(
-          described,
-          described.parts[index - stages.size - 1],
-          name_width,
-          histories,
-          span.period,
-        )
+        part = index - stages.size - 1
+        part_strip(parts[part].name, name_width, found.part_lines[part])
       }
     })
   })
@@ -104,31 +100,23 @@ fn stage_rows(stage: Stage, verdict: Verdict) {
   ui.text(stage.explanation, style: strips.style_of(verdict))
 }
 
-// A part's strip is that of a service that needs nothing else.
-fn part_strip(
-  described: Service,
-  part: Part,
-  name_width: Size,
-  histories: Histories,
-  period: Period,
-) {
-  var line = Timeline.new(period.start)
-  line.advance(Service { ..described, need: :part(0), parts: [part] }, histories, period.end)
+fn part_strip(name: Str, name_width: Size, line: Timeline) {
   ui.with_size(height: :fit, (columns, _) => {
     if name_width <= columns / 2 {
       ui.row(gap: 1, () => {
-        ui.label(part.name, width: :fixed(name_width))
-        strip_row(line, period)
+        ui.label(name, width: :fixed(name_width))
+        strip_row(line)
       })
     } else {
       // Long names go above their strips, where they have room to wrap.
-      ui.text(part.name)
-      strip_row(line, period)
+      ui.text(name)
+      strip_row(line)
     }
   })
 }
 
-fn strip_row(line: Timeline, period: Period) {
+fn strip_row(line: Timeline) {
+  period = Period { start: line.start, end: line.end }
   ui.canvas(
     height: :fixed(1),
     (edit frame) => frame.put_row(0, 0, strips.strip(line, period, frame.columns)),

@@ -78,8 +78,7 @@ fn model_spans(team: Team, index: Size) -> List<Span> {
 
 test "each of the model's outages is listed once, and selecting it shows its stages" (seed: Int) {
   team = model.checked_team(seed)
-  board = team.board()
-  var shown = Screen.of(board, (200, 70))
+  var shown = Screen.of(team.board(), (200, 70))
   _ = shown.after(down)
   for (key, is_unknown) in [("\r", false), ("u", true)] {
     spans = model_spans(team, 1)
@@ -91,7 +90,8 @@ test "each of the model's outages is listed once, and selecting it shows its sta
       expect text.contains("{row} {"{span.period.seconds()}s".pad_start(15)}")
       expect text.contains("{span.verdict.name} until")
       var expected = List<Text>()
-      for stage in stages_of(board.accounts[1].service, board.log.histories, span) {
+      var fresh = team.board()
+      for stage in model.postmortem_of(edit fresh, 1, span).stages.list {
         expected.push("{day_and_clock(stage.period.start)} for {stage.period.seconds()}s")
         expected.extend(stage.explanation.lines().map(line => "{line}"))
       }

@@ -12,29 +12,54 @@ pub data Stage { period: Period, explanation: Text }
 // What an explanation says, before it's put into words.
 type Finding = unchecked(names: List<Text>) | failed(enough: Need, excused: List<Text>)
 
-pub fn stages_of(described: Service, histories: Histories, span: Span) -> List<Stage> {
-  // The stages run through the whole span, and each is the explanation of every second in it.
-  claim run_from(result, span.period.start, span.period.end)
-  claim every stage in result { stage.is_true_of(described, histories, span.verdict) }
+// The stages of the part of an outage that has been explained so far.
+pub type Stages { pub readonly span: Span, pub readonly list: List<Stage> = [] }
+  claim run_from(@list, @span.period.start, @span.period.end)
 
-  var stages = List<Stage>()
-  found = phases_of(described, histories, span.period)
-  for index, phase in found {
-    invariant run_from(
-      stages,
-      span.period.start,
-      if index == 0 { span.period.start } else { found[index - 1].period.end },
-    )
+  // A new stage begins only where the explanation changes.
+  claim every i in 1..@list.size { @list[i - 1].explanation != @list[i].explanation }
 
-    explanation = explanation_of(described, phase.parts, span.verdict)
-    if edit stages.last() is some(last) and last.explanation == explanation {
+// Each stage is the explanation of every second in it.
+pub spec fn Stages.are_true_of(self, described: Service, histories: Histories) -> Bool {
+  every stage in @list { stage.is_true_of(described, histories, @span.verdict) }
+}
+
+pub fn Stages.new(start: Int, verdict: Verdict) -> Stages {
+  Stages { span: Span { period: Period { start, end: start }, verdict } }
+}
+
+// Explains the seconds before `end` that haven't been yet. They must all have the span's verdict.
+pub fn Stages.advance(edit self, described: Service, histories: Histories, end: Int) {
+  claim @span.verdict == old @span.verdict and @span.period.start == old @span.period.start
+  claim @span.period.end == max(old @span.period.end, end)
+  claim if (old self).are_true_of(described, histories) { @are_true_of(described, histories) }
+
+  if end <= @span.period.end { return }
+  found = phases_of(described, histories, Period { start: @span.period.end, end })
+  for phase in found {
+    explanation = explanation_of(described, phase.parts, @span.verdict)
+    @span.period.end = phase.period.end
+    if edit @list.last() is some(last) and last.explanation == explanation {
       last.period.end = phase.period.end
     } else {
-      stages.push(Stage { period: phase.period, explanation })
+      @list.push(Stage { period: phase.period, explanation })
     }
   }
+}
 
-  stages
+// Forgets the explanations from `second` on.
+pub fn Stages.rewind(edit self, second: Int) {
+  claim @span.verdict == old @span.verdict and @span.period.start == old @span.period.start
+  claim @span.period.end == max(@span.period.start, min(old @span.period.end, second))
+  claim every described: Service, histories: Histories {
+    if (old self).are_true_of(described, histories) { @are_true_of(described, histories) }
+  }
+
+  if second >= @span.period.end { return }
+  @span.period.end = max(@span.period.start, second)
+  kept = @list.partition_point(stage => stage.period.start < second)
+  @list.truncate(kept)
+  if kept > 0 { @list[kept - 1].period.end = second }
 }
 
 // Whether they go from `start` to `end`, with no gap and no overlap.
@@ -42,7 +67,7 @@ spec fn run_from(stages: [Stage], start: Int, end: Int) -> Bool {
   if stages.size == 0 { return start == end }
   stages[0].period.start == start
     and stages[stages.size - 1].period.end == end
-    and (every stage in stages { stage.period.start < stage.period.end })
+    and (every stage in stages { start <= stage.period.start < stage.period.end <= end })
     and every i in 1..stages.size { stages[i - 1].period.end == stages[i].period.start }
 }
 

@@ -33,10 +33,10 @@ fn expect_true_words(explanation: Str, team: Team, index: Size, second: Int) {
 
 test "each stage's words are true of every second in it, for any team" (seed: Int) {
   team = model.checked_team(seed)
-  board = team.board()
-  for index, shown in board.accounts {
+  var board = team.board()
+  for index, shown in copy board.accounts {
     for span in shown.timeline.spans.filter(each_span => each_span.verdict != :up) {
-      stages = stages_of(shown.service, board.log.histories, span)
+      stages = model.postmortem_of(edit board, index, span).stages.list
       expect stages.flat_map(stage => seconds_of(stage.period)) == seconds_of(span.period)
       for at, stage in stages {
         expect at == 0 or stages[at - 1].explanation != stage.explanation
