@@ -1,5 +1,5 @@
 // One service's figures for one month.
-import ./phases { Histories, agree_before, phases_of }
+import ./phases { Histories, Walk, agree_before }
 import ./service { Period, Service, Verdict, judge }
 import ./timeline {
   Timeline, count_seconds, only_one_is_true, same_checks_same_verdict, stays_true, totals_add_up,
@@ -63,8 +63,8 @@ pub fn Account.update(edit self, histories: Histories, changed_since: Int?, now:
   @timeline.rewind(now)  // The clock may have been set back.
   @timeline.advance(@service, histories, min(now, @month.end))
   @totals = @totals_in(@month)
-  this_second = phases_of(@service, histories, Period { start: now, end: now + 1 })
-  @current = judge(@service.need, this_second[0].parts)
+  var this_second = Walk.new(@service, Period { start: now, end: now + 1 })
+  @current = judge(@service.need, this_second.next(@service, histories).parts)
 }
 
 pub fn Account.totals_in(self, period: Period) -> Totals {

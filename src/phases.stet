@@ -41,70 +41,58 @@ spec fn covers(windows: [Period], second: Int) -> Bool {
   any window in windows { window.start <= second < window.end }
 }
 
-pub fn phases_of(service: Service, histories: Histories, period: Period) -> List<Phase> {
-  require period.start < period.end
-  claim result.size > 0
-    and result[0].period.start == period.start
-    and result[result.size - 1].period.end == period.end
-  claim every i in 1..result.size { result[i - 1].period.end == result[i].period.start }
-  claim every phase in result { phase.is_true_of(service, histories) }
-
-  var phases = List<Phase>(), at = period.start
-  var known =
-    List.filled(service.parts.size, Steady { state: PartState { health: :unknown }, until: at })
-  while at < period.end {
-    invariant if phases.size == 0 {
-      at == period.start
-    } else {
-      phases[0].period.start == period.start and phases[phases.size - 1].period.end == at
-    }
-
-    phase = next_phase(edit known, service, histories, Period { start: at, end: period.end })
-    at = phase.period.end
-    phases.push(phase)
-  }
-
-  phases
-}
-
 pub spec fn Phase.is_true_of(self, service: Service, histories: Histories) -> Bool {
   @period.start < @period.end and every second in @period.start..@period.end {
     states_at(service, histories, second) == @parts
   }
 }
 
-spec fn holds_from(known: [Steady], service: Service, histories: Histories, start: Int) -> Bool {
-  known.size == service.parts.size and every i in 0..known.size {
-    every second in start..known[i].until {
-      state_at(service.parts[i], histories, service.trust, second) == known[i].state
+// Gives a period's phases one at a time. A month can have millions, each with the state of every
+// part, so a list of them could take gigabytes.
+pub type Walk { pub readonly rest: Period, known: List<Steady> }
+
+pub spec fn Walk.is_true_of(self, service: Service, histories: Histories) -> Bool {
+  @known.size == service.parts.size and every i in 0..@known.size {
+    every second in @rest.start..@known[i].until {
+      state_at(service.parts[i], histories, service.trust, second) == @known[i].state
     }
   }
 }
 
+pub fn Walk.new(service: Service, period: Period) -> Walk {
+  claim result.rest == period
+    and every histories: Histories { result.is_true_of(service, histories) }
+
+  expired = Steady { state: PartState { health: :unknown }, until: period.start }
+  Walk { rest: period, known: List.filled(service.parts.size, expired) }
+}
+
+pub fn Walk.is_done(self) -> Bool { @rest.start >= @rest.end }
+
 // Only the parts whose known state has run out are looked up again, so each check is visited once.
-fn next_phase(
-  edit known: List<Steady>,
-  service: Service,
-  histories: Histories,
-  rest: Period,
-) -> Phase {
-  proved require rest.start < rest.end, holds_from(known, service, histories, rest.start)
-  claim holds_from(known, service, histories, rest.start)
-  claim result.period.start == rest.start and result.period.end <= rest.end
-  claim result.is_true_of(service, histories)
+pub fn Walk.next(edit self, service: Service, histories: Histories) -> Phase {
+  proved require not @is_done(), @is_true_of(service, histories)
+  claim @is_true_of(service, histories) and result.is_true_of(service, histories)
 
-  var end = rest.end
+  // The phase and what's left make up what was left before.
+  claim result.period.start == old @rest.start
+    and result.period.end == @rest.start
+    and @rest.start <= @rest.end
+    and @rest.end == old @rest.end
+
+  var end = @rest.end
   for index, part in service.parts {
-    invariant rest.start < end <= rest.end and every i in 0..index { end <= known[i].until }
+    invariant @rest.start < end <= @rest.end and every i in 0..index { end <= @known[i].until }
 
-    if known[index].until <= rest.start {
-      known[index] = look_up(part, histories, service.trust, rest)
+    if @known[index].until <= @rest.start {
+      @known[index] = look_up(part, histories, service.trust, @rest)
     }
 
-    end = min(end, known[index].until)
+    end = min(end, @known[index].until)
   }
 
-  Phase { period: Period { start: rest.start, end }, parts: known.map(steady => steady.state) }
+  start = replace(edit @rest.start, end)
+  Phase { period: Period { start, end }, parts: @known.map(steady => steady.state) }
 }
 
 fn look_up(part: Part, histories: Histories, trust: Int, rest: Period) -> Steady {

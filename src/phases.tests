@@ -16,7 +16,10 @@ test "a phase ends when a check changes or expires, or maintenance begins or end
     trust: 30,
   }
 
-  found = phases_of(pair, Map.of_pairs([("a", checked)]), Period { start: 10, end: 100 })
+  histories: Histories = Map.of_pairs([("a", checked)])
+  var walk = Walk.new(pair, Period { start: 10, end: 100 }), found = List<Phase>()
+  while not walk.is_done() { found.push(walk.next(pair, histories)) }
+
   expect found.map(phase => phase.period.start) == [10, 40, 50, 55, 70, 80]
   expect found.map(phase => phase.parts[0].health) == [:up, :down, :down, :down, :unknown, :unknown]
   expect found.map(phase => phase.parts[1].is_in_maintenance)

@@ -1,7 +1,7 @@
 // Explains an outage, or a stretch of unknown time, one stage after another.
 import ./cause
 import ./need { Need }
-import ./phases { Histories, phases_of, states_at }
+import ./phases { Histories, Walk, states_at }
 import ./service { Part, PartState, Period, Service, Verdict }
 import ./timeline { Span }
 import ./wording { formula }
@@ -35,8 +35,13 @@ pub fn Stages.advance(edit self, described: Service, histories: Histories, end: 
   claim if (old self).are_true_of(described, histories) { @are_true_of(described, histories) }
 
   if end <= @span.period.end { return }
-  found = phases_of(described, histories, Period { start: @span.period.end, end })
-  for phase in found {
+  var walk = Walk.new(described, Period { start: @span.period.end, end })
+  while not walk.is_done() {
+    invariant @span.period.end == walk.rest.start
+      and @span.period.end <= end
+      and walk.rest.end == end
+
+    phase = walk.next(described, histories)
     explanation = explanation_of(described, phase.parts, @span.verdict)
     @span.period.end = phase.period.end
     if edit @list.last() is some(last) and last.explanation == explanation {

@@ -1,5 +1,5 @@
 // One verdict for each second of a service's month so far.
-import ./phases { Histories, agree_before, phases_of, same_checks_same_states, states_at }
+import ./phases { Histories, Walk, agree_before, same_checks_same_states, states_at }
 import ./service { Period, Service, Verdict, judge, verdict_of }
 
 pub data Span { period: Period, verdict: Verdict }
@@ -42,10 +42,11 @@ pub fn Timeline.advance(edit self, service: Service, histories: Histories, end: 
   claim if (old self).is_true_of(service, histories) { @is_true_of(service, histories) }
 
   if end <= @end { return }
-  found = phases_of(service, histories, Period { start: @end, end })
-  for index, phase in found {
-    invariant @end == if index == 0 { old @end } else { found[index - 1].period.end }
+  var walk = Walk.new(service, Period { start: @end, end })
+  while not walk.is_done() {
+    invariant @end == walk.rest.start and @end <= end and walk.rest.end == end
 
+    phase = walk.next(service, histories)
     span = Span { period: phase.period, verdict: judge(service.need, phase.parts) }
     prove span.is_true_of(service, histories)
     @push(span)
