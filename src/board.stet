@@ -3,7 +3,7 @@ import time { YearMonth }
 import ./account { Account, day_seconds }
 import ./checks { CheckLog }
 import ./phases { Histories, has_check }
-import ./postmortem { Postmortem }
+import ./postmortem { Postmortem, postmortem_stays_true }
 import ./service { Period, Service }
 import ./timeline { Span }
 
@@ -71,7 +71,12 @@ pub fn Board.update(edit self, now: Moment) {
 
   @now = now
   changed_since = @log.settle()
-  if changed_since is some(second) and edit @examined is some(kept) { kept.rewind(second) }
+  if edit @examined is some(kept) {
+    spec whole = kept
+    if changed_since is some(second) { kept.rewind(second) }
+    proof postmortem_stays_true(kept, whole, old @log.histories, @log.histories, changed_since)
+  }
+
   for edit each_account in @accounts {
     each_account.update(@log.histories, changed_since, now.seconds())
   }
@@ -101,6 +106,11 @@ pub fn Board.turn_month(edit self, months: Int) {
 }
 
 fn Board.open_month(edit self, month: YearMonth, now: Moment) {
+  claim @now == now and @month == month
+  claim every name: Text, at: Int, has_passed: Bool {
+    has_check(@log.histories, name, at, has_passed) == (old @log).has(name, at, has_passed)
+  }
+
   _ = @log.settle()
   @examined = none
   (@month, @now) = (month, now)

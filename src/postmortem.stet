@@ -1,9 +1,9 @@
 // All that's shown of one outage, or one stretch of unknown time. It can take seconds to work out,
 // so it's kept, and only what new checks or the clock have changed is worked out again.
-import ./phases { Histories }
+import ./phases { Histories, agree_before }
 import ./service { Service, Verdict }
-import ./stages { Stages }
-import ./timeline { Span, Timeline }
+import ./stages { Stages, stages_stay_true }
+import ./timeline { Span, Timeline, stays_true }
 
 pub type Postmortem {
   pub readonly service: Service,
@@ -45,7 +45,16 @@ pub fn Postmortem.is_about(self, described: Service, span: Span) -> Bool {
 
 // Makes it end at `end`, whether that's earlier or later than before.
 pub fn Postmortem.cover(edit self, histories: Histories, end: Int) {
+  claim @service == old @service and @stages.span.verdict == old @stages.span.verdict
+  claim @stages.span.period.start == old @stages.span.period.start
+  claim @stages.span.period.end == max(@stages.span.period.start, end)
+  claim if (old self).is_true_of(histories) { @is_true_of(histories) }
+
   @rewind(end)
+  prove if (old self).is_true_of(histories) { @is_true_of(histories) } by {
+    postmortem_stays_true(self, old self, histories, histories, none)
+  }
+
   if end <= @stages.span.period.end { return }
   @stages.advance(@service, histories, end)
   for index, edit line in @part_lines { line.advance(alone(@service, index), histories, end) }
@@ -53,6 +62,45 @@ pub fn Postmortem.cover(edit self, histories: Histories, end: Int) {
 
 // Forgets everything from `second` on.
 pub fn Postmortem.rewind(edit self, second: Int) {
+  claim @is_start_of(old self)
+  claim @stages.span.period.end
+    == max(@stages.span.period.start, min(old @stages.span.period.end, second))
+
   @stages.rewind(second)
   for edit line in @part_lines { line.rewind(second) }
+}
+
+pub spec fn Postmortem.is_start_of(self, whole: Postmortem) -> Bool {
+  @service == whole.service
+    and @stages.are_start_of(whole.stages)
+    and @part_lines.size == whole.part_lines.size
+    and every i, line in @part_lines {
+      every described: Service, histories: Histories {
+        if whole.part_lines[i].is_true_of(described, histories) {
+          line.is_true_of(described, histories)
+        }
+      }
+    }
+}
+
+// What was worked out for the time before the earliest new check is still true.
+pub proof fn postmortem_stays_true(
+  kept: Postmortem,
+  whole: Postmortem,
+  before: Histories,
+  after: Histories,
+  changed_since: Int?,
+) {
+  spec period = kept.stages.span.period
+
+  require kept.is_start_of(whole), whole.is_true_of(before)
+  require agree_before(before, after, changed_since)
+  require if changed_since is some(second) { period.end <= max(period.start, second) }
+
+  claim kept.is_true_of(after)
+
+  stages_stay_true(kept.stages, whole.stages, kept.service, before, after, changed_since)
+  prove every i, line in kept.part_lines { line.is_true_of(alone(kept.service, i), after) } by {
+    stays_true(line, alone(kept.service, i), before, after, changed_since)
+  }
 }

@@ -1,7 +1,7 @@
 // Explains an outage, or a stretch of unknown time, one stage after another.
 import ./cause
 import ./need { Need }
-import ./phases { Histories, Walk, states_at }
+import ./phases { Histories, Walk, agree_before, same_checks_same_states, states_at }
 import ./service { Part, PartState, Period, Service, Verdict }
 import ./timeline { Span }
 import ./wording { formula }
@@ -54,17 +54,49 @@ pub fn Stages.advance(edit self, described: Service, histories: Histories, end: 
 
 // Forgets the explanations from `second` on.
 pub fn Stages.rewind(edit self, second: Int) {
-  claim @span.verdict == old @span.verdict and @span.period.start == old @span.period.start
+  claim @are_start_of(old self)
   claim @span.period.end == max(@span.period.start, min(old @span.period.end, second))
-  claim every described: Service, histories: Histories {
-    if (old self).are_true_of(described, histories) { @are_true_of(described, histories) }
-  }
 
   if second >= @span.period.end { return }
   @span.period.end = max(@span.period.start, second)
   kept = @list.partition_point(stage => stage.period.start < second)
   @list.truncate(kept)
   if kept > 0 { @list[kept - 1].period.end = second }
+}
+
+pub spec fn Stages.are_start_of(self, whole: Stages) -> Bool {
+  @span.verdict == whole.span.verdict
+    and @span.period.start == whole.span.period.start
+    and @list.size <= whole.list.size
+    and every i, stage in @list {
+      stage.explanation == whole.list[i].explanation
+        and stage.period.start == whole.list[i].period.start
+        and stage.period.end <= whole.list[i].period.end
+    }
+}
+
+// The stages from before the earliest new check are still true.
+pub proof fn stages_stay_true(
+  stages: Stages,
+  whole: Stages,
+  described: Service,
+  before: Histories,
+  after: Histories,
+  changed_since: Int?,
+) {
+  spec period = stages.span.period
+
+  require stages.are_start_of(whole), whole.are_true_of(described, before)
+  require agree_before(before, after, changed_since)
+  require if changed_since is some(second) { period.end <= max(period.start, second) }
+
+  claim stages.are_true_of(described, after)
+
+  prove every second in period.start..period.end {
+    states_at(described, before, second) == states_at(described, after, second)
+  } by {
+    same_checks_same_states(described, before, after, changed_since, second)
+  }
 }
 
 // Whether they go from `start` to `end`, with no gap and no overlap.
