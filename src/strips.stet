@@ -71,6 +71,12 @@ pub fn pieces(period: Period, count: Size) -> List<Period> {
 
   claim every i in 1..count { result[i - 1].start <= result[i].start <= result[i - 1].end }
 
+  // Each is in its own place along the strip, to within a second.
+  claim every i, piece in result {
+    (piece.start + 1 - period.start) * count > period.seconds() * i
+      and (piece.end - 1 - period.start) * count < period.seconds() * (i + 1)
+  }
+
   List.filled_by(count, index => {
     start = period.start + period.seconds() * index / count
     Period { start, end: max(start + 1, period.start + period.seconds() * (index + 1) / count) }
