@@ -51,9 +51,7 @@ pub fn Postmortem.cover(edit self, histories: Histories, end: Int) {
   claim if (old self).is_true_of(histories) { @is_true_of(histories) }
 
   @rewind(end)
-  prove if (old self).is_true_of(histories) { @is_true_of(histories) } by {
-    postmortem_stays_true(self, old self, histories, histories, none)
-  }
+  prove if (old self).is_true_of(histories) { @is_true_of(histories) }
 
   if end <= @stages.span.period.end { return }
   @stages.advance(@service, histories, end)
@@ -99,6 +97,7 @@ pub proof fn postmortem_stays_true(
 
   claim kept.is_true_of(after)
 
+  // The stages and each part's timeline stay true for the same reason.
   stages_stay_true(kept.stages, whole.stages, kept.service, before, after, changed_since)
   prove every i, line in kept.part_lines { line.is_true_of(alone(kept.service, i), after) } by {
     stays_true(line, alone(kept.service, i), before, after, changed_since)

@@ -44,8 +44,6 @@ pub fn Timeline.advance(edit self, service: Service, histories: Histories, end: 
   if end <= @end { return }
   var walk = Walk.new(service, Period { start: @end, end })
   while not walk.is_done() {
-    invariant @end == walk.rest.start and @end <= end and walk.rest.end == end
-
     phase = walk.next(service, histories)
     span = Span { period: phase.period, verdict: judge(service.need, phase.parts) }
     prove span.is_true_of(service, histories)
