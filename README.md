@@ -54,15 +54,15 @@ These are proved for any needs, checks and maintenance. The proofs start from th
 - **The order of checks doesn't matter,** and nor does when they arrived. The same checks give the same outages and totals.
 - **The allowance and what remains of it are exact** to the second, and only down time is charged. A promise is broken just when that's more than it allows, and kept just when it would hold even if all the unknown time was down.
 - **Every second that's down or planned has a cause.** It names only parts that had failed, and gives exactly the combinations of them that were enough. Charged time is never blamed on a part in maintenance.
-- **An outage's stages cover all of it,** and each has the explanation of every second in it. Unknown time names just the parts that had no usable check, and an outage excuses just those that were down in maintenance. Putting those into words is only tested.
-- **A cell of a strip stands for the worst of its seconds,** so unknown time is never passed off as up, and a strip's cells leave no second out. The shapes and colors, and which period a page asks for, are only tested.
+- **An outage's stages cover all of it,** and each has the explanation of every second in it, even after late checks. Unknown time names just the parts that had no usable check, and an outage excuses just those that were down in maintenance. Putting those into words is only tested.
+- **A cell of a strip stands for the worst of its seconds,** so unknown time is never passed off as up, and each cell covers its own share of the strip's time, with no second left out. The shapes and colors, and which period a page asks for, are only tested.
 
 These are only tested:
 - **Reading both files,** from made-up teams and by examples. The whole board is compared with a second-by-second model that shares no code with it, as checks arrive in any order and the clock jumps.
 - **Following the checks file** as it grows, is cut short or replaced, or can't be read.
 - **The calendar:** where months and days begin and end, and which month is shown.
 - **The words of needs and causes,** which are read back and tried on every combination of failures, for made-up teams.
-- **All that's drawn.** The wall's cards and the list of outages are compared with the model, and the rest with examples.
-- **Speed.** One script runs a month of two million checks for 20 services through the built program, which takes about a second and 70 MB.
+- **All that's drawn.** The wall's cards and the list of outages are compared with the model, and the rest with examples, which include services with many parts and long names.
+- **Speed.** One script runs a month of two million checks for 20 services through the built program, which takes about a second and 70 MB. Another checks that keys and new checks stay cheap on every page, for services of 100 parts. Turning to a month, or opening an outage that lasts one, takes about 1.5 seconds for a service of 200 parts that are often checked late.
 
 Nothing proves that the program can't panic. Indexes and arithmetic are checked as it runs, such as that a need refers only to its own service's parts.
