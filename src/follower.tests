@@ -1,4 +1,5 @@
 import system { FakeDisk }
+import tasks
 import ./plan
 
 with Fs, Disk, FileInfo, FileControl = FakeDisk.new()
@@ -146,4 +147,18 @@ test "a correction within the last 4 KB is seen, though lines were added too" {
   file.write_at(recovery.size, "1970-01-01T00:00:25Z")
   file.add(recovery)
   expect watcher.seconds_down() == 5
+}
+
+test "a false alarm that's corrected in place is gone within a minute, while the file grows" {
+  var watcher = watch(failure + recovery.repeat(500))
+  expect watcher.seconds_down() == 20
+  file = io.open_to_write("checks.log")
+  file.write_at(0, failure.replace("down", "up  "))
+  for _ in 0..120 {
+    file.add(recovery.repeat(5))
+    _ = tasks.sleep(500ms)
+    _ = watcher.seconds_down()
+  }
+
+  expect watcher.seconds_down() == 0 and watcher.shown.log.check_count == 1101
 }
