@@ -149,16 +149,57 @@ test "a correction within the last 4 KB is seen, though lines were added too" {
   expect watcher.seconds_down() == 5
 }
 
+// Looks at the file twice a second, as the program does.
+fn Watcher.run_for(edit self, length: Duration, adding: Str) {
+  for _ in 0..length.ms() / 500 {
+    if not adding.is_empty() { io.open_to_write("checks.log").add(adding) }
+    _ = tasks.sleep(500ms)
+    _ = @seconds_down()
+  }
+}
+
 test "a false alarm that's corrected in place is gone within a minute, while the file grows" {
   var watcher = watch(failure + recovery.repeat(500))
   expect watcher.seconds_down() == 20
   file = io.open_to_write("checks.log")
   file.write_at(0, failure.replace("down", "up  "))
-  for _ in 0..120 {
-    file.add(recovery.repeat(5))
-    _ = tasks.sleep(500ms)
-    _ = watcher.seconds_down()
+  watcher.run_for(1m, adding: recovery.repeat(5))
+  expect watcher.seconds_down() == 0 and watcher.shown.log.check_count == 1101
+}
+
+type Edit = flip | spoil | insert | delete
+
+// Sixty of these take several reads. They're all as long, so an edit can move the lines after it
+// and leave the end of the file looking the same.
+fn padded_check(second: Int, is_up: Bool) -> Text {
+  Line.check(second, is_up).text().trim_end().pad_end(2500) + "\n"
+}
+
+fn edit_in_place(change: Edit, at: Size) {
+  var lines = io.read_text("checks.log").lines().map(line => "{line}\n")
+  match change {
+    :flip => lines[at] = padded_check(at, not lines[at].contains("up"))
+    :spoil => lines[at] = "x{lines[at][1..]}"
+    :insert => lines.insert(at, padded_check(at, not lines[at].contains("up")))
+    :delete => _ = lines.remove(at)
   }
 
-  expect watcher.seconds_down() == 0 and watcher.shown.log.check_count == 1101
+  (file, text) = (io.open_to_write("checks.log"), lines.join(""))
+  file.write_at(0, text)
+  file.resize(text.size)
+}
+
+test "a minute after any edit, anywhere, the board is the one that a restart would give" {
+  (change, at) = (each(Edit.all), each(0, 30, 57))
+  adding = each("", "# The file is growing.\n", padded_check(59, true))
+  keeps_time = each(false, true)  // Some ways of writing a file leave its time as it was.
+  var watcher = watch(List.filled_by(60, second => padded_check(second, second % 3 > 0)).join(""))
+  _ = watcher.seconds_down()
+  for round, pause in [0s, 17s] {
+    watcher.run_for(pause, adding)
+    if not keeps_time { Fs.time += 1_000_000_000 }
+    edit_in_place(change, at + round)
+    watcher.run_for(1m, adding)
+    watcher.expect_as_new()
+  }
 }
