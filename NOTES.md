@@ -28,7 +28,7 @@
 - The pages are laid out for 80 by 24 or more. The line that says what a service needs gets at most a fifth of the page, and ends in `…` if it's longer.
 - A line of checks counts once its newline is written. One that can't be read, or that names a part which no service needs, is skipped, and the foot of the screen says so.
 - If the earliest check that counts, of any part, is more than the trust period after the start of the month on show, the foot of every page says `Checks begin 2026-12-20 08:00:00 UTC. Earlier time is unknown.`, with that check's time. If no check counts, it says `No checks yet.` Each warning has a row of its own.
-- If the checks file is replaced, cut short or rewritten, the board forgets its checks and reads it again, so rotating the file loses that history. An edit in place is missed only if it leaves the last 4 KB where they were and lines are added before the board next looks, which it does every half second.
+- If the checks file is replaced, cut short or rewritten, the board forgets its checks and reads it again, so rotating the file loses that history. New lines show within half a second. Any other change shows within a minute, even while the file grows, since the board compares the whole file with what it has read every 20 seconds.
 - If the checks file becomes unreadable, the board warns, keeps what it has and tries again. At the start, that's an error, as is any mistake in the services file. The checks can't come from a pipe.
 - The services file is read once, at the start.
 - Names are made of ASCII letters, digits and `- _ . : / +`. A name after `needs` is always a part, even if a service has the same name.

@@ -1,12 +1,22 @@
 // Follows the checks file as it grows, and starts again if it's replaced or rewritten.
 import io
 import system { Stat }
+import xxh { Xxh64 }
 import ./board { Board }
 
 const tail_bytes = 4096
 
-// `tail` is the last of the bytes before `offset`. If they've moved, the file was rewritten.
-pub type Follower { path: Path, offset: Size = 0, tail: List<u8> = [], last_stat: Stat? = none }
+// An edit has to show within a minute, which includes the time to read the file again.
+const audit_interval = 20s
+
+pub type Follower {
+  path: Path,
+  offset: Size = 0,
+  tail: List<u8> = [],        // the last of the bytes before `offset`
+  hash: Xxh64 = Xxh64.new(),  // of all the bytes before `offset`
+  last_stat: Stat? = none,
+  next_audit: MonotonicTime = MonotonicTime.distant_past(),
+}
 
 pub fn Follower.new(take path: Path) -> Follower { Follower { path } }
 
@@ -17,10 +27,11 @@ pub fn Follower.catch_up(edit self, edit target: Board) {
 
   file = io.open(@path)
   stat = file.stat()
-  if @is_rewritten(file, stat) {
+  if @is_plainly_rewritten(file, stat) or @audit_finds_edit(file) {
     target.forget_checks()
     @offset = 0
     @tail.clear()
+    @hash = Xxh64.new()
   }
 
   @last_stat = stat
@@ -28,12 +39,26 @@ pub fn Follower.catch_up(edit self, edit target: Board) {
     target.feed(chunk)
     @offset += chunk.size
     @tail = copy concat([@tail, chunk]).last_items(tail_bytes)
+    @hash.add(chunk)
   })
 }
 
-fn Follower.is_rewritten(self, file: io.File, stat: Stat) -> Bool {
+// These signs are cheap enough to look for every time, but an edit needn't leave any of them.
+fn Follower.is_plainly_rewritten(self, file: io.File, stat: Stat) -> Bool {
   before = @last_stat else return false
   if not stat.is_same_file(before) { return true }
   if stat.size == before.size and stat.modified != before.modified { return true }
   file.read_exact(@offset - @tail.size, @tail.size) != @tail
+}
+
+// When an audit is due, compares all that the board was fed with what the file holds now. That's
+// many times quicker than parsing it.
+fn Follower.audit_finds_edit(edit self, file: io.File) -> Bool {
+  now = Clock.monotonic()
+  if now < @next_audit { return false }
+
+  var found = Xxh64.new()
+  file.read_with(max_bytes: @offset, chunk => found.add(chunk))
+  @next_audit = now + audit_interval
+  found.digest() != @hash.digest()
 }

@@ -203,3 +203,23 @@ test "a minute after any edit, anywhere, the board is the one that a restart wou
     watcher.expect_as_new()
   }
 }
+
+test "a file that only grows is never parsed again" {
+  var watcher = watch(failure.repeat(5000))
+  _ = watcher.seconds_down()
+  watcher.shown.feed(recovery)  // This isn't in the file, so starting again would lose it.
+  watcher.run_for(1m, adding: each("", failure, failure[..9]))
+  expect watcher.seconds_down() == 20
+}
+
+test "an audit that fails partway doesn't lose the edit" {
+  var watcher = watch(failure + recovery.repeat(5000))
+  expect watcher.seconds_down() == 20
+  io.open_to_write("checks.log").write_at(0, failure.replace("down", "up  "))
+  _ = tasks.sleep(1m)
+  simulate(() => {
+    watcher.follower.catch_up(edit watcher.shown) catch _ {}
+  })
+
+  expect watcher.seconds_down() == 0 and watcher.shown.log.check_count == 5001
+}
