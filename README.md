@@ -39,8 +39,8 @@ The second has the health checks, in any order. The board reads new lines as the
 ## How a second is counted
 
 - **Up:** the parts that are known to work meet the service's needs.
-- **Down:** failures outside maintenance are enough to break it. Only these seconds are charged.
-- **Planned:** it's broken, but would work if it had the parts that are in maintenance.
+- **Planned:** the parts that are down in maintenance are enough to break it by themselves, and the failures outside maintenance aren't.
+- **Down:** it's broken in any other way, such as by a failure while the spare is in maintenance. Only these seconds are charged.
 - **Unknown:** the answer depends on a part that has no recent check.
 
 A promise is **kept** until its allowance is overspent, and then it's **broken**. It's **in doubt** if there's more unknown time than allowance left. Months and days are those of UTC. NOTES.md has the finer rules.

@@ -30,7 +30,9 @@ fn possible_states(samples: [Sample], part: PartName, second: Int) -> List<Bool>
 
 fn model_outcome(db: Bool, a: Bool, b: Bool, c: Bool, second: Int) -> Verdict {
   if db and Int(a) + Int(b) + Int(c) >= 2 { return :up }
-  if 8 <= second < 11 or (4 <= second < 9 and db and (b or c)) { :planned } else { :down }
+
+  // The maintenance of a is never enough by itself, so only the service's own window is planned.
+  if 8 <= second < 11 { :planned } else { :down }
 }
 
 fn model_verdict(samples: [Sample], second: Int) -> Verdict {

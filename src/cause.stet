@@ -5,7 +5,7 @@
 import ./need { Need, meets }
 import ./service { PartState, Verdict, verdict_of }
 
-// A part in maintenance is never blamed for time that's charged.
+// For charged time, a part in maintenance is blamed only if the other failures weren't enough.
 pub fn explain(needed: Need, parts: [PartState], verdict: Verdict) -> Need? {
   // Every outage has a cause.
   claim if verdict == verdict_of(needed, parts) and verdict is :down | :planned {
@@ -13,8 +13,13 @@ pub fn explain(needed: Need, parts: [PartState], verdict: Verdict) -> Need? {
   }
 
   // The parts that it names had failed, and it gives just the combinations that were enough.
-  spec suspects =
-    parts.map(part => part.health == :down and not (verdict == :down and part.is_in_maintenance))
+  spec unplanned = parts.map(part => part.health == :down and not part.is_in_maintenance)
+  spec suspects = if verdict == :down and not meets(needed, without(unplanned)) {
+    unplanned
+  } else {
+    parts.map(part => part.health == :down)
+  }
+
   claim if result is some(cause) { names_only(cause, suspects) }
   claim every lost: [Bool] {
     if result is some(cause) and is_among(lost, suspects) {
@@ -22,14 +27,14 @@ pub fn explain(needed: Need, parts: [PartState], verdict: Verdict) -> Need? {
     }
   }
 
-  failed = parts.map(
-    part => (if verdict is :down { part.unplanned_health() } else { part.health }) == :down
-  )
-
-  // For planned time, losing all the failed parts leaves the best case, which was still down.
-  prove if verdict != :down {
-    without(failed) == parts.map(part => part.health).map(health => health != :down)
+  if verdict is :down
+      and blame(needed, parts.map(part => part.unplanned_health() == :down)) is some(cause) {
+    return cause
   }
+
+  // Losing all the failed parts leaves the best case, which was still down.
+  failed = parts.map(part => part.health == :down)
+  prove without(failed) == parts.map(part => part.health).map(health => health != :down)
 
   blame(needed, failed)
 }

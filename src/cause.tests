@@ -29,7 +29,8 @@ test "a part that both spares rely on is named once" {
   expect cause_of("(power and east) or (power and west)", "power") == "power"
 }
 
-test "maintenance is blamed for planned time, but not for charged time" {
+test "maintenance is blamed unless the other failures were enough by themselves" {
+  expect cause_of(shop, "db web1", in_maintenance: "db") == "db"
   expect cause_of(shop, "web1 web2", in_maintenance: "web1") == "web1 and web2"
   expect cause_of(shop, "db web1 web2", in_maintenance: "db") == "web1 and web2"
 }

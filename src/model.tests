@@ -68,6 +68,10 @@ pub fn Rule.holds(self, working: [PartName]) -> Bool {
   }
 }
 
+pub fn Rule.is_broken_by(self, lost: [PartName]) -> Bool {
+  not @holds(PartName.all.filter(part => not lost.has(part)))
+}
+
 pub fn Rule.text(self) -> Text {
   match self {
     :part(name) => name.name
@@ -166,13 +170,15 @@ pub fn Team.in_maintenance(self, index: Size, second: Int) -> List<PartName> {
 // Tries all that the unchecked parts might have done.
 pub fn Team.verdict(self, index: Size, second: Int) -> Verdict {
   (up, down) = (@known(true, second), @known(false, second))
-  excused = @in_maintenance(index, second)
+  (rule, planned) = (@rules[index], @in_maintenance(index, second))
   var outcomes = List<Verdict>()
   for lucky in subsets(PartName.all.filter(part => not up.has(part) and not down.has(part))) {
+    lost = PartName.all.filter(part => not up.has(part) and not lucky.has(part))
     outcomes.push_unique(
-      if @rules[index].holds(up + lucky) {
+      if not rule.is_broken_by(lost) {
         :up
-      } else if @rules[index].holds(up + lucky + excused) {
+      } else if rule.is_broken_by(lost.filter(part => planned.has(part)))
+          and not rule.is_broken_by(lost.filter(part => not planned.has(part))) {
         :planned
       } else {
         :down

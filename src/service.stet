@@ -35,19 +35,26 @@ pub fn allowance(promise: Promise, seconds: Size) -> Int {
   seconds * (whole - promise).units / whole.units
 }
 
-// The health that's held against the service.
+// Its health if only the failures outside maintenance had happened.
 pub fn PartState.unplanned_health(self) -> Health {
   if @is_in_maintenance { :up } else { @health }
 }
 
+// Its health if only the maintenance had happened.
+fn PartState.planned_health(self) -> Health {
+  if @is_in_maintenance { @health } else { :up }
+}
+
 pub spec fn verdict_of(need: Need, parts: [PartState]) -> Verdict {
   actual = health_of(need, parts.map(part => part.health))
+  planned =
+    health_of(need, parts.map(part => if part.is_in_maintenance { part.health } else { Health.up }))
   unplanned =
     health_of(need, parts.map(part => if part.is_in_maintenance { Health.up } else { part.health }))
-  match (actual, unplanned) {
-    (:up, _) => :up
-    (:down, :down) => :down
-    (:down, :up) => :planned
+  match (actual, planned, unplanned) {
+    (:up, _, _) => :up
+    (:down, :down, :up) => :planned
+    (:down, :up, _) | (:down, _, :down) => :down
     else => :unknown
   }
 }
@@ -56,57 +63,70 @@ pub fn judge(need: Need, parts: [PartState]) -> Verdict {
   claim result == verdict_of(need, parts)
 
   match need.health(parts.map(part => part.health)) {
-    :up => :up
-    :unknown => :unknown
-    :down => match need.health(parts.map(part => part.unplanned_health())) {
-      :up => :planned
-      :down => :down
-      :unknown => :unknown
-    }
+    :up => return :up
+    :unknown => return :unknown
+    :down => {}
+  }
+
+  unplanned = need.health(parts.map(part => part.unplanned_health()))
+  if unplanned is :down { return :down }
+  match need.health(parts.map(part => part.planned_health())) {
+    :up => :down  // The maintenance wasn't enough, even if its unchecked parts were down.
+    :down if unplanned is :up => :planned
+    else => :unknown
   }
 }
 
-// Whatever the unchecked parts were really doing, a verdict other than `unknown` is true.
-// `repaired` is how things would have been without the maintenance.
-pub proof fn verdict_is_certain(need: Need, parts: [PartState], working: [Bool], repaired: [Bool]) {
-  require is_possible(working, parts.map(part => part.health)), repaired.size == parts.size
-  require every i in 0..parts.size { repaired[i] == (working[i] or parts[i].is_in_maintenance) }
-  claim if verdict_of(need, parts) == :up { meets(need, working) }
-  claim if verdict_of(need, parts) == :down {
-    not meets(need, working) and not meets(need, repaired)
-  }
+// Whether the parts that aren't working, of just those in maintenance or just those outside it, are
+// enough to break the service by themselves.
+spec fn are_enough(need: Need, parts: [PartState], working: [Bool], in_maintenance: Bool) -> Bool {
+  not meets(need, with_only_losses(parts, working, in_maintenance))
+}
 
-  claim if verdict_of(need, parts) == :planned {
-    not meets(need, working) and meets(need, repaired)
-  }
-
-  // A verdict comes from two healths, with and without the maintenance, and each is certain.
-  health_is_certain(need, parts.map(part => part.health), working)
-  health_is_certain(
-    need,
-    parts.map(part => if part.is_in_maintenance { Health.up } else { part.health }),
-    repaired,
-  )
+spec fn with_only_losses(parts: [PartState], working: [Bool], in_maintenance: Bool) -> [Bool] {
+  range_list(0, parts.size)
+    .map(i => (working.get(i) else false) or parts[i].is_in_maintenance != in_maintenance)
 }
 
 // How a second would be counted if it was known that just these parts were working.
 spec fn outcome(need: Need, parts: [PartState], working: [Bool]) -> Verdict {
   if meets(need, working) { return :up }
-  repaired =
-    range_list(0, parts.size).map(i => (working.get(i) else false) or parts[i].is_in_maintenance)
-  if meets(need, repaired) { :planned } else { :down }
+  if are_enough(need, parts, working, true) and not are_enough(need, parts, working, false) {
+    :planned
+  } else {
+    :down
+  }
 }
 
-// A second is unknown only if the unchecked parts really could change how it's counted: they might
-// all have been down, or all up, and those would be counted differently.
+// Whatever the unchecked parts were really doing, a verdict other than `unknown` is true.
+pub proof fn verdict_is_certain(need: Need, parts: [PartState], working: [Bool]) {
+  require is_possible(working, parts.map(part => part.health))
+  claim verdict_of(need, parts) == :unknown
+    or verdict_of(need, parts) == outcome(need, parts, working)
+
+  // A verdict comes from three healths, and each is certain.
+  health_is_certain(need, parts.map(part => part.health), working)
+  health_is_certain(
+    need,
+    parts.map(part => if part.is_in_maintenance { part.health } else { Health.up }),
+    with_only_losses(parts, working, true),
+  )
+  health_is_certain(
+    need,
+    parts.map(part => if part.is_in_maintenance { Health.up } else { part.health }),
+    with_only_losses(parts, working, false),
+  )
+}
+
+// A second is unknown only if the unchecked parts really could change how it's counted. Those in
+// maintenance might all have been down and the others up, or the other way round, and so on.
 pub proof fn unknown_is_undecided(need: Need, parts: [PartState]) {
   require verdict_of(need, parts) == :unknown
-
-  spec healths = parts.map(part => part.health)
-  spec all_down = healths.map(health => health == :up)
-  spec all_up = healths.map(health => health != :down)
-  claim is_possible(all_down, healths) and is_possible(all_up, healths)
-  claim outcome(need, parts, all_down) != outcome(need, parts, all_up)
+  claim any a: [Bool], b: [Bool] {
+    is_possible(a, parts.map(part => part.health))
+      and is_possible(b, parts.map(part => part.health))
+      and outcome(need, parts, a) != outcome(need, parts, b)
+  }
 }
 
 // Nothing is called unknown while every part has a check to go by.

@@ -2,6 +2,7 @@ const working = PartState { health: :up }
 const failed = PartState { health: :down }
 const unchecked = PartState { health: :unknown }
 const switched_off = PartState { health: :down, is_in_maintenance: true }
+const paused = PartState { health: :unknown, is_in_maintenance: true }
 
 // A database and any two of three web servers.
 fn shop() -> Need {
@@ -18,7 +19,12 @@ test "the allowance is rounded down to a whole second" {
 
 test "downtime that maintenance explains is planned" {
   expect judge(shop(), [switched_off, working, working, working]) == :planned
-  expect judge(shop(), [working, switched_off, failed, working]) == :planned
+  expect judge(shop(), [switched_off, working, failed, working]) == :planned
+  expect judge(shop(), [working, switched_off, switched_off, failed]) == :planned
+}
+
+test "a failure while the spare is in maintenance is charged" {
+  expect judge(shop(), [working, switched_off, failed, each(working, unchecked)]) == :down
 }
 
 test "maintenance doesn't excuse failures that were enough without it" {
@@ -32,4 +38,5 @@ test "a service that keeps working through maintenance is up" {
 
 test "it's unknown if unchecked parts would decide between planned and charged" {
   expect judge(shop(), [switched_off, failed, unchecked, working]) == :unknown
+  expect judge(shop(), [paused, switched_off, failed, working]) == :unknown
 }

@@ -24,11 +24,10 @@ fn expect_true_words(explanation: Str, team: Team, index: Size, second: Int) {
 
   words = first_line.strip_prefix("Enough to cause it: ") else panic("it says {first_line}")
   blamed = model.read_rule(words)
-  suspects = down.filter(part => verdict is :planned or not planned.has(part))
+  unplanned = down.filter(part => not planned.has(part))
+  suspects = if rule.is_broken_by(unplanned) { unplanned } else { down }
   expect blamed.parts().all(part => suspects.has(part)) and blamed.holds(suspects)
-  for lost in model.subsets(suspects) {
-    expect blamed.holds(lost) == not rule.holds(PartName.all.filter(part => not lost.has(part)))
-  }
+  for lost in model.subsets(suspects) { expect blamed.holds(lost) == rule.is_broken_by(lost) }
 }
 
 test "each stage's words are true of every second in it, for any team" (seed: Int) {
