@@ -43,7 +43,7 @@ The second has the health checks, in any order. The board reads new lines as the
 - **Down:** it's broken in any other way, such as by a failure while the spare is in maintenance. Only these seconds are charged.
 - **Unknown:** the answer depends on a part that has no recent check.
 
-A promise is **kept** until its allowance is overspent, and then it's **broken**. It's **in doubt** if there's more unknown time than allowance left. Months and days are those of UTC. NOTES.md has the finer rules.
+A promise is **kept** until its allowance is overspent, and then it's **broken**. It's **in doubt** if there's more unknown time than allowance left, leaving out the time when every part outside maintenance was known to be up. Months and days are those of UTC. NOTES.md has the finer rules.
 
 ## What's proved, and what's only tested
 

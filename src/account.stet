@@ -2,8 +2,8 @@
 import ./phases { Histories, Walk, agree_before }
 import ./service { Period, Service, Verdict, judge }
 import ./timeline {
-  Timeline, count_seconds, only_one_is_true, same_checks_same_verdict, stays_true, totals_add_up,
-  verdict_at,
+  Timeline, count_seconds, count_waived, only_one_is_true, same_checks_same_verdict, stays_true,
+  totals_add_up, verdict_at,
 }
 
 pub const day_seconds = 86_400
@@ -19,6 +19,7 @@ pub type Account {
   pub readonly month: Period,
   pub readonly timeline: Timeline,
   pub readonly totals: Totals = Totals {},
+  pub readonly waived: Size = 0,             // how many of the unknown seconds raise no doubt
   pub readonly current: Verdict = :unknown,  // at this second, whichever month this is
 }
   claim @timeline.start == @month.start and @timeline.end <= max(@month.start, @month.end)
@@ -32,6 +33,7 @@ pub spec fn Account.is_true_of(self, histories: Histories, now: Int) -> Bool {
     and @totals.down == count_seconds(@service, histories, :down, @month.start, end)
     and @totals.planned == count_seconds(@service, histories, :planned, @month.start, end)
     and @totals.unknown == count_seconds(@service, histories, :unknown, @month.start, end)
+    and @waived == count_waived(@service, histories, @month.start, end)
     and @current == verdict_at(@service, histories, now)
 }
 
@@ -63,6 +65,7 @@ pub fn Account.update(edit self, histories: Histories, changed_since: Int?, now:
   @timeline.rewind(now)  // The clock may have been set back.
   @timeline.advance(@service, histories, min(now, @month.end))
   @totals = @totals_in(@month)
+  @waived = @timeline.waived_seconds()
   var this_second = Walk.new(@service, Period { start: now, end: now + 1 })
   @current = judge(@service.need, this_second.next(@service, histories).parts)
 }
@@ -99,11 +102,12 @@ pub fn Account.remaining(self) -> Int {
 pub fn Account.standing(self) -> Standing {
   claim (result == :broken) == not @can_afford(@totals.down)
 
-  // A promise is called kept just when it would be even if all the unknown time was down.
-  claim (result == :kept) == @can_afford(@totals.down + @totals.unknown)
+  // A promise is called kept just when it would be even if all the unknown time was down,
+  // apart from what's waived.
+  claim (result == :kept) == @can_afford(@totals.down + @totals.unknown - @waived)
 
   if @remaining() < 0 { return :broken }
-  if @totals.unknown > @remaining() { :in_doubt } else { :kept }
+  if @totals.unknown - @waived > @remaining() { :in_doubt } else { :kept }
 }
 
 pub fn Account.day_count(self) -> Size { @month.seconds() / day_seconds }
@@ -136,6 +140,7 @@ pub proof fn same_checks_same_figures(
     agree_before(a_checks, b_checks, none)
   require a.is_true_of(a_checks, now), b.is_true_of(b_checks, now)
   claim a.timeline.spans == b.timeline.spans and a.totals == b.totals and a.current == b.current
+  claim a.waived == b.waived
 
   prove every second: Int {
     verdict_at(a.service, a_checks, second) == verdict_at(a.service, b_checks, second)

@@ -102,3 +102,13 @@ test "unknown time costs nothing, but enough of it puts the promise in doubt" {
   account.update(Map(), none, now)
   expect account.remaining() == 2 and account.standing() == standing
 }
+
+test "unchecked time in the service's own window raises no doubt, but the next second does" {
+  (now, standing) =
+    each((11, Standing.kept), (12, Standing.kept), (13, Standing.kept), (14, Standing.in_doubt))
+  var log = CheckLog.new([shop()]), account = Account.new(shop(), short_month)
+  record(edit log, PartName.all.map(part => Sample { at: 2, part, is_up: true }))
+  changed_since = log.settle()
+  account.update(log.histories, changed_since, now)
+  expect account.totals.unknown == now - 8 and account.standing() == standing
+}

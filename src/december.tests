@@ -74,3 +74,34 @@ test "maintenance that's enough by itself is planned, except while the failures 
   expect text.contains("down 10m 00s · planned 2h 50m 00s · unknown 0s")
   expect text.contains("▶ █ Wed 02 11:00:00") and text.contains("Enough to cause it: y and z ")
 }
+
+fn paused(window_end: Str) -> Screen {
+  december("db", [window("service shop", "10:00", window_end)], [unchecked("db", "10:00", "13:00")])
+}
+
+fn db_is_paused(more_spells: [Spell]) -> Screen {
+  december(
+    "db and web",
+    [window("part db", "10:00", "13:00")],
+    [unchecked("db", "10:00", "13:00")] + more_spells,
+  )
+}
+
+fn expect_one_unknown_stretch(edit shown: Screen, standing: Str) {
+  text = shown.after("u")
+  expect has_row(text, ["99.9% {standing}", " 44m 38s left"]) and text.contains("  ▄▄ ?? ▄▄ ")
+  expect text.contains("down 0s · planned 0s · unknown 2h 56m 00s")
+  expect text.contains("Unknown time (1)") and has_row(text, ["▶ ? Wed 02 10:04:00", "2h 56m 00s"])
+}
+
+test "checks that are paused for the service's window raise no doubt, unless they stay so" {
+  (window_end, standing) = each(("13:00", "kept"), ("12:00", "in doubt"))
+  var shown = paused(window_end)
+  expect_one_unknown_stretch(edit shown, standing)
+}
+
+test "a part's paused checks raise no doubt, if the other parts are known to be up" {
+  is_web_checked = each(true, false)
+  var shown = db_is_paused(if is_web_checked { [] } else { [unchecked("web", "10:00", "13:00")] })
+  expect_one_unknown_stretch(edit shown, if is_web_checked { "kept" } else { "in doubt" })
+}

@@ -189,6 +189,20 @@ pub fn Team.verdict(self, index: Size, second: Int) -> Verdict {
   if outcomes is [only] { only } else { :unknown }
 }
 
+// Whether it's unknown time that doesn't count toward "in doubt".
+pub fn Team.is_waived(self, index: Size, second: Int) -> Bool {
+  (up, planned) = (@known(true, second), @in_maintenance(index, second))
+  @verdict(index, second) == :unknown
+    and @rules[index].parts().filter(part => not planned.has(part)).all(part => up.has(part))
+}
+
+// Before `first_second` there's no maintenance.
+pub fn Team.waived(self, index: Size, start: Int, end: Int) -> Int {
+  var count = 0
+  for second in max(start, first_second)..end { count += Int(@is_waived(index, second)) }
+  count
+}
+
 // Has enough checks, close enough together, to make outages with several stages.
 pub fn checked_team(seed: Int) -> Team {
   var rng = random.new(seed), team = any_team(edit rng)

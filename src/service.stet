@@ -77,6 +77,17 @@ pub fn judge(need: Need, parts: [PartState]) -> Verdict {
   }
 }
 
+pub spec fn is_all_up_outside_maintenance(parts: [PartState]) -> Bool {
+  every part in parts { part.is_in_maintenance or part.health == :up }
+}
+
+// Whether this is unknown time that raises no doubt, since only maintenance could have been wrong.
+pub fn is_waived(verdict: Verdict, parts: [PartState]) -> Bool {
+  claim result == (verdict == :unknown and is_all_up_outside_maintenance(parts))
+
+  verdict is :unknown and parts.all(part => part.unplanned_health() is :up)
+}
+
 // Whether the parts that aren't working, of just those in maintenance or just those outside it, are
 // enough to break the service by themselves.
 spec fn are_enough(need: Need, parts: [PartState], working: [Bool], in_maintenance: Bool) -> Bool {

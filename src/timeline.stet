@@ -1,6 +1,9 @@
 // One verdict for each second of a service's month so far.
 import ./phases { Histories, Walk, agree_before, same_checks_same_states, states_at }
-import ./service { Period, Service, Verdict, judge, verdict_of }
+import ./service {
+  Period, Service, Verdict, is_all_up_outside_maintenance, is_waived, judge, verdict_of,
+}
+import ./stretches { Stretches }
 
 pub data Span { period: Period, verdict: Verdict }
 
@@ -8,6 +11,7 @@ pub type Timeline {
   pub readonly start: Int,
   pub readonly end: Int,
   pub readonly spans: List<Span> = [],
+  waived: Stretches = Stretches.new(),  // the unknown time that isn't held against the promise
 }
   // The spans run from start to end, with no gap and no overlap.
   claim if @spans.size == 0 {
@@ -26,8 +30,16 @@ pub spec fn verdict_at(service: Service, histories: Histories, second: Int) -> V
   verdict_of(service.need, states_at(service, histories, second))
 }
 
+pub spec fn is_waived_at(service: Service, histories: Histories, second: Int) -> Bool {
+  opaque
+  verdict_at(service, histories, second) == :unknown
+    and is_all_up_outside_maintenance(states_at(service, histories, second))
+}
+
 pub spec fn Timeline.is_true_of(self, service: Service, histories: Histories) -> Bool {
-  every span in @spans { span.is_true_of(service, histories) }
+  (every span in @spans { span.is_true_of(service, histories) }) and every second in @start..@end {
+    @waived.has(second) == is_waived_at(service, histories, second)
+  }
 }
 
 spec fn Span.is_true_of(self, service: Service, histories: Histories) -> Bool {
@@ -48,6 +60,7 @@ pub fn Timeline.advance(edit self, service: Service, histories: Histories, end: 
     span = Span { period: phase.period, verdict: judge(service.need, phase.parts) }
     prove span.is_true_of(service, histories)
     @push(span)
+    if is_waived(span.verdict, phase.parts) { @waived.push(span.period) }
   }
 }
 
@@ -77,6 +90,7 @@ pub fn Timeline.rewind(edit self, second: Int) {
 
   if second >= @end { return }
   @end = max(@start, second)
+  @waived.rewind(second)
   kept = @spans.partition_point(span => span.period.start < second)
   @spans.truncate(kept)
   if kept > 0 { @spans[kept - 1].period.end = second }
@@ -205,6 +219,14 @@ pub fn Timeline.seconds(self, verdict: Verdict, period: Period) -> Int {
   total
 }
 
+pub fn Timeline.waived_seconds(self) -> Int {
+  claim every service: Service, histories: Histories {
+    if @is_true_of(service, histories) { result == count_waived(service, histories, @start, @end) }
+  }
+
+  @waived.seconds()
+}
+
 // Whether any second of `period` has this verdict.
 pub fn Timeline.has(self, verdict: Verdict, period: Period) -> Bool {
   claim every service: Service, histories: Histories {
@@ -235,6 +257,10 @@ pub spec fn count_seconds(
   end: Int,
 ) -> Int {
   range_list(start, end).count(second => verdict_at(service, histories, second) == verdict)
+}
+
+pub spec fn count_waived(service: Service, histories: Histories, start: Int, end: Int) -> Int {
+  range_list(start, end).count(second => is_waived_at(service, histories, second))
 }
 
 proof fn count_finds_any(

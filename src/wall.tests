@@ -36,7 +36,7 @@ test "each card has the model's figures, for any team" (seed: Int) {
       team.totals(index, model.february, model.last_second) else panic("there are four")
     standing = if charged > 4 {
       "broken"
-    } else if charged + unknown > 4 {
+    } else if charged + unknown - team.waived(index, model.february, model.last_second) > 4 {
       "in doubt"
     } else {
       "kept"
