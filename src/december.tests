@@ -3,7 +3,7 @@
 import time
 import ./board { Board }
 import ./plan
-import ./screen { Screen, down, has_row }
+import ./screen { Screen, down, explanation_rows, has_row }
 
 // A part's checks say `result` from one time until another, or are left out if it's none.
 data Spell { part: Text, from: Text, to: Text, result: Text? }
@@ -75,6 +75,8 @@ test "maintenance that's enough by itself is planned, except while the failures 
   expect text.contains("▶ █ Wed 02 11:00:00") and text.contains("Enough to cause it: y and z ")
 }
 
+const waiver = "In maintenance, so not held against the promise"
+
 fn paused(window_end: Str) -> Screen {
   december("db", [window("service shop", "10:00", window_end)], [unchecked("db", "10:00", "13:00")])
 }
@@ -87,21 +89,42 @@ fn db_is_paused(more_spells: [Spell]) -> Screen {
   )
 }
 
-fn expect_one_unknown_stretch(edit shown: Screen, standing: Str) {
+fn expect_unknown(take shown: Screen, standing: Str, explanation: [Str]) {
   text = shown.after("u")
   expect has_row(text, ["99.9% {standing}", " 44m 38s left"]) and text.contains("  ▄▄ ?? ▄▄ ")
   expect text.contains("down 0s · planned 0s · unknown 2h 56m 00s")
   expect text.contains("Unknown time (1)") and has_row(text, ["▶ ? Wed 02 10:04:00", "2h 56m 00s"])
+  rows = explanation_rows(text)
+  expect rows[..explanation.size].join("\n") == explanation.join("\n")
+  expect rows[explanation.size].starts_with("──")
 }
 
-test "checks that are paused for the service's window raise no doubt, unless they stay so" {
-  (window_end, standing) = each(("13:00", "kept"), ("12:00", "in doubt"))
-  var shown = paused(window_end)
-  expect_one_unknown_stretch(edit shown, standing)
+test "checks that are paused for the service's window raise no doubt" {
+  expect_unknown(paused("13:00"), "kept", [
+    "Wed 02 10:04:00 for 2h 56m 00s",
+    "No usable check: db",
+    waiver,
+  ])
+}
+
+test "checks that stay paused after the window do raise doubt" {
+  expect_unknown(paused("12:00"), "in doubt", [
+    "Wed 02 10:04:00 for 1h 56m 00s",
+    "No usable check: db",
+    waiver,
+    "Wed 02 12:00:00 for 1h 00m 00s",
+    "No usable check: db",
+  ])
 }
 
 test "a part's paused checks raise no doubt, if the other parts are known to be up" {
-  is_web_checked = each(true, false)
-  var shown = db_is_paused(if is_web_checked { [] } else { [unchecked("web", "10:00", "13:00")] })
-  expect_one_unknown_stretch(edit shown, if is_web_checked { "kept" } else { "in doubt" })
+  expect_unknown(db_is_paused([]), "kept", [
+    "Wed 02 10:04:00 for 2h 56m 00s",
+    "No usable check: db",
+    waiver,
+  ])
+  expect_unknown(db_is_paused([unchecked("web", "10:00", "13:00")]), "in doubt", [
+    "Wed 02 10:04:00 for 2h 56m 00s",
+    "No usable check: db, web",
+  ])
 }

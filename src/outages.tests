@@ -1,11 +1,5 @@
 import ./model { Team }
-import ./screen { Screen, down, has_row, left }
-
-fn explanation_rows(text: Str) -> List<Text> {
-  text.lines().filter_map(
-    row => row.cut_text("││").1.map(rest => "{rest.trim_suffix(" ").trim_suffix("│").trim()}")
-  )
-}
+import ./screen { Screen, down, explanation_rows, has_row, left }
 
 test "an outage is explained stage by stage" {
   var shown = Screen.new((100, 24))

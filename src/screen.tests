@@ -74,6 +74,12 @@ pub fn Screen.has_in_color(edit self, phrase: Str, color: tui.Color) -> Bool {
 
 pub fn Screen.text(edit self) -> Text { @after("") }
 
+pub fn explanation_rows(text: Str) -> List<Text> {
+  text.lines().filter_map(
+    row => row.cut_text("││").1.map(rest => "{rest.trim_suffix(" ").trim_suffix("│").trim()}")
+  )
+}
+
 // Whether one row has all of these.
 pub fn has_row(text: Str, phrases: [Str]) -> Bool {
   text.lines().any(row => phrases.all(phrase => row.contains(phrase)))

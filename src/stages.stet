@@ -2,7 +2,7 @@
 import ./cause
 import ./need { Need }
 import ./phases { Histories, Walk, agree_before, same_checks_same_states, states_at }
-import ./service { Part, PartState, Period, Service, Verdict }
+import ./service { Part, PartState, Period, Service, Verdict, is_all_up_outside_maintenance }
 import ./timeline { Span }
 import ./wording { formula }
 
@@ -10,7 +10,9 @@ import ./wording { formula }
 pub data Stage { period: Period, explanation: Text }
 
 // What an explanation says, before it's put into words.
-type Finding = unchecked(names: List<Text>) | failed(enough: Need, excused: List<Text>)
+type Finding =
+  | unchecked(names: List<Text>, is_waived: Bool)
+  | failed(enough: Need, excused: List<Text>)
 
 // The stages of the part of an outage that has been explained so far.
 pub type Stages { pub readonly span: Span, pub readonly list: List<Stage> = [] }
@@ -116,7 +118,10 @@ spec fn Stage.is_true_of(self, described: Service, histories: Histories, verdict
 
 fn explanation_of(described: Service, states: [PartState], verdict: Verdict) -> Text {
   match finding_of(described, states, verdict) {
-    :unchecked(names) => "No usable check: {names.join(", ")}"
+    :unchecked(names, is_waived) => {
+      text = "No usable check: {names.join(", ")}"
+      if is_waived { "{text}\nIn maintenance, so not held against the promise" } else { text }
+    }
     :failed(enough, excused) => {
       text = "Enough to cause it: {formula(enough, described.parts)}"
       if excused.is_empty() { text } else { "{text}\nDown for maintenance: {excused.join(", ")}" }
@@ -125,11 +130,12 @@ fn explanation_of(described: Service, states: [PartState], verdict: Verdict) -> 
 }
 
 fn finding_of(described: Service, states: [PartState], verdict: Verdict) -> Finding {
-  claim (result is :unchecked(_)) == (verdict == :unknown)
+  claim (result is :unchecked(_, _)) == (verdict == :unknown)
 
-  // Unknown time names each part that had no usable check, and no other.
-  claim if result is :unchecked(names) {
+  // Unknown time names each part that had no usable check, and no other, and says if it's waived.
+  claim if result is :unchecked(names, is_waived) {
     are_names_of(names, described.parts, states.map(state => state.health == :unknown))
+      and is_waived == is_all_up_outside_maintenance(states)
   }
 
   // An outage gives its proved cause, and excuses just the parts that were down in maintenance.
@@ -143,7 +149,8 @@ fn finding_of(described: Service, states: [PartState], verdict: Verdict) -> Find
   }
 
   if verdict is :unknown {
-    return :unchecked(names_where(described, states, part => part.health is :unknown))
+    names = names_where(described, states, part => part.health is :unknown)
+    return :unchecked(names, service.is_waived(verdict, states))
   }
 
   :failed(

@@ -9,7 +9,12 @@ fn expect_true_words(explanation: Str, team: Team, index: Size, second: Int) {
   verdict = team.verdict(index, second)
   if verdict is :unknown {
     unchecked = rule.parts().filter(part => not up.has(part) and not down.has(part))
-    expect not unchecked.is_empty() and explanation == "No usable check: {listed(unchecked)}"
+    var expected: List<Text> = ["No usable check: {listed(unchecked)}"]
+    if team.is_waived(index, second) {
+      expected.push("In maintenance, so not held against the promise")
+    }
+
+    expect not unchecked.is_empty() and explanation == expected.join("\n")
     return
   }
 
