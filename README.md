@@ -31,7 +31,7 @@ The first describes the services. In both files, `#` starts a comment.
     maintenance of part db from 2027-01-03T02:00:00Z to 2027-01-03T03:00:00Z
     maintenance of service search from 2027-01-09T22:00:00+01:00 to 2027-01-09T23:00:00+01:00
 
-The second has the health checks, in any order. The board reads new lines as they're added.
+The second has the health checks, in any order. The board reads new lines as they're added, and sees a correction anywhere in the file within a minute. It goes only by what the file holds, so the foot of the screen warns if the checks begin late in the month, as they do once the file is rotated.
 
     2027-01-06T05:00:00Z db up
     2027-01-06T05:00:00Z web1 down

@@ -2,10 +2,13 @@
 import time { YearMonth }
 import ./account { Account, day_seconds }
 import ./checks { CheckLog }
-import ./phases { Histories, has_check }
+import ./phases { Histories, first_check, has_check, is_checked_at }
 import ./postmortem { Postmortem, postmortem_stays_true }
 import ./service { Period, Service }
 import ./timeline { Span }
+
+// How far back the checks go, compared with the month on show.
+pub type Coverage = no_checks | begins_late(first: Int) | whole_month
 
 pub type Board {
   services: List<Service>,
@@ -94,6 +97,25 @@ pub fn Board.examine(edit self, index: Size, span: Span) {
 
   edit kept = @examined else panic("it has just been made")
   kept.cover(@log.histories, span.period.end)
+}
+
+pub fn Board.coverage(self) -> Coverage {
+  require not @services.is_empty()
+
+  // The services file sets one trust period for all of them.
+  spec deadline = period_of(@month).start + @services[0].trust
+  claim (result == :no_checks) == not any at: Int { is_checked_at(@log.histories, at) }
+  claim (result == :whole_month)
+    == any at: Int { is_checked_at(@log.histories, at) and at <= deadline }
+  claim if result is :begins_late(first) {
+    is_checked_at(@log.histories, first) and every at: Int {
+      if is_checked_at(@log.histories, at) { first <= at }
+    }
+  }
+
+  first = first_check(@log.histories) else return :no_checks
+  is_late = first > period_of(@month).start + @services[0].trust
+  if is_late { :begins_late(first) } else { :whole_month }
 }
 
 pub fn Board.is_present_month(self) -> Bool { @month == month_of(@now) }

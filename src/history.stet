@@ -53,6 +53,17 @@ fn merge(edit times: List<Int>, added: [Int]) {
   times.append(tail)
 }
 
+// The time of the earliest check, whether it passed or failed.
+pub fn History.first(self) -> Int? {
+  claim if result is some(first) { @has(first, true) or @has(first, false) }
+  claim every at: Int, has_passed: Bool {
+    if @has(at, has_passed) { result is some(first) and first <= at }
+  }
+
+  passed = @passes.first() else return @failures.first()
+  min(passed, @failures.first() else passed)
+}
+
 // Looks no further ahead than `end`.
 pub fn History.reading(self, trust: Int, start: Int, end: Int) -> Reading {
   require start < end

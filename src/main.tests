@@ -2,6 +2,7 @@
 import sockets { FakeSignals }
 import system { FakeDisk, FakeEnv, FakeLog, FakeStdin, FakeStdout }
 import tasks
+import time
 import unix { FakeTerminal }
 import ./screen
 
@@ -88,4 +89,55 @@ test "the warning says why the checks can't be read, however long their path is"
   var shown = screen.Screen.new(), checks = Follower.new("./{"c".repeat(each(1, 50, 200))}")
   refresh(edit shown.state, edit checks)
   expect screen.has_row(shown.text(), ["Can't read the checks", "no such file or folder"])
+}
+
+// The program as it's started in January 2027, and turned back to December.
+fn start_on_december() -> (screen.Screen, Follower) {
+  now = time.parse("2027-01-06T12:00:00Z") else panic("that's a time")
+  var board = Board.new(plan.parse(io.read_text("services.txt")), now)
+  board.turn_month(-1)
+  (screen.Screen.of(board, (80, 24)), Follower.new("checks.log"))
+}
+
+// It has to be the same after a restart.
+fn expect_warning(edit shown: screen.Screen, edit checks: Follower, expected: Text?) {
+  var (restarted, fresh) = start_on_december()
+  expect warning_of(edit shown, edit checks) == expected
+  expect warning_of(edit restarted, edit fresh) == expected
+}
+
+fn warning_of(edit shown: screen.Screen, edit checks: Follower) -> Text? {
+  checks.catch_up(edit shown.state.board)
+  shown.wait(0s)
+  text = shown.text()
+  row = try text.lines().first_where(it => it.contains("Checks begin") or it.contains("No checks"))
+  "{row.trim()}"
+}
+
+test "rotating the checks file brings a warning, which goes once the history is back" {
+  var (shown, checks) = start_on_december()
+  io.save("checks.log", "2026-12-01T00:00:00Z db up\n")
+  expect_warning(edit shown, edit checks, none)
+
+  io.save("checks.log", "2026-12-20T08:00:00Z db up\n")
+  expect_warning(
+    edit shown,
+    edit checks,
+    "Checks begin 2026-12-20 08:00:00 UTC. Earlier time is unknown.",
+  )
+  _ = shown.after(screen.right)
+  expect warning_of(edit shown, edit checks) is none
+  _ = shown.after(screen.left)
+
+  io.append_lines("checks.log", "2026-12-01T00:05:01Z db up\n")
+  expect_warning(
+    edit shown,
+    edit checks,
+    "Checks begin 2026-12-01 00:05:01 UTC. Earlier time is unknown.",
+  )
+  io.append_lines("checks.log", "2026-12-01T00:05:00Z db up\n")
+  expect_warning(edit shown, edit checks, none)
+
+  io.save("checks.log", "")
+  expect_warning(edit shown, edit checks, "No checks yet.")
 }

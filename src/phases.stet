@@ -14,6 +14,20 @@ pub spec fn has_check(histories: Histories, name: Text, at: Int, has_passed: Boo
   histories.get(name) is some(known) and known.has(at, has_passed)
 }
 
+pub spec fn is_checked_at(histories: Histories, at: Int) -> Bool {
+  any _, known in histories { known.has(at, true) or known.has(at, false) }
+}
+
+// The time of the earliest check of any part.
+pub fn first_check(histories: Histories) -> Int? {
+  claim if result is some(first) { is_checked_at(histories, first) }
+  claim every at: Int {
+    if is_checked_at(histories, at) { result is some(first) and first <= at }
+  }
+
+  histories.filter_map((_, known) => known.first()).min()
+}
+
 // Whether both have the same checks before `limit`, or the same checks altogether if it's none.
 pub spec fn agree_before(a: Histories, b: Histories, limit: Int?) -> Bool {
   every name: Text, at: Int, has_passed: Bool {

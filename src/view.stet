@@ -13,6 +13,8 @@ import ./wording
 // Lists mark their selection with an arrow, since reversing a strip would swap its colors.
 pub const theme = ui.Theme { selection: Style {}, inactive_selection: Style {} }
 
+const warning = Style { color: :yellow }
+
 pub fn show(edit state: App) {
   ui.column(padding: (1, 0), () => {
     title(state.board)
@@ -49,7 +51,7 @@ fn title(shown: Board) {
   month = "{time.month_names[shown.month.month - 1]} {shown.month.year}"
   ui.row(gap: 1, () => {
     ui.label("Uptime · {month}", style: Style { bold: true }, width: :fill)
-    ui.label("{time.date(shown.now)} {wording.clock(shown.now.seconds())} UTC")
+    ui.label(wording.timestamp(shown.now.seconds()))
   })
 }
 
@@ -61,9 +63,14 @@ fn footer(state: App) {
 
   if log.last_skipped is some(last) {
     skipped = log.skipped_count.with_noun("line", "lines")
-    ui.label("{skipped} skipped. Line {last.line}: {last.problem.message}", style: Style {
-      color: :yellow,
-    })
+    ui.label("{skipped} skipped. Line {last.line}: {last.problem.message}", style: warning)
+  }
+
+  match state.board.coverage() {
+    :no_checks => ui.label("No checks yet.", style: warning)
+    :begins_late(first) =>
+      ui.label("Checks begin {wording.timestamp(first)}. Earlier time is unknown.", style: warning)
+    :whole_month => {}
   }
 
   ui.row(() => {

@@ -14,6 +14,51 @@ test "skipped lines are reported" {
   expect shown.text().contains("1 line skipped. Line 12: expected up or down")
 }
 
+test "every page says that the history is missing, and keeps its other warnings" {
+  (check, expected) = each(
+    ("# Nothing", "No checks yet."),
+    ("2027-01-01T00:00:00Z cache up", "No checks yet."),
+    (
+      "2027-01-01T00:05:01Z db down",
+      "Checks begin 2027-01-01 00:05:01 UTC. Earlier time is unknown.",
+    ),
+    (
+      "2027-01-02T09:00:00+01:00 db up",
+      "Checks begin 2027-01-02 08:00:00 UTC. Earlier time is unknown.",
+    ),
+    (
+      "9999-12-31T23:59:59Z db up",
+      "Checks begin 9999-12-31 23:59:59 UTC. Earlier time is unknown.",
+    ),
+  )
+  var shown = Screen.describing("service s promises 99% needs db")
+  shown.add_check("{check}\n2027-01-01T00:00:00Z db broken")
+  shown.state.read_problem = "it's gone"
+  foot = shown.after(each("", "d", "u", "\r")).lines().last_items(5).map(row => "{row.trim()}")
+  expect foot[0] == "Can't read the checks: it's gone" and foot[1].contains("skipped. Line 2")
+  expect foot[2] == expected
+}
+
+test "the checks begin with the earliest of any part, and may be one trust period late" {
+  var shown = Screen.describing(
+    "trust checks for 1h\nservice s promises 99% needs a\nservice t promises 99% needs b"
+  )
+  (early, late) = each(("a up", "b up"), ("b down", "a up"), ("a down", "a up"), ("a up", "a down"))
+  shown.add_check("2027-01-02T00:00:00Z {late}\n2027-01-01T01:00:01Z {early}")
+  expect shown.text().contains("Checks begin 2027-01-01 01:00:01 UTC.")
+  shown.add_check("2027-01-01T01:00:00.9Z {early}")
+  expect not shown.text().contains("Checks begin")
+  expect shown.after(left).contains("Checks begin 2027-01-01 01:00:00 UTC.")
+}
+
+test "a check at either end of the calendar doesn't break the warning" {
+  var shown = Screen.describing("service s promises 99% needs db")
+  shown.add_check("9999-12-31T23:59:59-23:59 db up")
+  expect shown.text().contains("1 line skipped") and shown.text().contains("No checks yet.")
+  shown.add_check("0000-01-01T00:00:00Z db up")
+  expect not shown.text().contains("Checks begin") and not shown.text().contains("No checks")
+}
+
 type Columns = Int where 1 <= it <= 150
 type Rows = Int where 1 <= it <= 40
 
@@ -50,7 +95,7 @@ test "each page has room for what it's about, however much a service needs" {
   var shown =
     Screen.describing("service s promises 99% needs db and ({servers})", each(ordinary_sizes))
   shown.add_check("2027-01-02T00:00:00Z db down\nnonsense")
-  shown.state.read_problem = "it's gone"  // With both warnings, the page is at its shortest.
+  shown.state.read_problem = "it's gone"  // With all three warnings, the page is at its shortest.
 
   outages = shown.after("\r")
   expect outages.contains("▶ █ Sat 02 00:00:00") and outages.contains("Enough to cause it: db")

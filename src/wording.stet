@@ -36,6 +36,12 @@ pub fn day_and_clock(second: Int) -> Text { "{day(second)} {clock(second)}" }
 
 expect day_and_clock(90_061) == "Fri 02 01:01:01"
 
+pub fn timestamp(second: Int) -> Text {
+  "{time.date(Moment.from_seconds(second))} {clock(second)} UTC"
+}
+
+expect timestamp(90_061) == "1970-01-02 01:01:01 UTC"
+
 // Writes a need as the services file would.
 pub fn formula(needed: Need, parts: [Part], is_operand: Bool = false) -> Text {
   match needed {
