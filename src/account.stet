@@ -1,9 +1,12 @@
 // One service's figures for one month.
-import ./phases { Histories, Walk, agree_before }
-import ./service { Period, Service, Verdict, judge }
+import ./need { is_possible }
+import ./phases { Histories, Walk, agree_before, states_at }
+import ./service {
+  Period, Service, Verdict, judge, outcome, verdict_is_certain, waived_is_never_down,
+}
 import ./timeline {
-  Timeline, count_seconds, count_waived, only_one_is_true, same_checks_same_verdict, stays_true,
-  totals_add_up, verdict_at,
+  Timeline, count_seconds, count_waived, is_waived_at, only_one_is_true, same_checks_same_verdict,
+  stays_true, totals_add_up, verdict_at,
 }
 
 pub const day_seconds = 86_400
@@ -19,7 +22,7 @@ pub type Account {
   pub readonly month: Period,
   pub readonly timeline: Timeline,
   pub readonly totals: Totals = Totals {},
-  pub readonly waived: Size = 0,             // how many of the unknown seconds raise no doubt
+  pub readonly doubtful: Size = 0,           // how many of the unknown seconds aren't waived
   pub readonly current: Verdict = :unknown,  // at this second, whichever month this is
 }
   claim @timeline.start == @month.start and @timeline.end <= max(@month.start, @month.end)
@@ -33,7 +36,7 @@ pub spec fn Account.is_true_of(self, histories: Histories, now: Int) -> Bool {
     and @totals.down == count_seconds(@service, histories, :down, @month.start, end)
     and @totals.planned == count_seconds(@service, histories, :planned, @month.start, end)
     and @totals.unknown == count_seconds(@service, histories, :unknown, @month.start, end)
-    and @waived == count_waived(@service, histories, @month.start, end)
+    and @doubtful == @totals.unknown - count_waived(@service, histories, @month.start, end)
     and @current == verdict_at(@service, histories, now)
 }
 
@@ -65,7 +68,7 @@ pub fn Account.update(edit self, histories: Histories, changed_since: Int?, now:
   @timeline.rewind(now)  // The clock may have been set back.
   @timeline.advance(@service, histories, min(now, @month.end))
   @totals = @totals_in(@month)
-  @waived = @timeline.waived_seconds()
+  @doubtful = @totals.unknown - @timeline.waived_seconds()
   var this_second = Walk.new(@service, Period { start: now, end: now + 1 })
   @current = judge(@service.need, this_second.next(@service, histories).parts)
 }
@@ -102,12 +105,11 @@ pub fn Account.remaining(self) -> Int {
 pub fn Account.standing(self) -> Standing {
   claim (result == :broken) == not @can_afford(@totals.down)
 
-  // A promise is called kept just when it would be even if all the unknown time was down,
-  // apart from what's waived.
-  claim (result == :kept) == @can_afford(@totals.down + @totals.unknown - @waived)
+  // A promise is called kept just when it would be even if all the doubtful time was down.
+  claim (result == :kept) == @can_afford(@totals.down + @doubtful)
 
   if @remaining() < 0 { return :broken }
-  if @totals.unknown - @waived > @remaining() { :in_doubt } else { :kept }
+  if @doubtful > @remaining() { :in_doubt } else { :kept }
 }
 
 pub fn Account.day_count(self) -> Size { @month.seconds() / day_seconds }
@@ -127,6 +129,75 @@ pub proof fn nothing_is_uncounted(shown: Account, histories: Histories, now: Int
   totals_add_up(shown.service, histories, shown.month.start, now)
 }
 
+// How a second would have been counted with nothing unchecked. `reality` says which parts were
+// working in each second of the month.
+spec fn Account.real_outcome(
+  self,
+  histories: Histories,
+  reality: [List<Bool>],
+  second: Int,
+) -> Verdict {
+  working = reality.get(second - @month.start) else []
+  outcome(@service.need, states_at(@service, histories, second), working)
+}
+
+spec fn Account.could_be(self, histories: Histories, reality: [List<Bool>]) -> Bool {
+  every second in @month.start..@timeline.end {
+    is_possible(
+      reality.get(second - @month.start) else [],
+      states_at(@service, histories, second).map(part => part.health),
+    )
+  }
+}
+
+// A promise that's called kept really was, whatever the unchecked parts were doing in each second.
+pub proof fn kept_is_certain(
+  shown: Account,
+  histories: Histories,
+  now: Int,
+  reality: [List<Bool>],
+) {
+  require shown.is_true_of(histories, now), shown.could_be(histories, reality)
+
+  // By the claim on `standing`, this condition is what "kept" means.
+  claim if shown.can_afford(shown.totals.down + shown.doubtful) {
+    shown.can_afford(
+      range_list(shown.month.start, shown.timeline.end)
+        .count(second => shown.real_outcome(histories, reality, second) == :down)
+    )
+  }
+
+  only_doubt_hides_downtime(shown, histories, reality, shown.timeline.end)
+}
+
+proof fn only_doubt_hides_downtime(
+  shown: Account,
+  histories: Histories,
+  reality: [List<Bool>],
+  end: Int,
+) {
+  spec start = shown.month.start
+
+  require shown.could_be(histories, reality), start <= end <= shown.timeline.end
+  decreases end - start
+
+  claim range_list(start, end)
+      .count(second => shown.real_outcome(histories, reality, second) == :down)
+    <= count_seconds(shown.service, histories, :down, start, end)
+      + count_seconds(shown.service, histories, :unknown, start, end)
+      - count_waived(shown.service, histories, start, end)
+
+  if start < end {
+    only_doubt_hides_downtime(shown, histories, reality, end - 1)
+    parts = states_at(shown.service, histories, end - 1)
+    working = reality.get(end - 1 - start) else []
+    verdict_is_certain(shown.service.need, parts, working)
+    if is_waived_at(shown.service, histories, end - 1) {
+      waived_is_never_down(shown.service.need, parts, working)
+    }
+  }
+}
+
 // The figures depend on which checks there are, and not on their order or on when they arrived.
 pub proof fn same_checks_same_figures(
   a: Account,
@@ -140,7 +211,7 @@ pub proof fn same_checks_same_figures(
     agree_before(a_checks, b_checks, none)
   require a.is_true_of(a_checks, now), b.is_true_of(b_checks, now)
   claim a.timeline.spans == b.timeline.spans and a.totals == b.totals and a.current == b.current
-  claim a.waived == b.waived
+  claim a.doubtful == b.doubtful
 
   prove every second: Int {
     verdict_at(a.service, a_checks, second) == verdict_at(a.service, b_checks, second)

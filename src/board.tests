@@ -66,7 +66,7 @@ fn expect_figures_of(team: Team, board: Board) {
     [up, down, planned, unknown] = team.totals(index, start, min(now, end)) else panic("four")
     expect shown.totals == account.Totals { up, down, planned, unknown }
     waived = team.waived(index, start, min(now, end))
-    expect shown.waived == waived
+    expect shown.doubtful == unknown - waived
     expect shown.current == team.verdict(index, now)
     expect shown.remaining() == allowance - down
     expect (shown.standing() == Standing.broken) == (down > allowance)

@@ -29,6 +29,8 @@ pub fn explain(needed: Need, parts: [PartState], verdict: Verdict) -> Need? {
 
   if verdict is :down
       and blame(needed, parts.map(part => part.unplanned_health() == :down)) is some(cause) {
+    prove parts.map(part => part.unplanned_health() == :down) == unplanned
+    prove is_among(unplanned, unplanned) and not meets(needed, without(unplanned))
     return cause
   }
 
@@ -49,6 +51,7 @@ fn blame(needed: Need, failed: [Bool]) -> Need? {
   }
 
   claim if result is some(cause) { names_only(cause, failed) }
+  claim if result is some(cause) { meets(cause, failed) }
 
   match needed {
     :part(index) => if failed[index] { needed } else { none }
@@ -61,6 +64,8 @@ fn blame(needed: Need, failed: [Bool]) -> Need? {
               == done - choices[..done].count(other => meets(other, without(lost)))
           }
         }
+
+        invariant causes.count(cause => meets(cause, failed)) == causes.size
 
         if blame(choice, failed) is some(cause) { causes.push(cause) }
       }

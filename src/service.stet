@@ -1,5 +1,7 @@
 // A service, the promise that was made for it, and the rule for what counts against that promise.
-import ./need { Health, Need, health_is_certain, health_of, is_possible, meets }
+import ./need {
+  Health, Need, health_is_certain, health_of, is_possible, meets, more_parts_never_hurt,
+}
 
 pub type Percent = Decimal(6)
 pub type Promise = Percent where 0 <= it <= 100
@@ -100,7 +102,7 @@ spec fn with_only_losses(parts: [PartState], working: [Bool], in_maintenance: Bo
 }
 
 // How a second would be counted if it was known that just these parts were working.
-spec fn outcome(need: Need, parts: [PartState], working: [Bool]) -> Verdict {
+pub spec fn outcome(need: Need, parts: [PartState], working: [Bool]) -> Verdict {
   if meets(need, working) { return :up }
   if are_enough(need, parts, working, true) and not are_enough(need, parts, working, false) {
     :planned
@@ -129,15 +131,73 @@ pub proof fn verdict_is_certain(need: Need, parts: [PartState], working: [Bool])
   )
 }
 
-// A second is unknown only if the unchecked parts really could change how it's counted. Those in
-// maintenance might all have been down and the others up, or the other way round, and so on.
+// Supposes that the unchecked parts in maintenance were all up or all down, and so were the others.
+spec fn guess(parts: [PartState], inside: Bool, outside: Bool) -> [Bool] {
+  claim is_possible(result, parts.map(part => part.health))
+
+  parts.map(part => match part.health {
+    :unknown => if part.is_in_maintenance { inside } else { outside }
+    else => part.health == :up
+  })
+}
+
+// A second is unknown only if the unchecked parts really could change how it's counted. Either they
+// decide whether it's up, or they decide whether it's planned.
 pub proof fn unknown_is_undecided(need: Need, parts: [PartState]) {
   require verdict_of(need, parts) == :unknown
-  claim any a: [Bool], b: [Bool] {
-    is_possible(a, parts.map(part => part.health))
-      and is_possible(b, parts.map(part => part.health))
-      and outcome(need, parts, a) != outcome(need, parts, b)
-  }
+  claim outcome(need, parts, guess(parts, true, true))
+      != outcome(need, parts, guess(parts, false, false))
+    or outcome(need, parts, guess(parts, false, true))
+      != outcome(need, parts, guess(parts, true, false))
+
+  spec healths = parts.map(part => part.health)
+  spec planned = parts.map(part => if part.is_in_maintenance { part.health } else { Health.up })
+  spec unplanned = parts.map(part => if part.is_in_maintenance { Health.up } else { part.health })
+  prove guess(parts, true, true) == healths.map(health => health != :down)
+  prove guess(parts, false, false) == healths.map(health => health == :up)
+  prove with_only_losses(parts, guess(parts, false, true), true)
+    == planned.map(health => health == :up)
+  prove with_only_losses(parts, guess(parts, false, true), false)
+    == unplanned.map(health => health != :down)
+  prove with_only_losses(parts, guess(parts, true, false), true)
+    == planned.map(health => health != :down)
+  prove with_only_losses(parts, guess(parts, true, false), false)
+    == unplanned.map(health => health == :up)
+  health_is_certain(need, healths, guess(parts, false, true))
+}
+
+// Time that's waived could never have been charged, whatever the unchecked parts were doing.
+pub proof fn waived_is_never_down(need: Need, parts: [PartState], working: [Bool]) {
+  require verdict_of(need, parts) == :unknown, is_all_up_outside_maintenance(parts)
+  require is_possible(working, parts.map(part => part.health))
+  claim outcome(need, parts, working) != :down
+
+  prove with_only_losses(parts, working, true) == working
+
+  more_parts_never_hurt(
+    need,
+    parts.map(part => part.health).map(health => health != :down),
+    with_only_losses(parts, working, false),
+  )
+}
+
+// Maintenance by itself never costs allowance, if the service works when all of its parts do.
+pub proof fn maintenance_alone_is_free(need: Need, parts: [PartState]) {
+  require meets(need, parts.map(_ => true))
+  require every part in parts { part.is_in_maintenance or part.health != :down }
+  claim verdict_of(need, parts) != :down
+
+  spec planned = parts.map(part => if part.is_in_maintenance { part.health } else { Health.up })
+  spec unplanned = parts.map(part => if part.is_in_maintenance { Health.up } else { part.health })
+  spec best = parts.map(part => part.health).map(health => health != :down)
+  prove unplanned.map(health => health != :down) == parts.map(_ => true)
+  more_parts_never_hurt(need, planned.map(health => health == :up), best)
+}
+
+// Maintenance never excuses an outage that it wasn't enough to cause.
+pub proof fn only_maintenance_is_excused(need: Need, parts: [PartState]) {
+  require meets(need, parts.map(part => not (part.is_in_maintenance and part.health == :down)))
+  claim verdict_of(need, parts) != :planned
 }
 
 // Nothing is called unknown while every part has a check to go by.

@@ -2,19 +2,29 @@
 import ./service { Period }
 
 pub type Stretches { periods: List<Period> = [] }
-  claim every period in @periods { period.start < period.end }
-  claim every i in 0..@periods.size {
-    every j in 0..i { @periods[j].end < @periods[i].start }
+  claim are_in_order(@periods)
+
+spec fn are_in_order(periods: [Period]) -> Bool {
+  every i, period in periods {
+    period.start < period.end and every j in 0..i { periods[j].end < period.start }
   }
+}
+
+spec fn covers(periods: [Period], second: Int) -> Bool {
+  any period in periods { period.start <= second < period.end }
+}
 
 pub fn Stretches.new() -> Stretches { Stretches {} }
 
-pub spec fn Stretches.has(self, second: Int) -> Bool {
-  any period in @periods { period.start <= second < period.end }
+pub spec fn Stretches.has(self, second: Int) -> Bool { covers(@periods, second) }
+
+pub spec fn Stretches.are_within(self, start: Int, end: Int) -> Bool {
+  every period in @periods { start <= period.start and period.end <= end }
 }
 
-// The period has to come after all that's there.
 pub fn Stretches.push(edit self, period: Period) {
+  proved require period.start < period.end,
+    every earlier in @periods { earlier.end <= period.start }
   claim every second: Int {
     @has(second) == ((old self).has(second) or period.start <= second < period.end)
   }
@@ -34,4 +44,36 @@ pub fn Stretches.rewind(edit self, end: Int) {
   if edit @periods.last() is some(last) { last.end = min(last.end, end) }
 }
 
-pub fn Stretches.seconds(self) -> Int { @periods.sum(period => period.seconds()) }
+pub fn Stretches.seconds(self) -> Int {
+  claim every start: Int, end: Int {
+    if @are_within(start, end) {
+      result == range_list(start, end).count(second => @has(second))
+    }
+  } by {
+    lengths_add_up(@periods, start, end)
+  }
+
+  @periods.sum(period => period.end - period.start)
+}
+
+proof fn lengths_add_up(periods: [Period], start: Int, end: Int) {
+  require are_in_order(periods),
+    every period in periods { start <= period.start and period.end <= end }
+  claim periods.sum(period => period.end - period.start)
+    == range_list(start, end).count(second => covers(periods, second))
+
+  if periods.last() is some(last) {
+    earlier = periods[..periods.size - 1]
+    lengths_add_up(earlier, start, last.start)
+    count_same(
+      range_list(start, last.start),
+      second => covers(earlier, second),
+      second => covers(periods, second),
+    )
+    prove range_list(last.start, last.end).count(second => covers(periods, second))
+      == last.end - last.start
+    prove range_list(last.end, end).count(second => covers(periods, second)) == 0
+    range_list_join(start, last.start, last.end)
+    range_list_join(start, last.end, end)
+  }
+}

@@ -24,6 +24,7 @@ pub type Timeline {
 
   // One outage is one span, however many failures took turns to keep it going.
   claim every i in 1..@spans.size { @spans[i - 1].verdict != @spans[i].verdict }
+  claim @waived.are_within(@start, @end)
 
 pub spec fn verdict_at(service: Service, histories: Histories, second: Int) -> Verdict {
   opaque
