@@ -215,8 +215,6 @@ pub proof fn same_checks_same_figures(
 
   prove every second: Int {
     verdict_at(a.service, a_checks, second) == verdict_at(a.service, b_checks, second)
-  } by {
-    same_checks_same_verdict(a.service, a_checks, b_checks, none, second)
   }
 
   same_checks_same_verdict(a.service, a_checks, b_checks, none, now)

@@ -29,8 +29,6 @@ pub fn explain(needed: Need, parts: [PartState], verdict: Verdict) -> Need? {
 
   if verdict is :down
       and blame(needed, parts.map(part => part.unplanned_health() == :down)) is some(cause) {
-    prove parts.map(part => part.unplanned_health() == :down) == unplanned
-    prove is_among(unplanned, unplanned) and not meets(needed, without(unplanned))
     return cause
   }
 

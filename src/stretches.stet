@@ -65,15 +65,8 @@ proof fn lengths_add_up(periods: [Period], start: Int, end: Int) {
   if periods.last() is some(last) {
     earlier = periods[..periods.size - 1]
     lengths_add_up(earlier, start, last.start)
-    count_same(
-      range_list(start, last.start),
-      second => covers(earlier, second),
-      second => covers(periods, second),
-    )
     prove range_list(last.start, last.end).count(second => covers(periods, second))
       == last.end - last.start
     prove range_list(last.end, end).count(second => covers(periods, second)) == 0
-    range_list_join(start, last.start, last.end)
-    range_list_join(start, last.end, end)
   }
 }
