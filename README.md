@@ -50,19 +50,20 @@ A promise is **kept** until its allowance is overspent, and then it's **broken**
 These are proved for any needs, checks and maintenance. The proofs start from the services and checks as they were parsed, and stop short of the text on the screen.
 - **The figures are never stale.** After any batch of late checks, any jump of the clock and any turn of the month, each service's outages, totals and present state are what judging each second afresh would give. An update takes in every check that has been read, and none is lost unless the board is told to forget them all.
 - **No second is counted twice or left out.** Each total is the number of seconds with that verdict, and the four add up to the month so far.
-- **A verdict means what the list above says.** Up, down and planned are right whatever the unchecked parts were really doing. A second is unknown only if it would be counted one way with those parts all up, and another with them all down.
+- **A verdict means what the list above says.** Up, down and planned are right whatever the unchecked parts were really doing. A second is unknown only if those parts really could change how it's counted. Maintenance by itself is never charged, for a need that's met when every part works, and it never excuses an outage that it wasn't enough to cause.
 - **The order of checks doesn't matter,** and nor does when they arrived. The same checks give the same outages and totals.
-- **The allowance and what remains of it are exact** to the second, and only down time is charged. A promise is broken just when that's more than it allows, and kept just when it would hold even if all the unknown time was down.
-- **Every second that's down or planned has a cause.** It names only parts that had failed, and gives exactly the combinations of them that were enough. Charged time is never blamed on a part in maintenance.
-- **An outage's stages cover all of it,** and each has the explanation of every second in it, even after late checks. Unknown time names just the parts that had no usable check, and an outage excuses just those that were down in maintenance. Putting those into words is only tested.
+- **The allowance and what remains of it are exact** to the second, and only down time is charged. A promise is broken just when that's more than it allows, and kept just when it would hold even if all the unknown time was down, apart from that when every part outside maintenance was known to be up. A promise that's called kept really was, whatever the unchecked parts did in each second.
+- **Every second that's down or planned has a cause.** It names only parts that had failed, and gives exactly the combinations of them that were enough. Charged time is blamed on a part in maintenance only if the known failures outside it weren't enough.
+- **An outage's stages cover all of it,** and each has the explanation of every second in it, even after late checks. Unknown time names just the parts that had no usable check, and says whether it's held against the promise. An outage lists just the parts that were down in maintenance. Putting those into words is only tested.
+- **The board knows when its history is missing:** just when it has no check, or its earliest is more than the trust period into the month on show. Showing that at the foot of each page is only tested.
 - **A cell of a strip stands for the worst of its seconds,** so unknown time is never passed off as up, and each cell covers its own share of the strip's time, with no second left out. The shapes and colors, and which period a page asks for, are only tested.
 
 These are only tested:
 - **Reading both files,** from made-up teams and by examples. The whole board is compared with a second-by-second model that shares no code with it, as checks arrive in any order and the clock jumps.
-- **Following the checks file** as it grows, is cut short or replaced, or can't be read.
+- **Following the checks file** as it grows, is edited anywhere, is cut short or replaced, or can't be read. An edit that leaves no other sign is found by a 64-bit hash of the file, which someone could fool on purpose.
 - **The calendar:** where months and days begin and end, and which month is shown.
 - **The words of needs and causes,** which are read back and tried on every combination of failures, for made-up teams.
 - **All that's drawn.** The wall's cards and the list of outages are compared with the model, and the rest with examples, which include services with many parts and long names.
-- **Speed.** One script runs a month of two million checks for 20 services through the built program, which takes about a second and 70 MB. Another checks that keys and new checks stay cheap on every page, for services of 100 parts. Turning to a month, or opening an outage that lasts one, takes about 1.5 seconds for a service of 200 parts that are often checked late.
+- **Speed.** One script runs a month of two million checks for 20 services through the built program, which takes about a second and 70 MB. Another checks that keys and new checks stay cheap on every page, for services of 100 parts. A third corrects a growing file of two million checks in place. Looking for such edits takes about 25 ms every 20 seconds, and once one is found, keys wait while the file is read again, as at the start. Turning to a month, or opening an outage that lasts one, takes about 1.5 seconds for a service of 200 parts that are often checked late.
 
 Nothing proves that the program can't panic. Indexes and arithmetic are checked as it runs, such as that a need refers only to its own service's parts.
