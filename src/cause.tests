@@ -4,10 +4,10 @@ import ./wording
 const shop = "db and 2 of (web1, web2, web3)"
 
 fn cause_of(needs: Str, failed: Str, in_maintenance: Str = "") -> Text? {
-  described = plan.parse("service s promises 99% needs {needs}")[0]
+  described = plan.parse("service s promises 99% needs {needs}")[0].setup
   parts = described.parts.map(part => PartState {
-    health: if failed.contains(part.name) { :down } else { :up },
-    is_in_maintenance: in_maintenance.contains(part.name),
+    health: if failed.contains(part) { :down } else { :up },
+    is_in_maintenance: in_maintenance.contains(part),
   })
 
   cause = try explain(described.need, parts, service.judge(described.need, parts))

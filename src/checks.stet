@@ -28,8 +28,8 @@ pub type CheckLog {
 }
 
 pub fn CheckLog.new(services: [Service]) -> CheckLog {
-  parts = services.flat_map(described => described.parts)
-  CheckLog { pending: Map.of(parts, part => (part.name, List<Check>())) }
+  parts = services.flat_map(described => described.setup.parts)
+  CheckLog { pending: Map.of(parts, part => (part, List<Check>())) }
 }
 
 // Whether this check has been read, though it may not be in its part's history yet.

@@ -24,10 +24,10 @@ fn december(needs: Str, windows: [Text], spells: [Spell]) -> Screen {
   for minute in 0..31 * 1440 {
     stamp = time.format(start + 1m * minute)
     clock = if minute / 1440 == 1 { stamp[11..16] } else { "" }
-    for part in services[0].parts {
-      spell = spells.first_where(it => it.part == part.name and it.from <= clock and clock < it.to)
+    for part in services[0].setup.parts {
+      spell = spells.first_where(it => it.part == part and it.from <= clock and clock < it.to)
       result: Text = if spell is some(found) { found.result else continue } else { "up" }
-      board.feed("{stamp} {part.name} {result}\n")
+      board.feed("{stamp} {part} {result}\n")
     }
   }
 

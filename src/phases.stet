@@ -1,6 +1,6 @@
 // Cuts a period into phases, during each of which none of a service's parts changes.
 import ./history { History, same_checks_same_health }
-import ./service { Part, PartState, Period, Service }
+import ./service { PartState, Period, Service }
 
 // Each part's history, by its name. A part that has never been checked needn't have one.
 pub type Histories = Map<Text, History>
@@ -36,19 +36,20 @@ pub spec fn agree_before(a: Histories, b: Histories, limit: Int?) -> Bool {
   }
 }
 
-pub spec fn state_at(part: Part, histories: Histories, trust: Int, second: Int) -> PartState {
+pub spec fn state_at(part: Text, service: Service, histories: Histories, second: Int) -> PartState {
   PartState {
-    health: if histories.get(part.name) is some(known) {
-      known.health_at(trust, second)
+    health: if histories.get(part) is some(known) {
+      known.health_at(service.trust, second)
     } else {
       :unknown
     },
-    is_in_maintenance: covers(part.maintenance, second),
+    is_in_maintenance: covers(service.maintenance, second)
+      or covers(service.windows_of(part), second),
   }
 }
 
 pub spec fn states_at(service: Service, histories: Histories, second: Int) -> [PartState] {
-  service.parts.map(part => state_at(part, histories, service.trust, second))
+  service.setup.parts.map(part => state_at(part, service, histories, second))
 }
 
 spec fn covers(windows: [Period], second: Int) -> Bool {
@@ -66,9 +67,9 @@ pub spec fn Phase.is_true_of(self, service: Service, histories: Histories) -> Bo
 pub type Walk { pub readonly rest: Period, known: List<Steady> }
 
 pub spec fn Walk.is_true_of(self, service: Service, histories: Histories) -> Bool {
-  @known.size == service.parts.size and every i in 0..@known.size {
+  @known.size == service.setup.parts.size and every i in 0..@known.size {
     every second in @rest.start..@known[i].until {
-      state_at(service.parts[i], histories, service.trust, second) == @known[i].state
+      state_at(service.setup.parts[i], service, histories, second) == @known[i].state
     }
   }
 }
@@ -78,7 +79,7 @@ pub fn Walk.new(service: Service, period: Period) -> Walk {
     and every histories: Histories { result.is_true_of(service, histories) }
 
   expired = Steady { state: PartState { health: :unknown }, until: period.start }
-  Walk { rest: period, known: List.filled(service.parts.size, expired) }
+  Walk { rest: period, known: List.filled(service.setup.parts.size, expired) }
 }
 
 pub fn Walk.is_done(self) -> Bool { @rest.start >= @rest.end }
@@ -95,11 +96,11 @@ pub fn Walk.next(edit self, service: Service, histories: Histories) -> Phase {
     and @rest.end == old @rest.end
 
   var end = @rest.end
-  for index, part in service.parts {
+  for index, part in service.setup.parts {
     invariant @rest.start < end <= @rest.end and every i in 0..index { end <= @known[i].until }
 
     if @known[index].until <= @rest.start {
-      @known[index] = look_up(part, histories, service.trust, @rest)
+      @known[index] = look_up(part, service, histories, @rest)
     }
 
     end = min(end, @known[index].until)
@@ -109,19 +110,26 @@ pub fn Walk.next(edit self, service: Service, histories: Histories) -> Phase {
   Phase { period: Period { start, end }, parts: @known.map(steady => steady.state) }
 }
 
-fn look_up(part: Part, histories: Histories, trust: Int, rest: Period) -> Steady {
+fn look_up(part: Text, service: Service, histories: Histories, rest: Period) -> Steady {
   proved require rest.start < rest.end
   claim rest.start < result.until
   claim every second in rest.start..result.until {
-    state_at(part, histories, trust, second) == result.state
+    state_at(part, service, histories, second) == result.state
   }
 
-  is_in_maintenance = part.maintenance.any(window => window.start <= rest.start < window.end)
-  until = next_edge(part.maintenance, rest)
-  known = histories.get(part.name)
+  windows = service.windows_of(part)
+  is_in_maintenance = is_open(service.maintenance, rest.start) or is_open(windows, rest.start)
+  until = min(next_edge(service.maintenance, rest), next_edge(windows, rest))
+  known = histories.get(part)
     else return Steady { state: PartState { health: :unknown, is_in_maintenance }, until }
-  reading = known.reading(trust, rest.start, until)
+  reading = known.reading(service.trust, rest.start, until)
   Steady { state: PartState { health: reading.health, is_in_maintenance }, until: reading.until }
+}
+
+fn is_open(windows: [Period], second: Int) -> Bool {
+  claim result == covers(windows, second)
+
+  windows.any(window => window.start <= second < window.end)
 }
 
 // Returns the next time that a window opens or closes, or else the end of `rest`.
@@ -152,12 +160,12 @@ pub proof fn same_checks_same_states(
   require agree_before(a, b, limit), if limit is some(end) { second < end }
   claim states_at(service, a, second) == states_at(service, b, second)
 
-  prove every part in service.parts {
-    state_at(part, a, service.trust, second) == state_at(part, b, service.trust, second)
+  prove every part in service.setup.parts {
+    state_at(part, service, a, second) == state_at(part, service, b, second)
   } by {
     same_checks_same_health(
-      a.get(part.name) else History.new(),
-      b.get(part.name) else History.new(),
+      a.get(part) else History.new(),
+      b.get(part) else History.new(),
       service.trust,
       second,
     )

@@ -1,4 +1,5 @@
 import ./history { Check }
+import ./setups { Setup }
 
 test "a phase ends when a check changes or expires, or maintenance begins or ends" {
   var checked = History.new()
@@ -7,13 +8,13 @@ test "a phase ends when a check changes or expires, or maintenance begins or end
     Check { at: 20, has_passed: true },
     Check { at: 40, has_passed: false },
   ])
-  windows = [Period { start: 55, end: 80 }, Period { start: 50, end: 55 }]
+  windows: List<Period> = [Period { start: 55, end: 80 }, Period { start: 50, end: 55 }]
   pair = Service {
     name: "Pair",
     promise: 99,
-    need: :at_least(1, [:part(0), :part(1)]),
-    parts: [Part { name: "a" }, Part { name: "never-checked", maintenance: windows }],
+    setup: Setup { need: :at_least(1, [:part(0), :part(1)]), parts: ["a", "never-checked"] },
     trust: 30,
+    part_maintenance: Map.of_pairs([("never-checked", windows)]),
   }
 
   histories: Histories = Map.of_pairs([("a", checked)])

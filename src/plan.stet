@@ -2,7 +2,8 @@
 import scan { Scanner }
 import time
 import ./need { Need }
-import ./service { Part, Percent, Period, Promise, Service }
+import ./service { Percent, Period, Promise, Service }
+import ./setups { Setup }
 
 const default_trust = 5m
 
@@ -71,17 +72,14 @@ pub fn parse(text: Str) -> List<Service> {
 fn schedule(edit services: List<Service>, planned: Maintenance) -> Bool {
   var is_found = false
   for edit described in services {
-    for edit part in described.parts {
-      is_affected = match planned.scope {
-        :part => part.name == planned.name
-        :service => described.name == planned.name
-      }
-
-      if is_affected {
-        part.maintenance.push(planned.window)
-        is_found = true
-      }
+    match planned.scope {
+      :part if described.setup.parts.has(planned.name) =>
+        described.part_maintenance.get_or_insert(planned.name, []).push(planned.window)
+      :service if described.name == planned.name => described.maintenance.push(planned.window)
+      else => continue
     }
+
+    is_found = true
   }
 
   is_found
@@ -122,16 +120,15 @@ fn parse_service(edit input: Scanner) -> Service {
   expect_keyword(edit input, "promises")
   promise = parse_promise(edit input)
     else fail input.error("expected a promise from 0% to 100%, with at most six decimal places")
+  Service { name, promise, setup: parse_setup(edit input), trust: default_trust.seconds() }
+}
+
+// needs db and 2 of (web1, web2, web3)
+fn parse_setup(edit input: Scanner) -> Setup {
   expect_keyword(edit input, "needs")
-  var names = List<Text>()
-  need = parse_need(edit input, edit names)
-  Service {
-    name,
-    promise,
-    need,
-    parts: names.map(part => Part { name: part }),
-    trust: default_trust.seconds(),
-  }
+  var parts = List<Text>()
+  need = parse_need(edit input, edit parts)
+  Setup { need, parts }
 }
 
 fn parse_promise(edit input: Scanner) -> Promise? {

@@ -1,3 +1,5 @@
+import ./phases { Walk }
+
 const shop = "service shop promises 99.9% needs db and 2 of (web1, web2, web3)\n"
 const first_minute = "from 1970-01-01T00:00:00Z to 1970-01-01T01:01:00+01:00"
 
@@ -13,15 +15,17 @@ test "a service is read with its promise, its parts and its need" {
     Service {
       name: "shop",
       promise: 99.9,
-      need: :at_least(2, [:part(0), :at_least(2, [:part(1), :part(2), :part(3)])]),
-      parts: ["db", "web1", "web2", "web3"].map(name => Part { name }),
+      setup: Setup {
+        need: :at_least(2, [:part(0), :at_least(2, [:part(1), :part(2), :part(3)])]),
+        parts: ["db", "web1", "web2", "web3"],
+      },
       trust: 300,
     },
   ]
 }
 
 test "a part that's named twice is one part" {
-  expect parse("service s promises 99% needs (a and b) or (a and c)  # a is shared")[0].need
+  expect parse("service s promises 99% needs (a and b) or (a and c)  # a is shared")[0].setup.need
     == :at_least(1, [:at_least(2, [:part(0), :part(1)]), :at_least(2, [:part(0), :part(2)])])
 }
 
@@ -29,15 +33,21 @@ test "trust applies to every service, wherever it's written" {
   expect parse("{shop}trust checks for 1m30s")[0].trust == 90
 }
 
+// For each part that's needed at this second.
+fn in_maintenance(described: Service, second: Int) -> List<Bool> {
+  var walk = Walk.new(described, Period { start: second, end: second + 1 })
+  walk.next(described, Map()).parts.map(part => part.is_in_maintenance)
+}
+
 test "a part's maintenance reaches each service that uses it, and a service's reaches no other" {
   both = "{shop}service admin promises 99% needs db"
   of_part = parse("maintenance of part db {first_minute}\n{both}")
-  expect of_part[0].parts.map(part => part.maintenance.size) == [1, 0, 0, 0]
-  expect of_part[1].parts[0].maintenance == [Period { start: 0, end: 60 }]
+  expect in_maintenance(of_part[0], 0) == [true, false, false, false]
+  expect of_part[1].windows_of("db") == [Period { start: 0, end: 60 }]
 
   of_service = parse("maintenance of service shop {first_minute}\n{both}")
-  expect of_service[0].parts.map(part => part.maintenance.size) == [1, 1, 1, 1]
-  expect of_service[1].parts[0].maintenance.is_empty()
+  expect in_maintenance(of_service[0], 0) == [true, true, true, true]
+  expect in_maintenance(of_service[1], 0) == [false]
 }
 
 test "a need that's unclear or impossible is refused" {

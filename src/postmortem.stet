@@ -2,6 +2,7 @@
 // so it's kept, and only what new checks or the clock have changed is worked out again.
 import ./phases { Histories, agree_before }
 import ./service { Service, Verdict }
+import ./setups { Setup }
 import ./stages { Stages, stages_stay_true }
 import ./timeline { Span, Timeline, stays_true }
 
@@ -10,7 +11,7 @@ pub type Postmortem {
   pub readonly stages: Stages,
   pub readonly part_lines: List<Timeline>,  // for each part, in the service's order
 }
-  claim @part_lines.size == @service.parts.size and every line in @part_lines {
+  claim @part_lines.size == @service.setup.parts.size and every line in @part_lines {
     line.start == @stages.span.period.start and line.end == @stages.span.period.end
   }
 
@@ -21,18 +22,19 @@ pub spec fn Postmortem.is_true_of(self, histories: Histories) -> Bool {
 
 // A part's timeline is that of a service that needs nothing else.
 fn alone(described: Service, index: Size) -> Service {
+  part = described.setup.parts[index]
   Service {
-    name: described.name,
+    name: part,
     promise: described.promise,
-    need: :part(0),
-    parts: [described.parts[index]],
+    setup: Setup { need: :part(0), parts: [part] },
     trust: described.trust,
+    maintenance: described.maintenance + described.windows_of(part),
   }
 }
 
 // It covers no time until `cover` is called.
 pub fn Postmortem.new(take described: Service, start: Int, verdict: Verdict) -> Postmortem {
-  part_lines = described.parts.map(_ => Timeline.new(start))
+  part_lines = described.setup.parts.map(_ => Timeline.new(start))
   Postmortem { service: described, stages: Stages.new(start, verdict), part_lines }
 }
 

@@ -2,6 +2,7 @@
 import ./need {
   Health, Need, health_is_certain, health_of, is_possible, meets, more_parts_never_hurt,
 }
+import ./setups { Setup }
 
 pub type Percent = Decimal(6)
 pub type Promise = Percent where 0 <= it <= 100
@@ -9,15 +10,13 @@ pub type Promise = Percent where 0 <= it <= 100
 // The seconds from `start` up to, but not including, `end`.
 pub data Period { start: Int, end: Int }
 
-// Maintenance of a whole service is recorded on each of that service's own Parts.
-pub data Part { name: Text, maintenance: List<Period> = [] }
-
 pub data Service {
   name: Text,
   promise: Promise,
-  need: Need,
-  parts: List<Part>,
-  trust: Int,  // how many seconds a check is believed for
+  setup: Setup,
+  trust: Int,                      // how many seconds a check is believed for
+  maintenance: List<Period> = [],  // the service's own windows, which cover whatever it needs
+  part_maintenance: Map<Text, List<Period>> = Map(),
 }
 
 pub data PartState { health: Health, is_in_maintenance: Bool = false }
@@ -26,6 +25,13 @@ pub data PartState { health: Health, is_in_maintenance: Bool = false }
 pub type Verdict = up | down | planned | unknown
 
 pub fn Period.seconds(self) -> Int { @end - @start }
+
+// The part's own windows, without the service's.
+pub fn Service.windows_of(self, part: Text) -> [Period] {
+  from self
+
+  if @part_maintenance.get(part) is some(windows) { windows } else { [] }
+}
 
 // The seconds of downtime that the promise permits in a period of this length.
 pub fn allowance(promise: Promise, seconds: Size) -> Int {

@@ -2,7 +2,8 @@
 import ./cause
 import ./need { Need }
 import ./phases { Histories, Walk, agree_before, same_checks_same_states, states_at }
-import ./service { Part, PartState, Period, Service, Verdict, is_all_up_outside_maintenance }
+import ./service { PartState, Period, Service, Verdict, is_all_up_outside_maintenance }
+import ./setups { Setup }
 import ./timeline { Span }
 import ./wording { formula }
 
@@ -44,7 +45,7 @@ pub fn Stages.advance(edit self, described: Service, histories: Histories, end: 
       and walk.rest.end == end
 
     phase = walk.next(described, histories)
-    explanation = explanation_of(described, phase.parts, @span.verdict)
+    explanation = explanation_of(described.setup, phase.parts, @span.verdict)
     @span.period.end = phase.period.end
     if edit @list.last() is some(last) and last.explanation == explanation {
       last.period.end = phase.period.end
@@ -112,67 +113,64 @@ spec fn run_from(stages: [Stage], start: Int, end: Int) -> Bool {
 
 spec fn Stage.is_true_of(self, described: Service, histories: Histories, verdict: Verdict) -> Bool {
   every second in @period.start..@period.end {
-    @explanation == explanation_of(described, states_at(described, histories, second), verdict)
+    @explanation
+      == explanation_of(described.setup, states_at(described, histories, second), verdict)
   }
 }
 
-fn explanation_of(described: Service, states: [PartState], verdict: Verdict) -> Text {
-  match finding_of(described, states, verdict) {
+fn explanation_of(setup: Setup, states: [PartState], verdict: Verdict) -> Text {
+  match finding_of(setup, states, verdict) {
     :unchecked(names, is_waived) => {
       text = "No usable check: {names.join(", ")}"
       if is_waived { "{text}\nIn maintenance, so not held against the promise" } else { text }
     }
     :failed(enough, excused) => {
-      text = "Enough to cause it: {formula(enough, described.parts)}"
+      text = "Enough to cause it: {formula(enough, setup.parts)}"
       if excused.is_empty() { text } else { "{text}\nDown for maintenance: {excused.join(", ")}" }
     }
   }
 }
 
-fn finding_of(described: Service, states: [PartState], verdict: Verdict) -> Finding {
+fn finding_of(setup: Setup, states: [PartState], verdict: Verdict) -> Finding {
   claim (result is :unchecked(_, _)) == (verdict == :unknown)
 
   // Unknown time names each part that had no usable check, and no other, and says if it's waived.
   claim if result is :unchecked(names, is_waived) {
-    are_names_of(names, described.parts, states.map(state => state.health == :unknown))
+    are_names_of(names, setup.parts, states.map(state => state.health == :unknown))
       and is_waived == is_all_up_outside_maintenance(states)
   }
 
   // An outage gives its proved cause, and excuses just the parts that were down in maintenance.
   claim if result is :failed(enough, excused) {
-    cause.explain(described.need, states, verdict) == enough
+    cause.explain(setup.need, states, verdict) == enough
       and are_names_of(
         excused,
-        described.parts,
+        setup.parts,
         states.map(state => state.health == :down and state.is_in_maintenance),
       )
   }
 
   if verdict is :unknown {
-    names = names_where(described, states, part => part.health is :unknown)
+    names = names_where(setup, states, part => part.health is :unknown)
     return :unchecked(names, service.is_waived(verdict, states))
   }
 
   :failed(
-    cause.explain(described.need, states, verdict) else panic("every outage has a cause"),
-    names_where(described, states, part => part.health is :down and part.is_in_maintenance),
+    cause.explain(setup.need, states, verdict) else panic("every outage has a cause"),
+    names_where(setup, states, part => part.health is :down and part.is_in_maintenance),
   )
 }
 
-spec fn are_names_of(names: [Text], parts: [Part], is_wanted: [Bool]) -> Bool {
+spec fn are_names_of(names: [Text], parts: [Text], is_wanted: [Bool]) -> Bool {
   every name: Text {
-    names.has(name) == any i, part in parts { part.name == name and is_wanted.get(i) == true }
+    names.has(name) == any i, part in parts { part == name and is_wanted.get(i) == true }
   }
 }
 
-fn names_where(
-  described: Service,
-  states: [PartState],
-  is_wanted: fn(PartState) -> Bool,
-) -> List<Text> {
+fn names_where(setup: Setup, states: [PartState], is_wanted: fn(PartState) -> Bool) -> List<Text> {
   var names = List<Text>()
-  for index, part in described.parts {
-    if is_wanted(states[index]) { names.push(part.name) }
+  for index, part in setup.parts {
+    if is_wanted(states[index]) { names.push(part) }
   }
 
   names

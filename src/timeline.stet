@@ -28,7 +28,7 @@ pub type Timeline {
 
 pub spec fn verdict_at(service: Service, histories: Histories, second: Int) -> Verdict {
   opaque
-  verdict_of(service.need, states_at(service, histories, second))
+  verdict_of(service.setup.need, states_at(service, histories, second))
 }
 
 pub spec fn is_waived_at(service: Service, histories: Histories, second: Int) -> Bool {
@@ -58,7 +58,7 @@ pub fn Timeline.advance(edit self, service: Service, histories: Histories, end: 
   var walk = Walk.new(service, Period { start: @end, end })
   while not walk.is_done() {
     phase = walk.next(service, histories)
-    span = Span { period: phase.period, verdict: judge(service.need, phase.parts) }
+    span = Span { period: phase.period, verdict: judge(service.setup.need, phase.parts) }
     prove span.is_true_of(service, histories)
     @push(span)
     if is_waived(span.verdict, phase.parts) { @waived.push(span.period) }

@@ -1,5 +1,5 @@
 import ./history { Check, History }
-import ./service { Part }
+import ./setups { Setup }
 
 const all_time = Period { start: 0, end: 1000 }
 
@@ -7,8 +7,7 @@ fn both() -> Service {
   Service {
     name: "Both",
     promise: 99,
-    need: :at_least(2, [:part(0), :part(1)]),
-    parts: [Part { name: "a" }, Part { name: "b" }],
+    setup: Setup { need: :at_least(2, [:part(0), :part(1)]), parts: ["a", "b"] },
     trust: 50,
   }
 }

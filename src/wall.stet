@@ -39,7 +39,7 @@ pub fn heading(state: App, page_rows: Size) {
   ui.column(
     height: :at_most(max(page_rows / 5, 1)),
     padding: (indent, 0),
-    () => ui.text("needs {wording.formula(shown.service.need, shown.service.parts)}"),
+    () => ui.text("needs {wording.formula(shown.service.setup.need, shown.service.setup.parts)}"),
   )
 }
 

@@ -1,7 +1,6 @@
 // Times and needs, as the board writes them.
 import time
 import ./need { Need }
-import ./service { Part }
 
 // This is always exact, since a promise can turn on one second.
 pub fn duration(seconds: Size) -> Text {
@@ -43,9 +42,9 @@ pub fn timestamp(second: Int) -> Text {
 expect timestamp(90_061) == "1970-01-02 01:01:01 UTC"
 
 // Writes a need as the services file would.
-pub fn formula(needed: Need, parts: [Part], is_operand: Bool = false) -> Text {
+pub fn formula(needed: Need, parts: [Text], is_operand: Bool = false) -> Text {
   match needed {
-    :part(index) => parts[index].name
+    :part(index) => parts[index]
     :at_least(_, [only]) => formula(only, parts, is_operand)
     :at_least(count, choices) if 1 < count < choices.size => {
       "{count} of ({choices.map(choice => formula(choice, parts)).join(", ")})"
