@@ -69,8 +69,8 @@ pub fn Account.update(edit self, histories: Histories, changed_since: Int?, now:
   @timeline.advance(@service, histories, min(now, @month.end))
   @totals = @totals_in(@month)
   @doubtful = @totals.unknown - @timeline.waived_seconds()
-  var this_second = Walk.new(@service, Period { start: now, end: now + 1 })
-  @current = judge(@service.setup.need, this_second.next(@service, histories).parts)
+  var this_second = Walk.new(Period { start: now, end: now + 1 })
+  @current = judge(@service.setups.at(now).need, this_second.next(@service, histories).parts)
 }
 
 pub fn Account.totals_in(self, period: Period) -> Totals {
@@ -138,7 +138,7 @@ spec fn Account.real_outcome(
   second: Int,
 ) -> Verdict {
   working = reality.get(second - @month.start) else []
-  outcome(@service.setup.need, states_at(@service, histories, second), working)
+  outcome(@service.setups.in_force(second).need, states_at(@service, histories, second), working)
 }
 
 spec fn Account.could_be(self, histories: Histories, reality: [List<Bool>]) -> Bool {
@@ -191,9 +191,10 @@ proof fn only_doubt_hides_downtime(
     only_doubt_hides_downtime(shown, histories, reality, end - 1)
     parts = states_at(shown.service, histories, end - 1)
     working = reality.get(end - 1 - start) else []
-    verdict_is_certain(shown.service.setup.need, parts, working)
+    needed = shown.service.setups.in_force(end - 1).need
+    verdict_is_certain(needed, parts, working)
     if is_waived_at(shown.service, histories, end - 1) {
-      waived_is_never_down(shown.service.setup.need, parts, working)
+      waived_is_never_down(needed, parts, working)
     }
   }
 }

@@ -22,13 +22,13 @@ pub type CheckLog {
   line_count: Size = 0,
   unfinished_line: List<u8> = [],
 
-  // Has an entry for each part that a service needs, with the checks that aren't in its history
-  // yet.
+  // Has an entry for each part that a service ever needs, with the checks that aren't in its
+  // history yet.
   pending: Map<Text, List<Check>>,
 }
 
 pub fn CheckLog.new(services: [Service]) -> CheckLog {
-  parts = services.flat_map(described => described.setup.parts)
+  parts = services.flat_map(described => described.setups.all_parts().keys())
   CheckLog { pending: Map.of(parts, part => (part, List<Check>())) }
 }
 

@@ -3,34 +3,61 @@
 import time
 import ./board { Board }
 import ./plan
-import ./screen { Screen, down, explanation_rows, has_row }
+import ./screen { Screen, down, explanation_rows, has_row, left }
 
 // A part's checks say `result` from one time until another, or are left out if it's none.
 data Spell { part: Text, from: Text, to: Text, result: Text? }
 
-fn failing(part: Str, from: Str, to: Str) -> Spell { Spell { part, from, to, result: "down" } }
-fn unchecked(part: Str, from: Str, to: Str) -> Spell { Spell { part, from, to, result: none } }
+// A time is written as 10:00, or on another day as 15T10:00.
+fn with_day(clock: Str) -> Text {
+  if clock.contains("T") { clock } else { "02T{clock}" }
+}
+
+fn stamp_of(clock: Str) -> Text { "2026-12-{with_day(clock)}:00Z" }
+
+const month_start = "01T00:00"
+const month_end = "31T24:00"
+
+fn failing(part: Str, from: Str, to: Str) -> Spell {
+  Spell { part, from: with_day(from), to: with_day(to), result: "down" }
+}
+
+fn unchecked(part: Str, from: Str, to: Str) -> Spell {
+  Spell { ..failing(part, from, to), result: none }
+}
 
 fn window(target: Str, from: Str, to: Str) -> Text {
-  "maintenance of {target} from 2026-12-02T{from}:00Z to 2026-12-02T{to}:00Z"
+  "maintenance of {target} from {stamp_of(from)} to {stamp_of(to)}"
+}
+
+fn change(at: Str, needs: Str) -> Text { "change shop at {stamp_of(at)} needs {needs}" }
+
+fn first_moment() -> Moment {
+  time.parse(stamp_of(month_start)) else panic("that's a time")
 }
 
 // Each part is checked on every minute, and is up outside its spells.
-fn december(needs: Str, windows: [Text], spells: [Spell]) -> Screen {
-  services = plan.parse("service shop promises 99.9% needs {needs}\n{windows.join("\n")}")
-  start = time.parse("2026-12-01T00:00:00Z") else panic("that's a time")
-  var board = Board.new(services, start + 24h * 31)
-  board.turn_month(-1)
+fn checks_file(parts: [Text], spells: [Spell]) -> Text {
+  var text = ""
+  start = first_moment()
   for minute in 0..31 * 1440 {
     stamp = time.format(start + 1m * minute)
-    clock = if minute / 1440 == 1 { stamp[11..16] } else { "" }
-    for part in services[0].setup.parts {
+    clock = stamp[8..16]
+    for part in parts {
       spell = spells.first_where(it => it.part == part and it.from <= clock and clock < it.to)
       result: Text = if spell is some(found) { found.result else continue } else { "up" }
-      board.feed("{stamp} {part} {result}\n")
+      text.add("{stamp} {part} {result}\n")
     }
   }
 
+  text
+}
+
+fn december(needs: Str, statements: [Text], spells: [Spell]) -> Screen {
+  services = plan.parse("service shop promises 99.9% needs {needs}\n{statements.join("\n")}")
+  var board = Board.new(services, first_moment() + 24h * 31)
+  board.turn_month(-1)
+  board.feed(checks_file(services[0].setups.all_parts().keys(), spells))
   board.update(board.now)
   Screen.of(board, (120, 30))
 }
@@ -127,4 +154,66 @@ test "a part's paused checks raise no doubt, if the other parts are known to be 
     "Wed 02 10:04:00 for 2h 56m 00s",
     "No usable check: db, web",
   ])
+}
+
+fn db_is_replaced() -> List<Spell> {
+  [
+    failing("db", "10:00", "11:00"),
+    unchecked("db", "15T00:00", month_end),
+    unchecked("db2", month_start, "15T00:00"),
+  ]
+}
+
+test "replacing a part keeps the outage that it had" {
+  var shown = december("db", [change("15T00:00", "db2")], db_is_replaced())
+  text = shown.after(each("\r", "d", "u"))
+  expect has_row(text, ["99.9% broken", " 15m 22s over its 44m 38s"])
+  expect text.contains("down 1h 00m 00s · planned 0s · unknown 0s") and not text.contains("skipped")
+  expect text.contains("needs db2\n") and shown.after(left).contains("needs db\n")
+}
+
+test "an outage that runs across a change is one outage" {
+  var shown = december(
+    "a",
+    [change("10:30", "b")],
+    [failing("a", "10:00", "12:00"), failing("b", "10:15", "10:40")],
+  )
+  text = shown.after("\r")
+  expect has_row(text, ["99.9% kept", " 4m 38s left"])
+  expect text.contains("Outages (1)") and has_row(text, ["▶ █ Wed 02 10:00:00", "  40m 00s  │"])
+  expect explanation_rows(text)[..4] == [
+    "Wed 02 10:00:00 for 30m 00s",
+    "Enough to cause it: a",
+    "Wed 02 10:30:00 for 10m 00s",
+    "Enough to cause it: b",
+  ]
+}
+
+test "a service's window covers whatever it needs in each second" {
+  var shown = december(
+    "a",
+    [change("11:00", "b and c"), window("service shop", "10:00", "12:00")],
+    [failing("a", "10:00", "13:00"), failing("b", "11:00", "12:10")],
+  )
+  charged = shown.after("\r")
+  expect has_row(charged, ["99.9% kept", " 34m 38s left"]) and charged.contains("Outages (2)")
+  expect charged.contains("down 10m 00s · planned 2h 00m 00s · unknown 0s")
+  planned = shown.after(down)
+  expect explanation_rows(planned)[..6] == [
+    "Wed 02 10:00:00 for 1h 00m 00s",
+    "Enough to cause it: a",
+    "Down for maintenance: a",
+    "Wed 02 11:00:00 for 1h 00m 00s",
+    "Enough to cause it: b",
+    "Down for maintenance: b",
+  ]
+}
+
+test "a part that's no longer needed raises no doubt" {
+  shown = december(
+    "a and b",
+    [change("00:00", "a"), window("part a", "10:00", "13:00")],
+    [unchecked("b", "00:00", month_end), unchecked("a", "10:00", "13:00")],
+  )
+  expect_unknown(shown, "kept", ["Wed 02 10:04:00 for 2h 56m 00s", "No usable check: a", waiver])
 }

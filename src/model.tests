@@ -13,11 +13,18 @@ pub type Rule = part(PartName) | at_least(Int, List<Rule>)
 
 pub data Sample { at: Int, part: PartName, is_up: Bool }
 pub data Window { start: Int, end: Int, target: Target }
+pub data Change { service: Size, at: Int, rule: Rule }
 pub type Target = part(PartName) | service(Size)
 
 // The services are named s0, s1 and so on. Each promises 99.9998%, which allows 5 seconds in
 // January and 4 in February.
-pub data Team { trust: Int, rules: List<Rule>, windows: List<Window>, samples: List<Sample> = [] }
+pub data Team {
+  trust: Int,
+  rules: List<Rule>,
+  changes: List<Change>,  // in no order
+  windows: List<Window>,
+  samples: List<Sample> = [],
+}
 
 // Everything happens within half a minute that has the end of January 1970 in it.
 pub const february = 31 * 86_400
@@ -42,15 +49,30 @@ pub fn any_rule(edit rng: Rng, depth: Int) -> Rule {
 
 pub fn any_team(edit rng: Rng) -> Team {
   rules: List<Rule> = [any_rule(edit rng, 2), any_rule(edit rng, 2)]
+  var changes = List<Change>()
+  for _ in 0..if rng.chance(0.3) { 0 } else { rng.between(1, 8) } {
+    change = Change { service: rng.below(2), at: any_second(edit rng), rule: any_rule(edit rng, 2) }
+    if not changes.any(other => other.service == change.service and other.at == change.at) {
+      changes.push(change)
+    }
+  }
+
+  named = (rules + changes.map(change => change.rule)).flat_map(rule => rule.parts())
   var windows = List<Window>()
   for _ in 0..rng.below(5) {
     (start, part) = (any_second(edit rng), any_part(edit rng))
-    is_of_part = rules.any(rule => rule.parts().has(part)) and rng.chance(0.7)
+    is_of_part = named.has(part) and rng.chance(0.7)
     target: Target = if is_of_part { :part(part) } else { :service(rng.below(2)) }
     windows.push(Window { start, end: start + rng.between(1, 12), target })
   }
 
-  Team { trust: rng.between(1, 20), rules, windows }
+  Team { trust: rng.between(1, 20), rules, changes, windows }
+}
+
+// The needs in force.
+pub fn Team.rule(self, index: Size, second: Int) -> Rule {
+  made = @changes.filter(change => change.service == index and change.at <= second)
+  if made.max_by(change => change.at) is some(latest) { latest.rule } else { @rules[index] }
 }
 
 // Each is given once, in the order that they're first named.
@@ -133,6 +155,10 @@ pub fn Team.services_file(self) -> Text {
     text.add("service s{index} promises 99.9998% needs {rule.text()}\n")
   }
 
+  for change in @changes {
+    text.add("change s{change.service} at {stamp(change.at)} needs {change.rule.text()}\n")
+  }
+
   for window in @windows {
     target = match window.target {
       :part(name) => "part {name.name}"
@@ -162,15 +188,19 @@ pub fn Team.known(self, is_up: Bool, second: Int) -> List<PartName> {
 
 pub fn Team.in_maintenance(self, index: Size, second: Int) -> List<PartName> {
   open = @windows.filter(window => window.start <= second < window.end)
+  needed = @rule(index, second).parts()
   PartName.all.filter(
-    part => open.any(window => window.target == :part(part) or window.target == :service(index))
+    part => open.any(
+      window => window.target == :part(part)
+        or (window.target == :service(index) and needed.has(part))
+    )
   )
 }
 
 // Tries all that the unchecked parts might have done.
 pub fn Team.verdict(self, index: Size, second: Int) -> Verdict {
   (up, down) = (@known(true, second), @known(false, second))
-  (rule, planned) = (@rules[index], @in_maintenance(index, second))
+  (rule, planned) = (@rule(index, second), @in_maintenance(index, second))
   var outcomes = List<Verdict>()
   for lucky in subsets(PartName.all.filter(part => not up.has(part) and not down.has(part))) {
     lost = PartName.all.filter(part => not up.has(part) and not lucky.has(part))
@@ -193,7 +223,7 @@ pub fn Team.verdict(self, index: Size, second: Int) -> Verdict {
 pub fn Team.is_waived(self, index: Size, second: Int) -> Bool {
   (up, planned) = (@known(true, second), @in_maintenance(index, second))
   @verdict(index, second) == :unknown
-    and @rules[index].parts().filter(part => not planned.has(part)).all(part => up.has(part))
+    and @rule(index, second).parts().filter(part => not planned.has(part)).all(part => up.has(part))
 }
 
 // Before `first_second` there's no maintenance.

@@ -75,7 +75,7 @@ fn list_row(span: Span, is_selected: Bool) {
 fn details(found: Postmortem, now: Moment) {
   span = found.stages.span
   stages = found.stages.list
-  parts = found.service.setup.parts
+  parts = found.parts
   until = if span.period.end == now.seconds() { "now" } else { day_and_clock(span.period.end) }
   name_width = parts.map(part => part.size).max() else panic("a service has a part")
   ui.panel("{span.verdict.name} until {until}", width: :fill, () => {

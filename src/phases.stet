@@ -1,10 +1,12 @@
-// Cuts a period into phases, during each of which none of a service's parts changes.
+// Cuts a period into phases, during each of which neither a service's needs nor any of their
+// parts changes.
 import ./history { History, same_checks_same_health }
 import ./service { PartState, Period, Service }
 
 // Each part's history, by its name. A part that has never been checked needn't have one.
 pub type Histories = Map<Text, History>
 
+// The parts are those that are needed then, in the order of those needs.
 pub data Phase { period: Period, parts: List<PartState> }
 
 // A part's state from some second on, and the first second at which it may be different.
@@ -49,7 +51,7 @@ pub spec fn state_at(part: Text, service: Service, histories: Histories, second:
 }
 
 pub spec fn states_at(service: Service, histories: Histories, second: Int) -> [PartState] {
-  service.setup.parts.map(part => state_at(part, service, histories, second))
+  service.setups.in_force(second).parts.map(part => state_at(part, service, histories, second))
 }
 
 spec fn covers(windows: [Period], second: Int) -> Bool {
@@ -59,27 +61,35 @@ spec fn covers(windows: [Period], second: Int) -> Bool {
 pub spec fn Phase.is_true_of(self, service: Service, histories: Histories) -> Bool {
   @period.start < @period.end and every second in @period.start..@period.end {
     states_at(service, histories, second) == @parts
+      and service.setups.in_force(second) == service.setups.in_force(@period.start)
   }
 }
 
 // Gives a period's phases one at a time. A month can have millions, each with the state of every
 // part, so a list of them could take gigabytes.
-pub type Walk { pub readonly rest: Period, known: List<Steady> }
+pub type Walk {
+  pub readonly rest: Period,
+  known: List<Steady> = [],  // for each of the parts that are needed until `next_change`
+  next_change: Int,
+}
 
 pub spec fn Walk.is_true_of(self, service: Service, histories: Histories) -> Bool {
-  @known.size == service.setup.parts.size and every i in 0..@known.size {
-    every second in @rest.start..@known[i].until {
-      state_at(service.setup.parts[i], service, histories, second) == @known[i].state
-    }
+  every second in @rest.start..@next_change {
+    setup = service.setups.in_force(second)
+    setup == service.setups.in_force(@rest.start)
+      and @known.size == setup.parts.size
+      and every i, steady in @known {
+        second >= steady.until
+          or state_at(setup.parts[i], service, histories, second) == steady.state
+      }
   }
 }
 
-pub fn Walk.new(service: Service, period: Period) -> Walk {
+pub fn Walk.new(period: Period) -> Walk {
   claim result.rest == period
-    and every histories: Histories { result.is_true_of(service, histories) }
+    and every service: Service, histories: Histories { result.is_true_of(service, histories) }
 
-  expired = Steady { state: PartState { health: :unknown }, until: period.start }
-  Walk { rest: period, known: List.filled(service.setup.parts.size, expired) }
+  Walk { rest: period, next_change: period.start }
 }
 
 pub fn Walk.is_done(self) -> Bool { @rest.start >= @rest.end }
@@ -95,12 +105,21 @@ pub fn Walk.next(edit self, service: Service, histories: Histories) -> Phase {
     and @rest.start <= @rest.end
     and @rest.end == old @rest.end
 
-  var end = @rest.end
-  for index, part in service.setup.parts {
-    invariant @rest.start < end <= @rest.end and every i in 0..index { end <= @known[i].until }
+  parts = service.setups.at(@rest.start).parts
+  if @next_change <= @rest.start {
+    @next_change = service.setups.next_change(@rest)
+    expired = Steady { state: PartState { health: :unknown }, until: @rest.start }
+    @known = List.filled(parts.size, expired)
+  }
+
+  // Checks from after the next change aren't looked at, since the part may not be needed then.
+  unchanged = Period { start: @rest.start, end: min(@next_change, @rest.end) }
+  var end = unchanged.end
+  for index, part in parts {
+    invariant @rest.start < end <= unchanged.end and every i in 0..index { end <= @known[i].until }
 
     if @known[index].until <= @rest.start {
-      @known[index] = look_up(part, service, histories, @rest)
+      @known[index] = look_up(part, service, histories, unchanged)
     }
 
     end = min(end, @known[index].until)
@@ -160,7 +179,7 @@ pub proof fn same_checks_same_states(
   require agree_before(a, b, limit), if limit is some(end) { second < end }
   claim states_at(service, a, second) == states_at(service, b, second)
 
-  prove every part in service.setup.parts {
+  prove every part in service.setups.in_force(second).parts {
     state_at(part, service, a, second) == state_at(part, service, b, second)
   } by {
     same_checks_same_health(

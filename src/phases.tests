@@ -1,5 +1,5 @@
 import ./history { Check }
-import ./setups { Setup }
+import ./setups { Setup, Setups }
 
 test "a phase ends when a check changes or expires, or maintenance begins or ends" {
   var checked = History.new()
@@ -12,13 +12,16 @@ test "a phase ends when a check changes or expires, or maintenance begins or end
   pair = Service {
     name: "Pair",
     promise: 99,
-    setup: Setup { need: :at_least(1, [:part(0), :part(1)]), parts: ["a", "never-checked"] },
+    setups: Setups.new(Setup {
+      need: :at_least(1, [:part(0), :part(1)]),
+      parts: ["a", "never-checked"],
+    }),
     trust: 30,
     part_maintenance: Map.of_pairs([("never-checked", windows)]),
   }
 
   histories: Histories = Map.of_pairs([("a", checked)])
-  var walk = Walk.new(pair, Period { start: 10, end: 100 }), found = List<Phase>()
+  var walk = Walk.new(Period { start: 10, end: 100 }), found = List<Phase>()
   while not walk.is_done() { found.push(walk.next(pair, histories)) }
 
   expect found.map(phase => phase.period.start) == [10, 40, 50, 55, 70, 80]

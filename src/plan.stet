@@ -1,9 +1,9 @@
-// Reads the file that describes the services and their planned maintenance.
+// Reads the file that describes the services, their changes and their planned maintenance.
 import scan { Scanner }
 import time
 import ./need { Need }
 import ./service { Percent, Period, Promise, Service }
-import ./setups { Setup }
+import ./setups { Setup, Setups }
 
 const default_trust = 5m
 
@@ -18,14 +18,16 @@ pub PlanError is Shown {
   }
 }
 
-type Statement = trust(Int) | service(Service) | maintenance(Maintenance)
+type Statement = trust(Int) | service(Service) | maintenance(Maintenance) | event(Event)
 type Scope = part | service
 data Maintenance { scope: Scope, name: Text, window: Period }
+data Event { service: Text, at: Int, kind: EventKind }
+type EventKind = change(Setup)
 
 // The statements may be in any order.
 pub fn parse(text: Str) -> List<Service> {
   var services = List<Service>(), windows = List<(Int, Maintenance)>()
-  var trust: Int? = none
+  var events = List<(Int, Event)>(), trust: Int? = none
   for index, whole_line in text.trim_prefix("\u{feff}").lines() {
     line = index + 1
     (content, _) = whole_line.cut('#')
@@ -48,6 +50,7 @@ pub fn parse(text: Str) -> List<Service> {
       }
       :service(added) => services.push(added)
       :maintenance(planned) => windows.push((line, planned))
+      :event(event) => events.push((line, event))
     }
   }
 
@@ -55,8 +58,11 @@ pub fn parse(text: Str) -> List<Service> {
     fail PlanError { line: none, message: "it describes no service" }
   }
 
+  for (line, event) in events { apply(edit services, event, line) }
+
+  parts = services.map(described => described.setups.all_parts())
   for (line, planned) in windows {
-    if not schedule(edit services, planned) {
+    if not schedule(edit services, parts, planned) {
       fail PlanError { line, message: "there's no {planned.scope.name} named {planned.name}" }
     }
   }
@@ -68,12 +74,24 @@ pub fn parse(text: Str) -> List<Service> {
   services
 }
 
-// Returns false if the maintenance is of nothing that's described.
-fn schedule(edit services: List<Service>, planned: Maintenance) -> Bool {
+fn apply(edit services: List<Service>, event: Event, line: Int) {
+  name = event.service
+  edit described = services.first_where(other => other.name == name)
+    else fail PlanError { line, message: "there's no service named {name}" }
+  match event.kind {
+    :change(setup) => if not described.setups.add(event.at, setup) {
+      fail PlanError { line, message: "{name} already has a change in that second" }
+    }
+  }
+}
+
+// `parts` has those of each service. Returns false if the maintenance is of nothing that's
+// described.
+fn schedule(edit services: List<Service>, parts: [Set<Text>], planned: Maintenance) -> Bool {
   var is_found = false
-  for edit described in services {
+  for index, edit described in services {
     match planned.scope {
-      :part if described.setup.parts.has(planned.name) =>
+      :part if parts[index].has(planned.name) =>
         described.part_maintenance.get_or_insert(planned.name, []).push(planned.window)
       :service if described.name == planned.name => described.maintenance.push(planned.window)
       else => continue
@@ -91,7 +109,11 @@ fn parse_statement(line: Str) -> Statement {
     "trust" => :trust(parse_trust(edit input))
     "service" => :service(parse_service(edit input))
     "maintenance" => :maintenance(parse_maintenance(edit input))
-    else => fail input.error("expected service, maintenance or trust")
+    "change" => {
+      (name, at) = parse_name_and_time(edit input)
+      :event(Event { service: name, at, kind: :change(parse_setup(edit input)) })
+    }
+    else => fail input.error("expected service, change, maintenance or trust")
   }
 
   if input.skip_to_token() is not none {
@@ -120,7 +142,12 @@ fn parse_service(edit input: Scanner) -> Service {
   expect_keyword(edit input, "promises")
   promise = parse_promise(edit input)
     else fail input.error("expected a promise from 0% to 100%, with at most six decimal places")
-  Service { name, promise, setup: parse_setup(edit input), trust: default_trust.seconds() }
+  Service {
+    name,
+    promise,
+    setups: Setups.new(parse_setup(edit input)),
+    trust: default_trust.seconds(),
+  }
 }
 
 // needs db and 2 of (web1, web2, web3)
@@ -210,6 +237,13 @@ fn parse_maintenance(edit input: Scanner) -> Maintenance {
   end = parse_time(edit input)
   if end <= start { fail input.error("maintenance has to end after it starts") }
   Maintenance { scope, name, window: Period { start, end } }
+}
+
+// shop at 2026-12-15T00:00:00Z
+fn parse_name_and_time(edit input: Scanner) -> (Text, Int) {
+  name = parse_name(edit input)
+  expect_keyword(edit input, "at")
+  (name, parse_time(edit input))
 }
 
 fn parse_time(edit input: Scanner) -> Int {

@@ -15,17 +15,18 @@ test "a service is read with its promise, its parts and its need" {
     Service {
       name: "shop",
       promise: 99.9,
-      setup: Setup {
+      setups: Setups.new(Setup {
         need: :at_least(2, [:part(0), :at_least(2, [:part(1), :part(2), :part(3)])]),
         parts: ["db", "web1", "web2", "web3"],
-      },
+      }),
       trust: 300,
     },
   ]
 }
 
 test "a part that's named twice is one part" {
-  expect parse("service s promises 99% needs (a and b) or (a and c)  # a is shared")[0].setup.need
+  expect parse("service s promises 99% needs (a and b) or (a and c)  # a is shared")[0].setups
+      .at(0).need
     == :at_least(1, [:at_least(2, [:part(0), :part(1)]), :at_least(2, [:part(0), :part(2)])])
 }
 
@@ -35,7 +36,7 @@ test "trust applies to every service, wherever it's written" {
 
 // For each part that's needed at this second.
 fn in_maintenance(described: Service, second: Int) -> List<Bool> {
-  var walk = Walk.new(described, Period { start: second, end: second + 1 })
+  var walk = Walk.new(Period { start: second, end: second + 1 })
   walk.next(described, Map()).parts.map(part => part.is_in_maintenance)
 }
 
@@ -68,7 +69,7 @@ test "a promise is a percentage" {
 test "other mistakes are refused, with their line" {
   expect refusal("# nothing") == "it describes no service"
   expect refusal("{shop}{shop}") == "line 2: there's already a service named shop"
-  expect refusal("{shop}servise") == "line 2: expected service, maintenance or trust"
+  expect refusal("{shop}servise") == "line 2: expected service, change, maintenance or trust"
   expect refusal("trust checks for 1m\ntrust checks for 2m") == "line 2: trust is set twice"
   expect refusal("trust checks for {each("0s", "1.5s", "-1m", "long")}").contains("whole seconds")
   expect refusal("{shop}maintenance of part shop {first_minute}")
@@ -78,6 +79,36 @@ test "other mistakes are refused, with their line" {
   expect refusal("{shop}maintenance of db {first_minute}") == "line 2: expected `part` or `service`"
   expect refusal("{shop}maintenance of part db from 2027-01-03T02:00:00 to 2027-01-03T03:00:00Z")
     == "line 2: expected a time such as 2027-01-03T02:00:00Z"
+}
+
+test "each second has the needs of the latest change at or before it, wherever they're written" {
+  early = "change shop at 1970-01-01T00:00:10.9Z needs b and a\n"
+  late = "change shop at 1970-01-01T01:00:20+01:00 needs c\n"
+  setups =
+    parse(each("{shop}{early}{late}", "{late}{shop}{early}", "{late}{early}{shop}"))[0].setups
+  expect [9, 10, 19, 20, 99].map(second => setups.at(second).parts.join(" "))
+    == ["db web1 web2 web3", "b a", "b a", "c", "c"]
+}
+
+test "maintenance may be given for a part that only a change names" {
+  changed = parse(
+    "maintenance of part db2 {first_minute}\n{shop}change shop at 1970-01-01T00:00:30Z needs db2"
+  )
+  expect in_maintenance(changed[0], 29) == [false, false, false, false]
+  expect in_maintenance(changed[0], 30) == [true]
+}
+
+test "a change that can't be applied is refused, with its line" {
+  change = "change shop at 2026-12-15T00:00:00Z needs db2\n"
+  same_second = each("2026-12-15T01:00:00+01:00", "2026-12-15T00:00:00.5Z")
+  expect refusal("{change}{shop}change shop at {same_second} needs db2")
+    == "line 3: shop already has a change in that second"
+  expect refusal("{shop}{change.replace("shop", "db")}") == "line 2: there's no service named db"
+  expect refusal("{shop}change shop needs db2") == "line 2: expected `at`"
+  expect refusal("{shop}change shop at 2026-12-15T00:00:00Z") == "line 2: expected `needs`"
+
+  // Another service may change in the same second.
+  expect refusal("{shop}{change}".replace("shop", "admin") + "{shop}{change}") == "accepted"
 }
 
 test "no text makes the parser panic" (text: Text) { expect not need_refusal(text).is_empty() }

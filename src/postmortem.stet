@@ -2,31 +2,31 @@
 // so it's kept, and only what new checks or the clock have changed is worked out again.
 import ./phases { Histories, agree_before }
 import ./service { Service, Verdict }
-import ./setups { Setup }
+import ./setups { Setup, Setups }
 import ./stages { Stages, stages_stay_true }
 import ./timeline { Span, Timeline, stays_true }
 
 pub type Postmortem {
   pub readonly service: Service,
   pub readonly stages: Stages,
-  pub readonly part_lines: List<Timeline>,  // for each part, in the service's order
+  pub readonly parts: List<Text>,
+  pub readonly part_lines: List<Timeline>,  // for each of those parts
 }
-  claim @part_lines.size == @service.setup.parts.size and every line in @part_lines {
+  claim @part_lines.size == @parts.size and every line in @part_lines {
     line.start == @stages.span.period.start and line.end == @stages.span.period.end
   }
 
 pub spec fn Postmortem.is_true_of(self, histories: Histories) -> Bool {
   @stages.are_true_of(@service, histories)
-    and every i, line in @part_lines { line.is_true_of(alone(@service, i), histories) }
+    and every i, line in @part_lines { line.is_true_of(alone(@service, @parts[i]), histories) }
 }
 
 // A part's timeline is that of a service that needs nothing else.
-fn alone(described: Service, index: Size) -> Service {
-  part = described.setup.parts[index]
+fn alone(described: Service, part: Text) -> Service {
   Service {
     name: part,
     promise: described.promise,
-    setup: Setup { need: :part(0), parts: [part] },
+    setups: Setups.new(Setup { need: :part(0), parts: [part] }),
     trust: described.trust,
     maintenance: described.maintenance + described.windows_of(part),
   }
@@ -34,8 +34,9 @@ fn alone(described: Service, index: Size) -> Service {
 
 // It covers no time until `cover` is called.
 pub fn Postmortem.new(take described: Service, start: Int, verdict: Verdict) -> Postmortem {
-  part_lines = described.setup.parts.map(_ => Timeline.new(start))
-  Postmortem { service: described, stages: Stages.new(start, verdict), part_lines }
+  parts = copy described.setups.at(start).parts
+  part_lines = parts.map(_ => Timeline.new(start))
+  Postmortem { service: described, stages: Stages.new(start, verdict), parts, part_lines }
 }
 
 // An outage is still the same one when its end moves.
@@ -57,7 +58,9 @@ pub fn Postmortem.cover(edit self, histories: Histories, end: Int) {
 
   if end <= @stages.span.period.end { return }
   @stages.advance(@service, histories, end)
-  for index, edit line in @part_lines { line.advance(alone(@service, index), histories, end) }
+  for index, edit line in @part_lines {
+    line.advance(alone(@service, @parts[index]), histories, end)
+  }
 }
 
 // Forgets everything from `second` on.
@@ -72,6 +75,7 @@ pub fn Postmortem.rewind(edit self, second: Int) {
 
 pub spec fn Postmortem.is_start_of(self, whole: Postmortem) -> Bool {
   @service == whole.service
+    and @parts == whole.parts
     and @stages.are_start_of(whole.stages)
     and @part_lines.size == whole.part_lines.size
     and every i, line in @part_lines {
@@ -101,7 +105,9 @@ pub proof fn postmortem_stays_true(
 
   // The stages and each part's timeline stay true for the same reason.
   stages_stay_true(kept.stages, whole.stages, kept.service, before, after, changed_since)
-  prove every i, line in kept.part_lines { line.is_true_of(alone(kept.service, i), after) } by {
-    stays_true(line, alone(kept.service, i), before, after, changed_since)
+  prove every i, line in kept.part_lines {
+    line.is_true_of(alone(kept.service, kept.parts[i]), after)
+  } by {
+    stays_true(line, alone(kept.service, kept.parts[i]), before, after, changed_since)
   }
 }

@@ -2,7 +2,7 @@
 import ./need {
   Health, Need, health_is_certain, health_of, is_possible, meets, more_parts_never_hurt,
 }
-import ./setups { Setup }
+import ./setups { Setups }
 
 pub type Percent = Decimal(6)
 pub type Promise = Percent where 0 <= it <= 100
@@ -13,7 +13,7 @@ pub data Period { start: Int, end: Int }
 pub data Service {
   name: Text,
   promise: Promise,
-  setup: Setup,
+  setups: Setups,
   trust: Int,                      // how many seconds a check is believed for
   maintenance: List<Period> = [],  // the service's own windows, which cover whatever it needs
   part_maintenance: Map<Text, List<Period>> = Map(),

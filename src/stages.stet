@@ -38,14 +38,15 @@ pub fn Stages.advance(edit self, described: Service, histories: Histories, end: 
   claim if (old self).are_true_of(described, histories) { @are_true_of(described, histories) }
 
   if end <= @span.period.end { return }
-  var walk = Walk.new(described, Period { start: @span.period.end, end })
+  var walk = Walk.new(Period { start: @span.period.end, end })
   while not walk.is_done() {
     invariant @span.period.end == walk.rest.start
       and @span.period.end <= end
       and walk.rest.end == end
 
     phase = walk.next(described, histories)
-    explanation = explanation_of(described.setup, phase.parts, @span.verdict)
+    setup = described.setups.at(phase.period.start)
+    explanation = explanation_of(setup, phase.parts, @span.verdict)
     @span.period.end = phase.period.end
     if edit @list.last() is some(last) and last.explanation == explanation {
       last.period.end = phase.period.end
@@ -113,8 +114,11 @@ spec fn run_from(stages: [Stage], start: Int, end: Int) -> Bool {
 
 spec fn Stage.is_true_of(self, described: Service, histories: Histories, verdict: Verdict) -> Bool {
   every second in @period.start..@period.end {
-    @explanation
-      == explanation_of(described.setup, states_at(described, histories, second), verdict)
+    @explanation == explanation_of(
+      described.setups.in_force(second),
+      states_at(described, histories, second),
+      verdict,
+    )
   }
 }
 

@@ -4,7 +4,7 @@ fn listed(parts: [PartName]) -> Text { parts.map(part => part.name).join(", ") }
 
 // Takes the words at face value, and tries them on every combination of the failures.
 fn expect_true_words(explanation: Str, team: Team, index: Size, second: Int) {
-  rule = team.rules[index]
+  rule = team.rule(index, second)
   (up, down) = (team.known(true, second), team.known(false, second))
   verdict = team.verdict(index, second)
   if verdict is :unknown {

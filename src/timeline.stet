@@ -28,7 +28,7 @@ pub type Timeline {
 
 pub spec fn verdict_at(service: Service, histories: Histories, second: Int) -> Verdict {
   opaque
-  verdict_of(service.setup.need, states_at(service, histories, second))
+  verdict_of(service.setups.in_force(second).need, states_at(service, histories, second))
 }
 
 pub spec fn is_waived_at(service: Service, histories: Histories, second: Int) -> Bool {
@@ -55,10 +55,11 @@ pub fn Timeline.advance(edit self, service: Service, histories: Histories, end: 
   claim if (old self).is_true_of(service, histories) { @is_true_of(service, histories) }
 
   if end <= @end { return }
-  var walk = Walk.new(service, Period { start: @end, end })
+  var walk = Walk.new(Period { start: @end, end })
   while not walk.is_done() {
     phase = walk.next(service, histories)
-    span = Span { period: phase.period, verdict: judge(service.setup.need, phase.parts) }
+    setup = service.setups.at(phase.period.start)
+    span = Span { period: phase.period, verdict: judge(setup.need, phase.parts) }
     prove span.is_true_of(service, histories)
     @push(span)
     if is_waived(span.verdict, phase.parts) { @waived.push(span.period) }

@@ -1,5 +1,5 @@
 import ./history { Check, History }
-import ./setups { Setup }
+import ./setups { Setup, Setups }
 
 const all_time = Period { start: 0, end: 1000 }
 
@@ -7,7 +7,7 @@ fn both() -> Service {
   Service {
     name: "Both",
     promise: 99,
-    setup: Setup { need: :at_least(2, [:part(0), :part(1)]), parts: ["a", "b"] },
+    setups: Setups.new(Setup { need: :at_least(2, [:part(0), :part(1)]), parts: ["a", "b"] }),
     trust: 50,
   }
 }

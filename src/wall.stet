@@ -36,10 +36,11 @@ pub fn heading(state: App, page_rows: Size) {
     card(shown, columns)
   })
 
+  setup = shown.service.setups.at(min(state.board.now.seconds(), shown.month.end - 1))
   ui.column(
     height: :at_most(max(page_rows / 5, 1)),
     padding: (indent, 0),
-    () => ui.text("needs {wording.formula(shown.service.setup.need, shown.service.setup.parts)}"),
+    () => ui.text("needs {wording.formula(setup.need, setup.parts)}"),
   )
 }
 

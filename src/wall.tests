@@ -99,3 +99,16 @@ test "a long name doesn't hide that a service is down, or how its promise stands
   shown.add_check("2027-01-01T00:00:00Z db down\n2027-01-03T12:00:00Z db down")
   expect shown.text().contains("● down now  99% in doubt")
 }
+
+test "the needs on show are those of the month's latest second so far" {
+  var shown = Screen.describing("""
+    service s promises 99% needs a
+    change s at 2026-12-31T23:59:59Z needs b
+    change s at 2027-01-01T00:00:00Z needs c
+    change s at 2027-01-03T12:00:01Z needs d
+    """)
+  expect shown.after("d").contains("needs c\n")
+  shown.wait(1s)
+  expect shown.text().contains("needs d\n")
+  expect shown.after(screen.left).contains("needs b\n")
+}
