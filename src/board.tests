@@ -145,6 +145,7 @@ test "an explanation that was kept is the one that a restart would give" (seed: 
     expected = model.postmortem_of(edit fresh, index, span)
     kept = model.postmortem_of(edit board, index, span)
     expect kept.stages.list == expected.stages.list
+    expect kept.parts == expected.parts
     expect kept.part_lines.map(line => line.spans) == expected.part_lines.map(line => line.spans)
   }
 }

@@ -156,6 +156,17 @@ test "a part's paused checks raise no doubt, if the other parts are known to be 
   ])
 }
 
+// Each part's row, with a run of the same cell written once.
+fn strip_shapes(text: Str) -> List<Text> {
+  rows = explanation_rows(text)
+  separator = rows.find_where(row => row.starts_with("──")) else panic("there are no strips")
+  rows[separator + 1..].filter(row => not row.is_empty()).map(row => {
+    var shapes = row.char_list()
+    shapes.dedup()
+    shapes.map(shape => "{shape}").join("")
+  })
+}
+
 fn db_is_replaced() -> List<Spell> {
   [
     failing("db", "10:00", "11:00"),
@@ -187,6 +198,7 @@ test "an outage that runs across a change is one outage" {
     "Wed 02 10:30:00 for 10m 00s",
     "Enough to cause it: b",
   ]
+  expect strip_shapes(text) == ["a █", "b ▄█"]
 }
 
 test "a service's window covers whatever it needs in each second" {
@@ -198,7 +210,9 @@ test "a service's window covers whatever it needs in each second" {
   charged = shown.after("\r")
   expect has_row(charged, ["99.9% kept", " 34m 38s left"]) and charged.contains("Outages (2)")
   expect charged.contains("down 10m 00s · planned 2h 00m 00s · unknown 0s")
+  expect strip_shapes(charged) == ["b █", "c ▄"]
   planned = shown.after(down)
+  expect strip_shapes(planned) == ["a ▒█", "b ▄▒", "c ▄"]
   expect explanation_rows(planned)[..6] == [
     "Wed 02 10:00:00 for 1h 00m 00s",
     "Enough to cause it: a",

@@ -77,7 +77,7 @@ fn details(found: Postmortem, now: Moment) {
   stages = found.stages.list
   parts = found.parts
   until = if span.period.end == now.seconds() { "now" } else { day_and_clock(span.period.end) }
-  name_width = parts.map(part => part.size).max() else panic("a service has a part")
+  name_width = parts.map(part => part.name.size).max() else panic("a service has a part")
   ui.panel("{span.verdict.name} until {until}", width: :fill, () => {
     ui.scroll_list("details", stages.size + 1 + parts.size, index => {
       if index < stages.size {
@@ -86,7 +86,7 @@ fn details(found: Postmortem, now: Moment) {
         ui.separator()
       } else {
         part = index - stages.size - 1
-        part_strip(parts[part], name_width, found.part_lines[part])
+        part_strip(parts[part].name, name_width, found.part_lines[part])
       }
     })
   })

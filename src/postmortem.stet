@@ -9,8 +9,8 @@ import ./timeline { Span, Timeline, stays_true }
 pub type Postmortem {
   pub readonly service: Service,
   pub readonly stages: Stages,
-  pub readonly parts: List<Text>,
-  pub readonly part_lines: List<Timeline>,  // for each of those parts
+  pub readonly parts: List<Service> = [],        // each as if it were a service by itself
+  pub readonly part_lines: List<Timeline> = [],  // for each of those
 }
   claim @part_lines.size == @parts.size and every line in @part_lines {
     line.start == @stages.span.period.start and line.end == @stages.span.period.end
@@ -18,25 +18,30 @@ pub type Postmortem {
 
 pub spec fn Postmortem.is_true_of(self, histories: Histories) -> Bool {
   @stages.are_true_of(@service, histories)
-    and every i, line in @part_lines { line.is_true_of(alone(@service, @parts[i]), histories) }
+    and every i, line in @part_lines { line.is_true_of(@parts[i], histories) }
 }
 
 // A part's timeline is that of a service that needs nothing else.
 fn alone(described: Service, part: Text) -> Service {
+  claim result.name == part
+
+  // The service's windows cover the part only while it's needed.
+  setups = described.setups
+  covered = described.maintenance
+    .flat_map(window => setups.eras(window))
+    .filter(era => setups.at(era.start).parts.has(part))
   Service {
     name: part,
     promise: described.promise,
     setups: Setups.new(Setup { need: :part(0), parts: [part] }),
     trust: described.trust,
-    maintenance: described.maintenance + described.windows_of(part),
+    maintenance: covered + described.windows_of(part),
   }
 }
 
 // It covers no time until `cover` is called.
 pub fn Postmortem.new(take described: Service, start: Int, verdict: Verdict) -> Postmortem {
-  parts = copy described.setups.at(start).parts
-  part_lines = parts.map(_ => Timeline.new(start))
-  Postmortem { service: described, stages: Stages.new(start, verdict), parts, part_lines }
+  Postmortem { service: described, stages: Stages.new(start, verdict) }
 }
 
 // An outage is still the same one when its end moves.
@@ -53,14 +58,25 @@ pub fn Postmortem.cover(edit self, histories: Histories, end: Int) {
   claim @stages.span.period.end == max(@stages.span.period.start, end)
   claim if (old self).is_true_of(histories) { @is_true_of(histories) }
 
+  // It has each part that's needed at some time in it, and no other.
+  claim every name: Text {
+    (any part in @parts { part.name == name }) == any second in @stages.span.period.start..end {
+      @service.setups.in_force(second).parts.has(name)
+    }
+  }
+
   @rewind(end)
   prove if (old self).is_true_of(histories) { @is_true_of(histories) }
 
-  if end <= @stages.span.period.end { return }
   @stages.advance(@service, histories, end)
-  for index, edit line in @part_lines {
-    line.advance(alone(@service, @parts[index]), histories, end)
+  period = @stages.span.period
+  names = @service.setups.parts_during(period)
+  if names != @parts.map(part => part.name) {
+    @parts = names.map(name => alone(@service, name))
+    @part_lines = names.map(_ => Timeline.new(period.start))
   }
+
+  for index, edit line in @part_lines { line.advance(@parts[index], histories, end) }
 }
 
 // Forgets everything from `second` on.
@@ -105,9 +121,7 @@ pub proof fn postmortem_stays_true(
 
   // The stages and each part's timeline stay true for the same reason.
   stages_stay_true(kept.stages, whole.stages, kept.service, before, after, changed_since)
-  prove every i, line in kept.part_lines {
-    line.is_true_of(alone(kept.service, kept.parts[i]), after)
-  } by {
-    stays_true(line, alone(kept.service, kept.parts[i]), before, after, changed_since)
+  prove every i, line in kept.part_lines { line.is_true_of(kept.parts[i], after) } by {
+    stays_true(line, kept.parts[i], before, after, changed_since)
   }
 }

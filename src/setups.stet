@@ -72,6 +72,29 @@ pub fn Setups.next_change(self, rest: Period) -> Int {
   min(next.at, rest.end)
 }
 
+// Cuts a period at each change in it.
+pub fn Setups.eras(self, period: Period) -> List<Period> {
+  var eras = List<Period>(), start = period.start
+  while start < period.end {
+    end = @next_change(Period { start, end: period.end })
+    eras.push(Period { start, end })
+    start = end
+  }
+
+  eras
+}
+
+// Each part that's needed at some time in the period, in the order that they're first needed.
+pub fn Setups.parts_during(self, period: Period) -> List<Text> {
+  claim every part: Text {
+    result.has(part) == any second in period.start..period.end { @in_force(second).parts.has(part) }
+  }
+
+  var parts = Set<Text>()
+  for era in @eras(period) { parts.extend(@at(era.start).parts) }
+  parts.keys()
+}
+
 // Each part that's ever needed.
 pub fn Setups.all_parts(self) -> Set<Text> {
   var parts = Set.of(@original.parts)

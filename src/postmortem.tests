@@ -1,0 +1,27 @@
+import ./model { PartName, Team }
+import ./service { Period }
+
+fn model_cell(team: Team, index: Size, part: PartName, second: Int) -> Verdict {
+  if team.known(true, second).has(part) { return :up }
+  if not team.known(false, second).has(part) { return :unknown }
+  if team.in_maintenance(index, second).has(part) { :planned } else { :down }
+}
+
+test "an outage has a true strip for each part that it needed, for any team" (seed: Int) {
+  team = model.checked_team(seed)
+  var board = team.board()
+  for index, shown in copy board.accounts {
+    for span in shown.timeline.spans.filter(each_span => each_span.verdict != :up) {
+      found = model.postmortem_of(edit board, index, span)
+      seconds = List.filled_by(span.period.seconds(), i => span.period.start + i)
+      needed = Set.of(seconds.flat_map(second => team.rule(index, second).parts())).keys()
+      expect found.parts.map(part => part.name) == needed.map(part => "{part.name}")
+      for at, part in needed {
+        for second in seconds {
+          cell = Period { start: second, end: second + 1 }
+          expect found.part_lines[at].has(model_cell(team, index, part, second), cell)
+        }
+      }
+    }
+  }
+}
