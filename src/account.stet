@@ -20,28 +20,37 @@ pub type Standing = kept | in_doubt | broken
 pub type Account {
   pub readonly service: Service,
   pub readonly month: Period,
+  pub readonly term: Period,  // the month's seconds in service, past and to come
   pub readonly timeline: Timeline,
   pub readonly totals: Totals = Totals {},
-  pub readonly doubtful: Size = 0,           // how many of the unknown seconds aren't waived
-  pub readonly current: Verdict = :unknown,  // at this second, whichever month this is
-}
-  claim @timeline.start == @month.start and @timeline.end <= max(@month.start, @month.end)
+  pub readonly doubtful: Size = 0,  // how many of the unknown seconds aren't waived
 
-// Every figure is what judging each second of the month so far, from these checks, would give.
+  // At this second, whichever month this is. It's none if the service isn't in service.
+  pub readonly current: Verdict? = none,
+}
+  claim @term == @service.term_in(@month)
+  claim @timeline.start == @term.start and @timeline.end <= @term.end
+
+// Every figure is what judging each second of the term so far, from these checks, would give.
 pub spec fn Account.is_true_of(self, histories: Histories, now: Int) -> Bool {
-  end = max(@month.start, min(now, @month.end))
+  end = max(@term.start, min(now, @term.end))
   @timeline.end == end
     and @timeline.is_true_of(@service, histories)
-    and @totals.up == count_seconds(@service, histories, :up, @month.start, end)
-    and @totals.down == count_seconds(@service, histories, :down, @month.start, end)
-    and @totals.planned == count_seconds(@service, histories, :planned, @month.start, end)
-    and @totals.unknown == count_seconds(@service, histories, :unknown, @month.start, end)
-    and @doubtful == @totals.unknown - count_waived(@service, histories, @month.start, end)
-    and @current == verdict_at(@service, histories, now)
+    and @totals.up == count_seconds(@service, histories, :up, @term.start, end)
+    and @totals.down == count_seconds(@service, histories, :down, @term.start, end)
+    and @totals.planned == count_seconds(@service, histories, :planned, @term.start, end)
+    and @totals.unknown == count_seconds(@service, histories, :unknown, @term.start, end)
+    and @doubtful == @totals.unknown - count_waived(@service, histories, @term.start, end)
+    and if @service.is_in_service(now) {
+      @current == verdict_at(@service, histories, now)
+    } else {
+      @current is none
+    }
 }
 
 pub fn Account.new(take described: Service, month: Period) -> Account {
-  Account { service: described, month, timeline: Timeline.new(month.start) }
+  term = described.term_in(month)
+  Account { service: described, month, term, timeline: Timeline.new(term.start) }
 }
 
 // `changed_since` is the time of the earliest check that was added since the last update. A check
@@ -66,11 +75,15 @@ pub fn Account.update(edit self, histories: Histories, changed_since: Int?, now:
   }
 
   @timeline.rewind(now)  // The clock may have been set back.
-  @timeline.advance(@service, histories, min(now, @month.end))
-  @totals = @totals_in(@month)
+  @timeline.advance(@service, histories, min(now, @term.end))
+  @totals = @totals_in(@term)
   @doubtful = @totals.unknown - @timeline.waived_seconds()
-  var this_second = Walk.new(Period { start: now, end: now + 1 })
-  @current = judge(@service.setups.at(now).need, this_second.next(@service, histories).parts)
+  @current = if @service.is_in_service(now) {
+    var this_second = Walk.new(Period { start: now, end: now + 1 })
+    judge(@service.setups.at(now).need, this_second.next(@service, histories).parts)
+  } else {
+    none
+  }
 }
 
 pub fn Account.totals_in(self, period: Period) -> Totals {
@@ -82,16 +95,16 @@ pub fn Account.totals_in(self, period: Period) -> Totals {
   }
 }
 
-// Whether the promised share of the month is left once this many seconds are lost.
+// Whether the promised share of the term is left once this many seconds are lost.
 spec fn Account.can_afford(self, lost: Int) -> Bool {
-  length = @month.end - @month.start
+  length = @term.end - @term.start
   (length - lost) * 100_000_000 >= length * @service.promise.units
 }
 
 pub fn Account.allowance(self) -> Int {
   claim @can_afford(result) and not @can_afford(result + 1)
 
-  service.allowance(@service.promise, @month.seconds())
+  service.allowance(@service.promise, @term.seconds())
 }
 
 // This is negative once the allowance is overspent.
@@ -120,31 +133,39 @@ pub fn Account.day(self, index: Size) -> Period {
   Period { start, end: start + day_seconds }
 }
 
-// The four totals add up to the month so far.
+// The four totals add up to the month's seconds in service so far.
 pub proof fn nothing_is_uncounted(shown: Account, histories: Histories, now: Int) {
-  require shown.is_true_of(histories, now), shown.month.start <= now <= shown.month.end
+  require shown.is_true_of(histories, now), shown.month.start <= now
   claim shown.totals.up + shown.totals.down + shown.totals.planned + shown.totals.unknown
-    == now - shown.month.start
+    == range_list(shown.month.start, min(now, shown.month.end))
+      .count(second => shown.service.is_in_service(second))
 
-  totals_add_up(shown.service, histories, shown.month.start, now)
+  // Those are just the seconds that its lists and strips are made from.
+  claim every second: Int {
+    (shown.timeline.start <= second < shown.timeline.end)
+      == (shown.month.start <= second < min(now, shown.month.end)
+        and shown.service.is_in_service(second))
+  }
+
+  totals_add_up(shown.service, histories, shown.term.start, shown.timeline.end)
 }
 
 // How a second would have been counted with nothing unchecked. `reality` says which parts were
-// working in each second of the month.
+// working in each second of the term.
 spec fn Account.real_outcome(
   self,
   histories: Histories,
   reality: [List<Bool>],
   second: Int,
 ) -> Verdict {
-  working = reality.get(second - @month.start) else []
+  working = reality.get(second - @term.start) else []
   outcome(@service.setups.in_force(second).need, states_at(@service, histories, second), working)
 }
 
 spec fn Account.could_be(self, histories: Histories, reality: [List<Bool>]) -> Bool {
-  every second in @month.start..@timeline.end {
+  every second in @term.start..@timeline.end {
     is_possible(
-      reality.get(second - @month.start) else [],
+      reality.get(second - @term.start) else [],
       states_at(@service, histories, second).map(part => part.health),
     )
   }
@@ -162,7 +183,7 @@ pub proof fn kept_is_certain(
   // By the claim on `standing`, this condition is what "kept" means.
   claim if shown.can_afford(shown.totals.down + shown.doubtful) {
     shown.can_afford(
-      range_list(shown.month.start, shown.timeline.end)
+      range_list(shown.term.start, shown.timeline.end)
         .count(second => shown.real_outcome(histories, reality, second) == :down)
     )
   }
@@ -176,7 +197,7 @@ proof fn only_doubt_hides_downtime(
   reality: [List<Bool>],
   end: Int,
 ) {
-  spec start = shown.month.start
+  spec start = shown.term.start
 
   require shown.could_be(histories, reality), start <= end <= shown.timeline.end
   decreases end - start

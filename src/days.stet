@@ -10,8 +10,8 @@ import ./wording
 const label_width = "  Mon 01 ".size
 const total_width = " 1d 00h 00m 00s down".size
 
-pub fn show(shown: Account) {
-  days_begun = (shown.timeline.end - shown.month.start).ceil_div(day_seconds)
+pub fn show(shown: Account, now: Moment) {
+  days_begun = (min(now.seconds(), shown.month.end) - shown.month.start).ceil_div(day_seconds)
   ui.with_size((columns, _) => {
     hour_width = max((columns - label_width - total_width - scrollbar_width) / 24, 1)
     ui.separator()

@@ -231,3 +231,40 @@ test "a part that's no longer needed raises no doubt" {
   )
   expect_unknown(shown, "kept", ["Wed 02 10:04:00 for 2h 56m 00s", "No usable check: a", waiver])
 }
+
+// What the wall's strip has for each day, at a cell to a day.
+fn has_days(text: Str, days: Str) -> Bool {
+  text.contains("  {days.char_list().map(day => "{day}{day}").join(" ")} ")
+}
+
+fn launched_late() -> Screen {
+  december(
+    "db",
+    ["launch shop at 2026-12-22T00:00:00Z"],
+    [unchecked("db", month_start, "22T00:00"), failing("db", "23T10:00", "23T10:15")],
+  )
+}
+
+test "the time before a launch is in no figure, and earns no allowance" {
+  var shown = launched_late()
+  text = shown.text()
+  expect has_row(text, ["● up now  99.9% broken", " 36s over its 14m 24s"])
+  expect text.contains("down 15m 00s · planned 0s · unknown 0s")
+  expect has_days(text, "{"·".repeat(21)}▄█{"▄".repeat(8)}")
+  expect shown.after("u").contains("None in this month.")
+  days = shown.after("d")
+  expect days.contains("Tue 22 {"▄".repeat(72)}") and days.contains("Mon 21 {"·".repeat(72)}")
+}
+
+fn retired_early() -> Screen {
+  december("db", ["retire shop at {stamp_of("10:30")}"], [failing("db", "10:00", "11:00")])
+}
+
+test "a retirement ends an outage, and the allowance" {
+  var shown = retired_early()
+  text = shown.after("\r")
+  expect has_row(text, ["● not in service now  99.9% broken", " 27m 56s over its 2m 04s"])
+  expect text.contains("Outages (1)") and text.contains("Wed 02 10:00:00 for 30m 00s")
+  expect has_days(text, "▄█{"·".repeat(29)}")
+  expect shown.after("d").contains("Thu 31 {"·".repeat(72)}")
+}

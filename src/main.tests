@@ -56,6 +56,16 @@ test "a mistake in the services is reported with its line" {
   expect main() == 1 and Log.lines == ["uptime: services.txt: line 2: expected `promises`"]
 }
 
+test "so is a change, a launch or a retirement that clashes with another" {
+  statements = each(
+    "change shop at 2026-12-15T00:00:00Z needs a\nchange shop at 2026-12-15T01:00:00+01:00 needs b",
+    "launch shop at 2026-12-10T00:00:00Z\nlaunch shop at 2026-12-11T00:00:00Z",
+    "launch shop at 2026-12-10T00:00:00Z\nretire shop at 2026-12-10T00:00:00Z",
+  )
+  io.save("services.txt", "service shop promises 99.9% needs db\n{statements}")
+  expect main() == 1 and Log.lines.any(line => line.starts_with("uptime: services.txt: line 3: "))
+}
+
 test "Ctrl-C isn't a success" {
   run_as_written()
   Stdin.after(1s, "\x03")

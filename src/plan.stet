@@ -1,4 +1,4 @@
-// Reads the file that describes the services, their changes and their planned maintenance.
+// Reads the file that describes the services, what happens to them and their planned maintenance.
 import scan { Scanner }
 import time
 import ./need { Need }
@@ -18,16 +18,16 @@ pub PlanError is Shown {
   }
 }
 
-type Statement = trust(Int) | service(Service) | maintenance(Maintenance) | event(Event)
+type Statement = trust(Int) | service(Service) | maintenance(Maintenance) | event(Subject, Event)
 type Scope = part | service
 data Maintenance { scope: Scope, name: Text, window: Period }
-data Event { service: Text, at: Int, kind: EventKind }
-type EventKind = change(Setup)
+data Subject { service: Text, at: Int }
+type Event = change(Setup) | launch | retirement
 
 // The statements may be in any order.
 pub fn parse(text: Str) -> List<Service> {
   var services = List<Service>(), windows = List<(Int, Maintenance)>()
-  var events = List<(Int, Event)>(), trust: Int? = none
+  var events = List<(Int, Subject, Event)>(), trust: Int? = none
   for index, whole_line in text.trim_prefix("\u{feff}").lines() {
     line = index + 1
     (content, _) = whole_line.cut('#')
@@ -50,7 +50,7 @@ pub fn parse(text: Str) -> List<Service> {
       }
       :service(added) => services.push(added)
       :maintenance(planned) => windows.push((line, planned))
-      :event(event) => events.push((line, event))
+      :event(subject, event) => events.push((line, subject, event))
     }
   }
 
@@ -58,7 +58,9 @@ pub fn parse(text: Str) -> List<Service> {
     fail PlanError { line: none, message: "it describes no service" }
   }
 
-  for (line, event) in events { apply(edit services, event, line) }
+  // Retirements go last, so that each can be compared with its launch.
+  events.sort_by(((_, _, event)) => event is :retirement)
+  for (line, subject, event) in events { apply(edit services, subject, event, line) }
 
   parts = services.map(described => described.setups.all_parts())
   for (line, planned) in windows {
@@ -74,15 +76,30 @@ pub fn parse(text: Str) -> List<Service> {
   services
 }
 
-fn apply(edit services: List<Service>, event: Event, line: Int) {
-  name = event.service
+fn apply(edit services: List<Service>, subject: Subject, event: Event, line: Int) {
+  (name, at) = (subject.service, subject.at)
   edit described = services.first_where(other => other.name == name)
     else fail PlanError { line, message: "there's no service named {name}" }
-  match event.kind {
-    :change(setup) => if not described.setups.add(event.at, setup) {
-      fail PlanError { line, message: "{name} already has a change in that second" }
+  message: Text = match event {
+    :change(setup) => {
+      if described.setups.add(at, setup) { return }
+      "{name} already has a change in that second"
+    }
+    :launch if described.launch is not none => "{name} is launched twice"
+    :launch => {
+      described.launch = at
+      return
+    }
+    :retirement if described.retirement is not none => "{name} is retired twice"
+    :retirement if described.launch is some(launch) and at <= launch =>
+      "{name} has to be retired after it's launched"
+    :retirement => {
+      described.retirement = at
+      return
     }
   }
+
+  fail PlanError { line, message }
 }
 
 // `parts` has those of each service. Returns false if the maintenance is of nothing that's
@@ -109,11 +126,10 @@ fn parse_statement(line: Str) -> Statement {
     "trust" => :trust(parse_trust(edit input))
     "service" => :service(parse_service(edit input))
     "maintenance" => :maintenance(parse_maintenance(edit input))
-    "change" => {
-      (name, at) = parse_name_and_time(edit input)
-      :event(Event { service: name, at, kind: :change(parse_setup(edit input)) })
-    }
-    else => fail input.error("expected service, change, maintenance or trust")
+    "change" => :event(parse_subject(edit input), :change(parse_setup(edit input)))
+    "launch" => :event(parse_subject(edit input), :launch)
+    "retire" => :event(parse_subject(edit input), :retirement)
+    else => fail input.error("expected service, change, launch, retire, maintenance or trust")
   }
 
   if input.skip_to_token() is not none {
@@ -240,10 +256,10 @@ fn parse_maintenance(edit input: Scanner) -> Maintenance {
 }
 
 // shop at 2026-12-15T00:00:00Z
-fn parse_name_and_time(edit input: Scanner) -> (Text, Int) {
+fn parse_subject(edit input: Scanner) -> Subject {
   name = parse_name(edit input)
   expect_keyword(edit input, "at")
-  (name, parse_time(edit input))
+  Subject { service: name, at: parse_time(edit input) }
 }
 
 fn parse_time(edit input: Scanner) -> Int {

@@ -69,7 +69,8 @@ test "a promise is a percentage" {
 test "other mistakes are refused, with their line" {
   expect refusal("# nothing") == "it describes no service"
   expect refusal("{shop}{shop}") == "line 2: there's already a service named shop"
-  expect refusal("{shop}servise") == "line 2: expected service, change, maintenance or trust"
+  expect refusal("{shop}servise")
+    == "line 2: expected service, change, launch, retire, maintenance or trust"
   expect refusal("trust checks for 1m\ntrust checks for 2m") == "line 2: trust is set twice"
   expect refusal("trust checks for {each("0s", "1.5s", "-1m", "long")}").contains("whole seconds")
   expect refusal("{shop}maintenance of part shop {first_minute}")
@@ -109,6 +110,20 @@ test "a change that can't be applied is refused, with its line" {
 
   // Another service may change in the same second.
   expect refusal("{shop}{change}".replace("shop", "admin") + "{shop}{change}") == "accepted"
+}
+
+test "a launch or a retirement that can't be applied is refused, with its line" {
+  launch = "launch shop at 2026-12-10T00:00:00Z\n"
+  retire = "retire shop at 2026-12-10T00:00:01Z\n"
+  expect refusal("{retire}{shop}{launch}") == "accepted"
+  expect refusal("{launch}{shop}{launch}") == "line 3: shop is launched twice"
+  expect refusal("{retire}{shop}{retire}") == "line 3: shop is retired twice"
+  expect refusal(shop + each(launch, retire).replace("shop", "shpo"))
+    == "line 2: there's no service named shpo"
+
+  early = "retire shop at {each("2026-12-10T01:00:00.9+01:00", "2026-12-09T00:00:00Z")}\n"
+  expect refusal("{shop}{launch}{early}") == "line 3: shop has to be retired after it's launched"
+  expect refusal("{shop}{early}{launch}") == "line 2: shop has to be retired after it's launched"
 }
 
 test "no text makes the parser panic" (text: Text) { expect not need_refusal(text).is_empty() }

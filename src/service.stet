@@ -17,6 +17,8 @@ pub data Service {
   trust: Int,                      // how many seconds a check is believed for
   maintenance: List<Period> = [],  // the service's own windows, which cover whatever it needs
   part_maintenance: Map<Text, List<Period>> = Map(),
+  launch: Int? = none,
+  retirement: Int? = none,
 }
 
 pub data PartState { health: Health, is_in_maintenance: Bool = false }
@@ -25,6 +27,22 @@ pub data PartState { health: Health, is_in_maintenance: Bool = false }
 pub type Verdict = up | down | planned | unknown
 
 pub fn Period.seconds(self) -> Int { @end - @start }
+
+pub fn Service.is_in_service(self, second: Int) -> Bool {
+  (@launch else second) <= second and not (@retirement is some(end) and end <= second)
+}
+
+// The seconds of the period in which it's in service, past and to come.
+pub fn Service.term_in(self, period: Period) -> Period {
+  claim result.start <= result.end
+  claim every second: Int {
+    (result.start <= second < result.end)
+      == (period.start <= second < period.end and @is_in_service(second))
+  }
+
+  start = max(period.start, @launch else period.start)
+  Period { start, end: max(start, min(period.end, @retirement else period.end)) }
+}
 
 // The part's own windows, without the service's.
 pub fn Service.windows_of(self, part: Text) -> [Period] {

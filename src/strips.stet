@@ -16,7 +16,7 @@ pub const muted = Style { dim: true }
 
 pub fn style_of(verdict: Verdict) -> Style { Style { color: look(verdict).1 } }
 
-// Time that's still to come has no verdict.
+// Time that's out of service or still to come has no verdict.
 pub fn cell(verdict: Verdict?, width: Size = 1) -> Run {
   known = verdict else return Run { text: "·".repeat(width), style: muted }
   Run { text: look(known).0.repeat(width), style: style_of(known) }

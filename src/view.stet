@@ -38,7 +38,7 @@ fn page(edit state: App, rows: Size) {
     :wall => wall.show(edit state)
     :days => {
       wall.heading(state, rows)
-      days.show(state.board.accounts[state.selected_service])
+      days.show(state.board.accounts[state.selected_service], state.board.now)
     }
     :outages | :unknown_time => {
       wall.heading(state, rows)

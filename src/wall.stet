@@ -3,6 +3,7 @@ import extra/term_ui as ui
 import extra/tui { Run, Style }
 import ./account { Account, Standing }
 import ./app { App }
+import ./service { Verdict }
 import ./strips { muted }
 import ./wording { duration }
 
@@ -60,7 +61,7 @@ fn card(shown: Account, columns: Size, is_selected: Bool = false) {
     Run { text: shown.service.name, style: Style { bold: true } },
   ]
   status: List<Run> = [
-    Run { text: "  ● {shown.current.name} now", style: strips.style_of(shown.current) },
+    present_state(shown.current),
     Run { text: "  {shown.service.promise.text().without_trailing_zeros()}% " },
     Run { text: standing, style: Style { color } },
   ]
@@ -84,6 +85,11 @@ fn card(shown: Account, columns: Size, is_selected: Bool = false) {
     "  down {duration(totals.down)} · planned {duration(totals.planned)} · unknown {duration(totals.unknown)}",
     style: muted,
   )
+}
+
+fn present_state(current: Verdict?) -> Run {
+  verdict = current else return Run { text: "  ● not in service now", style: muted }
+  Run { text: "  ● {verdict.name} now", style: strips.style_of(verdict) }
 }
 
 fn countdown(shown: Account) -> Text {

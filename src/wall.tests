@@ -112,3 +112,23 @@ test "the needs on show are those of the month's latest second so far" {
   expect shown.text().contains("needs d\n")
   expect shown.after(screen.left).contains("needs b\n")
 }
+
+test "a service is in service from its launch, up to but not including its retirement" {
+  var shown = Screen.describing("""
+    service s promises 50% needs db
+    launch s at 2027-01-03T12:00:01Z
+    retire s at 2027-01-03T12:00:04Z
+    """)
+  shown.add_check("2027-01-01T00:00:00Z db up\n2027-01-03T12:00:00Z db down")
+  for (status, left) in [
+    ("not in service now  50% kept", " 1s left of 1s"),
+    ("down now  50% kept", " 1s left of 1s"),
+    ("down now  50% kept", " 0s left of 1s"),
+    ("down now  50% broken", " 1s over its 1s"),
+    ("not in service now  50% broken", " 2s over its 1s"),
+    ("not in service now  50% broken", " 2s over its 1s"),
+  ] {
+    expect has_row(shown.text(), ["● {status}", left])
+    shown.wait(1s)
+  }
+}
