@@ -1,4 +1,4 @@
-// Every service's account for the month on show, kept in step with the checks and the clock.
+// An account for each service of the month on show, kept in step with the checks and the clock.
 import time { YearMonth }
 import ./account { Account, day_seconds }
 import ./checks { CheckLog }
@@ -7,7 +7,7 @@ import ./postmortem { Postmortem, postmortem_stays_true }
 import ./service { Period, Service }
 import ./timeline { Span }
 
-// How far back the checks go, compared with the month on show.
+// How far back the checks go, compared with the time in service of the month on show.
 pub type Coverage = no_checks | begins_late(first: Int) | whole_month
 
 pub type Board {
@@ -18,7 +18,8 @@ pub type Board {
   pub readonly accounts: List<Account>,
   pub readonly examined: Postmortem? = none,
 }
-  // Each service has its account for the month, and no figure in it is ever stale.
+  // Each service that's in service during the month has its account, and no figure in it is ever
+  // stale.
   claim are_true_of(@accounts, @services, period_of(@month), @log.histories, @now.seconds())
   claim if @examined is some(kept) { kept.is_true_of(@log.histories) }
   claim every method { @services == old @services }
@@ -37,8 +38,9 @@ spec fn are_true_of(
   histories: Histories,
   now: Int,
 ) -> Bool {
-  accounts.size == services.size and every i, shown in accounts {
-    shown.service == services[i] and shown.month == month and shown.is_true_of(histories, now)
+  listed = services.filter(described => described.serves_in(month))
+  accounts.size == listed.size and every i, shown in accounts {
+    shown.service == listed[i] and shown.month == month and shown.is_true_of(histories, now)
   }
 }
 
@@ -85,12 +87,14 @@ pub fn Board.update(edit self, now: Moment) {
   }
 }
 
-// Makes `examined` the postmortem of a span in this service's timeline, other than one that's up.
+// Makes `examined` the postmortem of a span in this account's timeline, other than one that's up.
 pub fn Board.examine(edit self, index: Size, span: Span) {
   require span.period.start < span.period.end
-  claim @examined is some(made) and made.service == @services[index] and made.stages.span == span
+  claim @examined is some(made)
+    and made.service == @accounts[index].service
+    and made.stages.span == span
 
-  described = @services[index]
+  described = @accounts[index].service
   if not (@examined is some(last) and last.is_about(described, span)) {
     @examined = Postmortem.new(described, span.period.start, span.verdict)
   }
@@ -100,13 +104,14 @@ pub fn Board.examine(edit self, index: Size, span: Span) {
 }
 
 pub fn Board.coverage(self) -> Coverage {
-  require not @services.is_empty()
-
-  // The services file sets one trust period for all of them.
-  spec deadline = period_of(@month).start + @services[0].trust
   claim (result == :no_checks) == not any at: Int { is_checked_at(@log.histories, at) }
-  claim (result == :whole_month)
-    == any at: Int { is_checked_at(@log.histories, at) and at <= deadline }
+
+  // They're late if some service has been in service for more than the trust period by then.
+  claim (result == :whole_month) == any at: Int {
+    is_checked_at(@log.histories, at)
+      and every shown in @accounts { at <= shown.term.start + shown.service.trust }
+  }
+
   claim if result is :begins_late(first) {
     is_checked_at(@log.histories, first) and every at: Int {
       if is_checked_at(@log.histories, at) { first <= at }
@@ -114,7 +119,7 @@ pub fn Board.coverage(self) -> Coverage {
   }
 
   first = first_check(@log.histories) else return :no_checks
-  is_late = first > period_of(@month).start + @services[0].trust
+  is_late = @accounts.any(shown => first > shown.term.start + shown.service.trust)
   if is_late { :begins_late(first) } else { :whole_month }
 }
 
@@ -147,7 +152,7 @@ fn open_accounts(
 ) -> List<Account> {
   claim are_true_of(result, services, period_of(month), histories, now.seconds())
 
-  services.map(described => {
+  services.filter(described => described.serves_in(period_of(month))).map(described => {
     var opened = Account.new(described, period_of(month))
     opened.update(histories, none, now.seconds())
     opened

@@ -3,7 +3,7 @@
 import time
 import ./board { Board }
 import ./plan
-import ./screen { Screen, down, explanation_rows, has_row, left }
+import ./screen { Screen, down, explanation_rows, has_row, left, right }
 
 // A part's checks say `result` from one time until another, or are left out if it's none.
 data Spell { part: Text, from: Text, to: Text, result: Text? }
@@ -250,10 +250,20 @@ test "the time before a launch is in no figure, and earns no allowance" {
   text = shown.text()
   expect has_row(text, ["● up now  99.9% broken", " 36s over its 14m 24s"])
   expect text.contains("down 15m 00s · planned 0s · unknown 0s")
+  expect not text.contains("Checks begin")
   expect has_days(text, "{"·".repeat(21)}▄█{"▄".repeat(8)}")
   expect shown.after("u").contains("None in this month.")
   days = shown.after("d")
   expect days.contains("Tue 22 {"▄".repeat(72)}") and days.contains("Mon 21 {"·".repeat(72)}")
+}
+
+test "a month with no service says so, and has no other page" {
+  var shown = launched_late()
+  november = shown.after(each("", "d") + left)
+  expect november.contains("No services in this month.") and not november.contains("shop")
+  expect not november.contains("Checks begin")
+  for key in ["\r", "d", "u", down] { expect shown.after(key) == november }
+  expect shown.after(right).contains("▶ shop")
 }
 
 fn retired_early() -> Screen {
@@ -267,4 +277,5 @@ test "a retirement ends an outage, and the allowance" {
   expect text.contains("Outages (1)") and text.contains("Wed 02 10:00:00 for 30m 00s")
   expect has_days(text, "▄█{"·".repeat(29)}")
   expect shown.after("d").contains("Thu 31 {"·".repeat(72)}")
+  expect shown.after(right).contains("No services in this month.")
 }

@@ -34,7 +34,7 @@ fn refresh(edit state: App, edit checks: Follower) {
     state.read_problem = "{e.reason} ({e.path})"  // The path is last, since it may not fit.
   }
 
-  state.board.update(Clock.now())
+  state.change_board((edit shown) => shown.update(Clock.now()))
 }
 
 // Takes over the terminal, runs the view until it ends, and then puts the terminal back.

@@ -57,7 +57,9 @@ pub fn Screen.add_check(edit self, line: Str) {
   @wait(0s)
 }
 
-pub fn Screen.wait(edit self, length: Duration) { @state.board.update(@state.board.now + length) }
+pub fn Screen.wait(edit self, length: Duration) {
+  @state.change_board((edit shown) => shown.update(shown.now + length))
+}
 
 fn Screen.frame(edit self) -> tui.Frame {
   @session.render((edit provider) => with ui.View = edit provider { view.show(edit @state) })

@@ -44,6 +44,13 @@ pub fn Service.term_in(self, period: Period) -> Period {
   Period { start, end: max(start, min(period.end, @retirement else period.end)) }
 }
 
+pub fn Service.serves_in(self, period: Period) -> Bool {
+  claim result == any second in period.start..period.end { @is_in_service(second) }
+
+  term = @term_in(period)
+  term.start < term.end
+}
+
 // The part's own windows, without the service's.
 pub fn Service.windows_of(self, part: Text) -> [Period] {
   from self

@@ -51,6 +51,22 @@ test "the checks begin with the earliest of any part, and may be one trust perio
   expect shown.after(left).contains("Checks begin 2027-01-01 01:00:00 UTC.")
 }
 
+test "the checks are late only for the month's first second in which any service is in service" {
+  var shown = Screen.describing("""
+    service gone promises 99% needs db
+    service later promises 99% needs db
+    service first promises 99% needs db
+    retire gone at 2027-01-01T00:00:00Z
+    launch later at 2027-01-03T00:00:00Z
+    launch first at 2027-01-02T00:00:00Z
+    """)
+  shown.add_check("2027-01-02T00:05:01Z db up")
+  expect shown.text().contains("Checks begin 2027-01-02 00:05:01 UTC.")
+  shown.add_check("2027-01-02T00:05:00Z db up")
+  expect not shown.text().contains("Checks begin")
+  expect shown.after(left).contains("Checks begin 2027-01-02 00:05:00 UTC.")
+}
+
 test "a check at either end of the calendar doesn't break the warning" {
   var shown = Screen.describing("service s promises 99% needs db")
   shown.add_check("9999-12-31T23:59:59-23:59 db up")

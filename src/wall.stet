@@ -18,6 +18,8 @@ table standing_look(standing: Standing) -> (Str, tui.Color) {
 }
 
 pub fn show(edit state: App) {
+  if state.board.accounts.is_empty() { return ui.label("No services in this month.") }
+
   ui.with_size((columns, _) => {
     accounts = state.board.accounts
     ruler(accounts[0], columns)
