@@ -55,19 +55,22 @@ test "late checks of two parts that arrive together both count" {
 
 fn expect_figures_of(team: Team, board: Board) {
   now = board.now.seconds()
-  (start, end, allowance) = match "{board.month}" {
-    "1970-01" => (0, february, 5)
-    "1970-02" => (february, february + 28 * 86_400, 4)
-    else => (-february, 0, 5)
+  (start, end) = match "{board.month}" {
+    "1970-01" => (0, february)
+    "1970-02" => (february, model.march)
+    else => (-february, 0)
   }
 
-  expect board.accounts.size == team.rules.size
-  for index, shown in board.accounts {
+  expect board.accounts.map(model.index_of) == team.listed(start, end)
+  for shown in board.accounts {
+    index = model.index_of(shown)
+    allowance = team.allowance(index, start, end)
     [up, down, planned, unknown] = team.totals(index, start, min(now, end)) else panic("four")
     expect shown.totals == account.Totals { up, down, planned, unknown }
     waived = team.waived(index, start, min(now, end))
     expect shown.doubtful == unknown - waived
-    expect shown.current == team.verdict(index, now)
+    expect shown.current
+      == if team.is_in_service(index, now) { team.verdict(index, now) } else { none }
     expect shown.remaining() == allowance - down
     expect (shown.standing() == Standing.broken) == (down > allowance)
     expect (shown.standing() == Standing.kept) == (down + unknown - waived <= allowance)
@@ -138,14 +141,57 @@ test "an explanation that was kept is the one that a restart would give" (seed: 
       }
     }
 
-    spans = board.accounts[index].timeline.spans
+    position = board.accounts.find_where(shown => model.index_of(shown) == index) else continue
+    spans = board.accounts[position].timeline.spans
     span =
       copy (spans.last_where(it => it.verdict != :up and it.period.start <= second) else continue)
     var fresh = team.board()
-    expected = model.postmortem_of(edit fresh, index, span)
-    kept = model.postmortem_of(edit board, index, span)
+    if fresh.month != board.month {
+      fresh.turn_month(if board.month.month == 1 { -1 } else { -2 })
+    }
+
+    expected = model.postmortem_of(edit fresh, position, span)
+    kept = model.postmortem_of(edit board, position, span)
     expect kept.stages.list == expected.stages.list
     expect kept.parts == expected.parts
     expect kept.part_lines.map(line => line.spans) == expected.part_lines.map(line => line.spans)
+  }
+}
+
+// All that the board says of each second before `end`, in the month on show.
+fn past_of(team: Team, months_back: Int, end: Int) -> List<Text> {
+  var board = team.board(), said = List<Text>()
+  board.turn_month(-months_back)
+  for position, shown in copy board.accounts {
+    for span in shown.timeline.spans {
+      stages = if span.verdict is :up {
+        []
+      } else {
+        model.postmortem_of(edit board, position, span).stages.list
+      }
+
+      for second in max(span.period.start, model.first_second - 1)..min(span.period.end, end) {
+        words = stages.last_where(stage => stage.period.start <= second)?.explanation else ""
+        said.push("{shown.service.name} {second} {span.verdict.name} {words}")
+      }
+    }
+  }
+
+  said
+}
+
+test "adding a change or a retirement alters no earlier second, for any team" (seed: Int) {
+  var rng = random.new(seed)
+  team = model.checked_team(rng.below(1_000_000_000))
+  (index, at) = (rng.below(2), model.any_second(edit rng))
+  var edited = copy team
+  if team.retirements[index] is none and team.is_in_service(index, at - 1) and rng.chance(0.3) {
+    edited.retirements[index] = at
+  } else if not team.changes.any(change => change.service == index and change.at == at) {
+    edited.changes.push(model.Change { service: index, at, rule: model.any_rule(edit rng, 2) })
+  }
+
+  for months_back in 0..2 {
+    expect past_of(edited, months_back, at) == past_of(team, months_back, at)
   }
 }

@@ -2,6 +2,7 @@
 // no code with the board, and they meet only in the text of the two files.
 import random { Rng }
 import time
+import ./account { Account }
 import ./board { Board }
 import ./plan
 import ./postmortem { Postmortem }
@@ -17,17 +18,20 @@ pub data Change { service: Size, at: Int, rule: Rule }
 pub type Target = part(PartName) | service(Size)
 
 // The services are named s0, s1 and so on. Each promises 99.9998%, which allows 5 seconds in
-// January and 4 in February.
+// January and 4 in February, if it's in service for all of them.
 pub data Team {
   trust: Int,
   rules: List<Rule>,
   changes: List<Change>,  // in no order
+  launches: List<Int?>,
+  retirements: List<Int?>,
   windows: List<Window>,
   samples: List<Sample> = [],
 }
 
 // Everything happens within half a minute that has the end of January 1970 in it.
 pub const february = 31 * 86_400
+pub const march = february + 28 * 86_400
 pub const first_second = february - 10
 pub const last_second = february + 20
 
@@ -66,7 +70,46 @@ pub fn any_team(edit rng: Rng) -> Team {
     windows.push(Window { start, end: start + rng.between(1, 12), target })
   }
 
-  Team { trust: rng.between(1, 20), rules, changes, windows }
+  var launches = List<Int?>(), retirements = List<Int?>()
+  for _ in rules {
+    launch = rng.between(first_second, last_second - 1)
+    launches.push(if rng.chance(0.25) { launch } else { none })
+    retirements.push(if rng.chance(0.25) { rng.between(launch + 1, last_second) } else { none })
+  }
+
+  Team { trust: rng.between(1, 20), rules, changes, launches, retirements, windows }
+}
+
+pub fn Team.is_in_service(self, index: Size, second: Int) -> Bool {
+  if @launches[index] is some(launch) and second < launch { return false }
+  if @retirements[index] is some(retirement) { second < retirement } else { true }
+}
+
+// Nothing changes before `first_second` or after `last_second`, so each side is counted at once.
+pub fn Team.seconds_in_service(self, index: Size, start: Int, end: Int) -> Int {
+  var count = 0
+  if @is_in_service(index, first_second - 1) { count += max(min(end, first_second) - start, 0) }
+  if @is_in_service(index, last_second) { count += max(end - max(start, last_second), 0) }
+  for second in max(start, first_second)..min(end, last_second) {
+    count += Int(@is_in_service(index, second))
+  }
+
+  count
+}
+
+pub fn Team.allowance(self, index: Size, start: Int, end: Int) -> Int {
+  @seconds_in_service(index, start, end) * 2 / 1_000_000
+}
+
+// The services that are on the wall of this month.
+pub fn Team.listed(self, start: Int, end: Int) -> List<Size> {
+  indexes: List<Size> = [0, 1]
+  indexes.filter(index => @seconds_in_service(index, start, end) > 0)
+}
+
+// Which of the team's services this is, going by its name.
+pub fn index_of(shown: Account) -> Size {
+  shown.service.name[1..].to_int() else panic("it's {shown.service.name}")
 }
 
 // The needs in force.
@@ -159,6 +202,11 @@ pub fn Team.services_file(self) -> Text {
     text.add("change s{change.service} at {stamp(change.at)} needs {change.rule.text()}\n")
   }
 
+  for index in 0..@rules.size {
+    if @retirements[index] is some(at) { text.add("retire s{index} at {stamp(at)}\n") }
+    if @launches[index] is some(at) { text.add("launch s{index} at {stamp(at)}\n") }
+  }
+
   for window in @windows {
     target = match window.target {
       :part(name) => "part {name.name}"
@@ -229,7 +277,10 @@ pub fn Team.is_waived(self, index: Size, second: Int) -> Bool {
 // Before `first_second` there's no maintenance.
 pub fn Team.waived(self, index: Size, start: Int, end: Int) -> Int {
   var count = 0
-  for second in max(start, first_second)..end { count += Int(@is_waived(index, second)) }
+  for second in max(start, first_second)..end {
+    count += Int(@is_in_service(index, second) and @is_waived(index, second))
+  }
+
   count
 }
 
@@ -256,7 +307,10 @@ pub fn postmortem_of(edit board: Board, index: Size, span: Span) -> Postmortem {
 
 // How many seconds are up, down, planned and unknown. Those before `first_second` have no checks.
 pub fn Team.totals(self, index: Size, start: Int, end: Int) -> List<Int> {
-  var totals: List<Int> = [0, 0, 0, max(min(end, first_second) - start, 0)]
-  for second in max(start, first_second)..end { totals[Int(@verdict(index, second))] += 1 }
+  var totals: List<Int> = [0, 0, 0, @seconds_in_service(index, start, min(end, first_second))]
+  for second in max(start, first_second)..end {
+    if @is_in_service(index, second) { totals[Int(@verdict(index, second))] += 1 }
+  }
+
   totals
 }

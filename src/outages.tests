@@ -63,7 +63,9 @@ test "unknown time doesn't name a part that's known to be down" {
 
 // February's runs of one verdict, found a second at a time.
 fn model_spans(team: Team, index: Size) -> List<Span> {
-  seconds = List.filled_by(model.last_second - model.february, i => model.february + i)
+  seconds = List
+    .filled_by(model.last_second - model.february, i => model.february + i)
+    .filter(second => team.is_in_service(index, second))
   seconds.chunks_by(second => team.verdict(index, second)).map(run => Span {
     period: Period { start: run[0], end: run[0] + run.size },
     verdict: team.verdict(index, run[0]),
@@ -74,8 +76,16 @@ test "each of the model's outages is listed once, and selecting it shows its sta
   team = model.checked_team(seed)
   var shown = Screen.of(team.board(), (200, 70))
   _ = shown.after(down)
+
+  // That has selected the last service on the wall.
+  listed = team.listed(model.february, model.march)
+  index = listed.last() else {
+    expect shown.after("\r").contains("No services in this month.")
+    return
+  }
+
   for (key, is_unknown) in [("\r", false), ("u", true)] {
-    spans = model_spans(team, 1)
+    spans = model_spans(team, index)
       .filter(span => span.verdict != :up and (span.verdict == :unknown) == is_unknown)
     var text = shown.after(key)
     expect text.contains(if spans.is_empty() { "None in this month." } else { "({spans.size})" })
@@ -85,7 +95,7 @@ test "each of the model's outages is listed once, and selecting it shows its sta
       expect text.contains("{span.verdict.name} until")
       var expected = List<Text>()
       var fresh = team.board()
-      for stage in model.postmortem_of(edit fresh, 1, span).stages.list {
+      for stage in model.postmortem_of(edit fresh, listed.size - 1, span).stages.list {
         expected.push("{day_and_clock(stage.period.start)} for {stage.period.seconds()}s")
         expected.extend(stage.explanation.lines().map(line => "{line}"))
       }

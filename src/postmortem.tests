@@ -10,9 +10,10 @@ fn model_cell(team: Team, index: Size, part: PartName, second: Int) -> Verdict {
 test "an outage has a true strip for each part that it needed, for any team" (seed: Int) {
   team = model.checked_team(seed)
   var board = team.board()
-  for index, shown in copy board.accounts {
+  for position, shown in copy board.accounts {
+    index = model.index_of(shown)
     for span in shown.timeline.spans.filter(each_span => each_span.verdict != :up) {
-      found = model.postmortem_of(edit board, index, span)
+      found = model.postmortem_of(edit board, position, span)
       seconds = List.filled_by(span.period.seconds(), i => span.period.start + i)
       needed = Set.of(seconds.flat_map(second => team.rule(index, second).parts())).keys()
       expect found.parts.map(part => part.name) == needed.map(part => "{part.name}")

@@ -38,9 +38,10 @@ fn expect_true_words(explanation: Str, team: Team, index: Size, second: Int) {
 test "each stage's words are true of every second in it, for any team" (seed: Int) {
   team = model.checked_team(seed)
   var board = team.board()
-  for index, shown in copy board.accounts {
+  for position, shown in copy board.accounts {
+    index = model.index_of(shown)
     for span in shown.timeline.spans.filter(each_span => each_span.verdict != :up) {
-      stages = model.postmortem_of(edit board, index, span).stages.list
+      stages = model.postmortem_of(edit board, position, span).stages.list
       expect stages.flat_map(stage => seconds_of(stage.period)) == seconds_of(span.period)
       for at, stage in stages {
         expect at == 0 or stages[at - 1].explanation != stage.explanation

@@ -31,32 +31,47 @@ test "each card has the model's figures, for any team" (seed: Int) {
   team = model.checked_team(seed)
   var shown = Screen.of(team.board(), (80, 24))
   rows = shown.text().lines().map(row => "{row.trim()}")
-  for index in 0..team.rules.size {
-    [_, charged, planned, unknown] =
+  listed = team.listed(model.february, model.march)
+  expect rows.count(row => row.contains("●")) == listed.size
+  for index in listed {
+    allowance = team.allowance(index, model.february, model.march)
+    [up, charged, planned, unknown] =
       team.totals(index, model.february, model.last_second) else panic("there are four")
-    standing = if charged > 4 {
+    standing = if charged > allowance {
       "broken"
-    } else if charged + unknown - team.waived(index, model.february, model.last_second) > 4 {
+    } else if charged + unknown - team.waived(index, model.february, model.last_second)
+        > allowance {
       "in doubt"
     } else {
       "kept"
     }
 
-    left = if charged > 4 { "{charged - 4}s over its 4s" } else { "{4 - charged}s left of 4s" }
+    left = if charged > allowance {
+      "{charged - allowance}s over its {allowance}s"
+    } else {
+      "{allowance - charged}s left of {allowance}s"
+    }
+
     today = if charged > 0 {
       "█"
     } else if unknown > 0 {
       "?"
     } else if planned > 0 {
       "▒"
-    } else {
+    } else if up > 0 {
       "▄"
+    } else {
+      "·"
     }
 
-    now = team.verdict(index, model.last_second)
+    now = if team.is_in_service(index, model.last_second) {
+      team.verdict(index, model.last_second).name
+    } else {
+      "not in service"
+    }
 
     top = rows.find_where(row => row.contains("s{index}  ●")) else panic("it has no card")
-    expect rows[top].contains("● {now.name} now  99.9998% {standing} ")
+    expect rows[top].contains("● {now} now  99.9998% {standing} ")
     expect rows[top].ends_with(" {left}")
     expect rows[top + 1].starts_with("{today}{" ·".repeat(27)}")
     expect rows[top + 2] == "down {charged}s · planned {planned}s · unknown {unknown}s"
