@@ -11,7 +11,7 @@ import ./timeline { Span }
 pub type Coverage = no_checks | begins_late(first: Int) | whole_month
 
 pub type Board {
-  services: List<Service>,
+  pub readonly services: List<Service>,
   pub readonly log: CheckLog,
   pub readonly now: Moment,
   pub readonly month: YearMonth,
@@ -22,7 +22,7 @@ pub type Board {
   // stale.
   claim are_true_of(@accounts, @services, period_of(@month), @log.histories, @now.seconds())
   claim if @examined is some(kept) { kept.is_true_of(@log.histories) }
-  claim every method { @services == old @services }
+  claim every method except [set_services] { @services == old @services }
 
   // No check that has been read is lost.
   claim every method except [forget_checks] {
@@ -59,6 +59,15 @@ pub fn Board.forget_checks(edit self) {
   claim every name: Text, at: Int, has_passed: Bool { not @log.has(name, at, has_passed) }
 
   @log = CheckLog.new(@services)
+  @examined = none
+  @accounts = open_accounts(@services, @month, @log.histories, @now)
+}
+
+// The checks stay as they were read, so they lack any that were skipped for the old services.
+pub fn Board.set_services(edit self, take services: List<Service>) {
+  claim identical(@services, old services) and @month == old @month
+
+  @services = services
   @examined = none
   @accounts = open_accounts(@services, @month, @log.histories, @now)
 }

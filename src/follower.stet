@@ -1,8 +1,10 @@
-// Follows the checks file as it grows, and starts again if it's replaced or rewritten.
+// Follows the checks file as it grows, and starts again if it's replaced or rewritten, or if the
+// services are edited.
 import io
 import system { Stat }
 import xxh { Xxh64 }
 import ./board { Board }
+import ./service { Service }
 
 const tail_bytes = 4096
 
@@ -16,22 +18,21 @@ pub type Follower {
   hash: Xxh64 = Xxh64.new(),  // of all the bytes before `offset`
   last_stat: Stat? = none,
   next_audit: MonotonicTime = MonotonicTime.distant_past(),
+  was_read_for_old_services: Bool = false,
 }
 
 pub fn Follower.new(take path: Path) -> Follower { Follower { path } }
 
 // Feeds the board what's new. After a failure, the next call carries on where this one stopped.
 pub fn Follower.catch_up(edit self, edit target: Board) {
-  // Opening a named pipe would freeze the screen until something wrote to it.
-  if io.stat(@path) is some(found) and found.kind is not :file { fail io.error(@path, :not_file) }
-
-  file = io.open(@path)
+  file = @open()
   stat = file.stat()
-  if @is_plainly_rewritten(file, stat) or @audit_finds_edit(file) {
+  if @was_read_for_old_services or @is_plainly_rewritten(file, stat) or @audit_finds_edit(file) {
     target.forget_checks()
     @offset = 0
     @tail.clear()
     @hash = Xxh64.new()
+    @was_read_for_old_services = false
   }
 
   @last_stat = stat
@@ -41,6 +42,27 @@ pub fn Follower.catch_up(edit self, edit target: Board) {
     @tail = copy concat([@tail, chunk]).last_items(tail_bytes)
     @hash.add(chunk)
   })
+}
+
+// The services decide which lines count, so the next `catch_up` starts again. For as long as the
+// file can't be read, the board goes by the checks that it has.
+pub fn Follower.switch_services(edit self, edit target: Board, take services: List<Service>) {
+  // Forgetting first saves working out a month of figures only to throw them away. If the file
+  // can't be opened, `catch_up` reports that.
+  {
+    _ = @open()
+    target.forget_checks()
+  } catch _ {}
+
+  target.set_services(services)
+  @was_read_for_old_services = true
+}
+
+fn Follower.open(self) -> io.File {
+  // Opening a named pipe would freeze the screen until something wrote to it.
+  if io.stat(@path) is some(found) and found.kind is not :file { fail io.error(@path, :not_file) }
+
+  io.open(@path)
 }
 
 // These signs are cheap enough to look for every time, but an edit needn't leave any of them.

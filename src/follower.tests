@@ -68,29 +68,45 @@ test "a file that goes missing is a failure, and its checks are kept" {
 
 type Second = Int where 0 <= it < 60
 type Cut = Int where 0 <= it <= 30
-type Line = check(Second, Bool) | nonsense
-type Change = add(Line, pause_at: Cut) | replace(List<Line>) | cut_short(Cut) | remove
+type Line = check(Second, Bool) | check_spare(Second, Bool) | nonsense
+
+type Change =
+  | add(Line, pause_at: Cut)
+  | replace(List<Line>)
+  | cut_short(Cut)
+  | remove
+  | move_to_spare(Second?)
+
 type Changes = List<Change> where it.size <= 12
 
 fn Line.text(self) -> Text {
   match self {
     :check(second, is_up) =>
       "{Moment.from_seconds(second)} db {if is_up { "up" } else { "down" }}\n"
+    :check_spare(second, is_up) => Line.check(second, is_up).text().replace("db", "spare")
     :nonsense => "nonsense\n"
   }
+}
+
+// Edits the services to have this one change, or none.
+fn Watcher.move_to_spare(edit self, second: Int?) {
+  change = second.map(at => "change s at {Moment.from_seconds(at)} needs spare") else ""
+  @follower.switch_services(edit @shown, plan.parse("service s promises 99% needs db\n{change}"))
 }
 
 // The board has to be the one that a restart would give.
 fn Watcher.expect_as_new(edit self) {
   var fresh = Watcher {
     follower: Follower.new("checks.log"),
-    shown: Board.new([@shown.accounts[0].service], @shown.now),
+    shown: Board.new(@shown.services, @shown.now),
   }
 
   expect @seconds_down() == fresh.seconds_down()
   expect @shown.accounts[0].timeline.spans == fresh.shown.accounts[0].timeline.spans
   (log, fresh_log) = (@shown.log, fresh.shown.log)
   expect log.check_count == fresh_log.check_count and log.last_skipped == fresh_log.last_skipped
+  expect log.skipped_count == fresh_log.skipped_count
+    and @shown.coverage() == fresh.shown.coverage()
 }
 
 test "the figures are those of what the file holds, however it came to hold it" (changes: Changes) {
@@ -106,6 +122,7 @@ test "the figures are those of what the file holds, however it came to hold it" 
       }
       :replace(lines) => io.save("checks.log", lines.map(line => line.text()).join(""))
       :cut_short(count) => file.resize(max(file.size() - count, 0))
+      :move_to_spare(second) => watcher.move_to_spare(second)
       :remove => {
         io.remove("checks.log")
         expect watcher.seconds_down() fails io.Error { reason: :missing, .. }
@@ -222,4 +239,37 @@ test "an audit that fails partway doesn't lose the edit" {
   })
 
   expect watcher.seconds_down() == 0 and watcher.shown.log.check_count == 5001
+}
+
+const spare_failure = "1970-01-01T00:00:50Z spare down\n"
+
+test "checks count once their part is needed, and are skipped once it isn't" {
+  var watcher = watch(failure + recovery + spare_failure)
+  expect watcher.seconds_down() == 20 and watcher.shown.log.skipped_count == 1
+  watcher.move_to_spare(60)
+  expect watcher.seconds_down() == 60 and watcher.shown.log.skipped_count == 0
+  watcher.move_to_spare(none)
+  expect watcher.seconds_down() == 20 and watcher.shown.log.skipped_count == 1
+}
+
+test "services that are edited while the checks can't be read apply to those that were" {
+  var watcher = watch(failure + spare_failure)
+  expect watcher.seconds_down() == 90
+  io.rename("checks.log", "away.log")
+  watcher.move_to_spare(60)
+  expect watcher.seconds_down() fails io.Error { reason: :missing, .. }
+  expect watcher.shown.accounts[0].totals.down == 50
+  io.rename("away.log", "checks.log")
+  expect watcher.seconds_down() == 90 and watcher.shown.log.skipped_count == 0
+}
+
+test "failures while the services are switched lose no check for good, and repeat none" {
+  var watcher = watch(failure + recovery.repeat(5000) + spare_failure)
+  expect watcher.seconds_down() == 20
+  simulate(() => {
+    watcher.move_to_spare(60)
+    watcher.follower.catch_up(edit watcher.shown) catch _ {}
+  })
+
+  expect watcher.seconds_down() == 60 and watcher.shown.log.check_count == 5002
 }
