@@ -11,6 +11,7 @@ pub data App {
   // An outage is selected by its time, since new checks can change its position in the list.
   selected_second: Int? = none,
   read_problem: Text? = none,  // why the checks file can't be read just now
+  plan_problem: Text? = none,  // why the services file isn't applied just now
 }
 
 // The other pages are about the selected service, so with none there's only the wall.

@@ -6,7 +6,7 @@ import ./plan
 import ./screen { Screen, down, explanation_rows, has_row, left, right }
 
 // A part's checks say `result` from one time until another, or are left out if it's none.
-data Spell { part: Text, from: Text, to: Text, result: Text? }
+pub data Spell { part: Text, from: Text, to: Text, result: Text? }
 
 // A time is written as 10:00, or on another day as 15T10:00.
 fn with_day(clock: Str) -> Text {
@@ -37,7 +37,7 @@ fn first_moment() -> Moment {
 }
 
 // Each part is checked on every minute, and is up outside its spells.
-fn checks_file(parts: [Text], spells: [Spell]) -> Text {
+pub fn checks_file(parts: [Text], spells: [Spell]) -> Text {
   var text = ""
   start = first_moment()
   for minute in 0..31 * 1440 {
@@ -167,7 +167,7 @@ fn strip_shapes(text: Str) -> List<Text> {
   })
 }
 
-fn db_is_replaced() -> List<Spell> {
+pub fn db_is_replaced() -> List<Spell> {
   [
     failing("db", "10:00", "11:00"),
     unchecked("db", "15T00:00", month_end),

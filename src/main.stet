@@ -1,6 +1,7 @@
 // uptime SERVICES CHECKS
 //
-// Shows how much permitted downtime each service has left this month, as CHECKS grows.
+// Shows how much permitted downtime each service has left this month, as CHECKS grows and
+// SERVICES is edited.
 import cli
 import io
 import screen_io { ScreenIo }
@@ -11,6 +12,7 @@ import ./app { App }
 import ./board { Board }
 import ./follower { Follower }
 import ./plan
+import ./plan_file { PlanFile }
 import ./view
 
 // Shows how much permitted downtime each service has left this month.
@@ -27,8 +29,13 @@ const time_to_stop = 5s
 // This is under a second so that the countdown doesn't skip any.
 const refresh_interval = 500ms
 
-// If the file can't be read, the wall stays up, and its checks age into unknown time.
-fn refresh(edit state: App, edit checks: Follower) {
+// If the checks can't be read, the wall stays up, and those that it has age into unknown time.
+fn refresh(edit state: App, edit services_file: PlanFile, edit checks: Follower) {
+  if services_file.edited() is some(services) and services != state.board.services {
+    state.change_board((edit shown) => checks.switch_services(edit shown, services))
+  }
+
+  state.plan_problem = services_file.problem
   state.read_problem = none
   checks.catch_up(edit state.board) catch e {
     state.read_problem = "{e.reason} ({e.path})"  // The path is last, since it may not fit.
@@ -38,13 +45,20 @@ fn refresh(edit state: App, edit checks: Follower) {
 }
 
 // Takes over the terminal, runs the view until it ends, and then puts the terminal back.
-fn run_on_screen(edit state: App, edit checks: Follower) -> ui.Ending {
+fn run_on_screen(
+  edit state: App,
+  edit services_file: PlanFile,
+  edit checks: Follower,
+) -> ui.Ending {
   (ending, received) = terminal.full_screen(time_to_stop, screen => with ScreenIo = screen.io() {
     // `ui.run` would copy every check at each event, and there's no unsaved work to protect.
     ui.run_without_undo(
       ui.Options { theme: view.theme },
       (edit provider) => with ui.View = edit provider {
-        if ui.every("refresh", refresh_interval) { refresh(edit state, edit checks) }
+        if ui.every("refresh", refresh_interval) {
+          refresh(edit state, edit services_file, edit checks)
+        }
+
         view.show(edit state)
       },
     )
@@ -57,9 +71,13 @@ fn run_on_screen(edit state: App, edit checks: Follower) -> ui.Ending {
 
 fn main() -> u8 {
   options = cli.read<Options>("uptime") catch e { return cli.report(e) }
-  description = io.read_text(options.services.path()) catch e { return io.report(1, "uptime: {e}") }
-  services = plan.parse(description) catch e {
-    return io.report(1, system.unquoted_line("uptime: {options.services.path().display()}: {e}"))
+  path = options.services.path()
+  var (services_file, services) = PlanFile.open(path) catch e {
+    return match e {
+      io.Error(problem) => io.report(1, "uptime: {problem}")
+      plan.PlanError(mistake) =>
+        io.report(1, system.unquoted_line("uptime: {path.display()}: {mistake}"))
+    }
   }
 
   var state = App { board: Board.new(services, Clock.now()) }
@@ -67,7 +85,7 @@ fn main() -> u8 {
   checks.catch_up(edit state.board) catch e { return io.report(1, "uptime: {e}") }
   state.board.update(Clock.now())
 
-  ending = run_on_screen(edit state, edit checks) catch e {
+  ending = run_on_screen(edit state, edit services_file, edit checks) catch e {
     return io.report(1, "uptime: can't use the terminal: {e}")
   }
 

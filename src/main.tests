@@ -4,7 +4,8 @@ import system { FakeDisk, FakeEnv, FakeLog, FakeStdin, FakeStdout }
 import tasks
 import time
 import unix { FakeTerminal }
-import ./screen
+import ./december
+import ./screen { Screen, has_row, left }
 
 fn disk_with_files() -> FakeDisk {
   var disk = FakeDisk.new()
@@ -85,19 +86,20 @@ test "it says so if there's no terminal" {
 }
 
 test "the warning goes once the checks can be read again" {
-  services = plan.parse(io.read_text("services.txt"))
+  var (services_file, services) = PlanFile.open("services.txt")
   var state = App { board: Board.new(services, Clock.now()) }, checks = Follower.new("checks.log")
   io.remove("checks.log")
-  refresh(edit state, edit checks)
+  refresh(edit state, edit services_file, edit checks)
   expect state.read_problem is not none
   io.save("checks.log", "")
-  refresh(edit state, edit checks)
+  refresh(edit state, edit services_file, edit checks)
   expect state.read_problem is none
 }
 
 test "the warning says why the checks can't be read, however long their path is" {
   var shown = screen.Screen.new(), checks = Follower.new("./{"c".repeat(each(1, 50, 200))}")
-  refresh(edit shown.state, edit checks)
+  var (services_file, _) = PlanFile.open("services.txt")
+  refresh(edit shown.state, edit services_file, edit checks)
   expect screen.has_row(shown.text(), ["Can't read the checks", "no such file or folder"])
 }
 
@@ -150,4 +152,101 @@ test "rotating the checks file brings a warning, which goes once the history is 
 
   io.save("checks.log", "")
   expect_warning(edit shown, edit checks, "No checks yet.")
+}
+
+test "an edit shows within five seconds, as does a mistake" {
+  run_as_written()
+  Stdin.after(12s, "q")
+  (code, _) = tasks.all(
+    () => main(),
+    () => {
+      _ = tasks.sleep(1s)
+      io.save("services.txt", "service admin promises 99% needs db")
+      _ = tasks.sleep(5s)
+      expect Stdout.out.contains("admin") and not Stdout.out.contains("not applied")
+      io.save("services.txt", "service")
+      _ = tasks.sleep(5s)
+      expect Stdout.out.contains("Services file not applied: line 1: expected a name")
+    },
+  )
+  expect code == 0
+}
+
+// The program on the files as they are. A test's clock starts on 1 March 2027.
+type Running { shown: Screen, services_file: PlanFile, checks: Follower }
+
+fn Running.start(services_text: Str) -> Running {
+  io.save("services.txt", services_text)
+  (services_file, services) = PlanFile.open("services.txt")
+  shown = Screen.of(Board.new(services, Clock.now()), (80, 24))
+  Running { shown, services_file, checks: Follower.new("checks.log") }
+}
+
+fn Running.after(edit self, keys: Str = "") -> Text {
+  refresh(edit @shown.state, edit @services_file, edit @checks)
+  @shown.after(keys)
+}
+
+fn Running.after_saving(edit self, services_text: Str) -> Text {
+  io.save("services.txt", services_text)
+  @after()
+}
+
+const shop = "service shop promises 99.9% needs db\n"
+
+test "a change that's added shows on the same page, and a mistake leaves it there" {
+  io.save("checks.log", december.checks_file(["db", "db2"], december.db_is_replaced()))
+  var running = Running.start(shop)
+  before = running.after(left.repeat(3) + "\r")
+  expect before.contains("unknown 16d 23h 56m 00s") and before.contains("24,480 lines skipped")
+
+  changed = "{shop}change shop at 2026-12-15T00:00:00Z needs db2\n"
+  good = running.after_saving(changed)
+  expect good.contains("December 2026") and good.contains("Outages (1)")
+  expect good.contains("down 1h 00m 00s · planned 0s · unknown 0s") and not good.contains("skipped")
+  expect has_row(good, ["99.9% broken", " 15m 22s over"]) and good.contains("needs db2\n")
+
+  bad = running.after_saving("{changed}retire shpo at 2027-03-01T00:00:00Z\n")
+  expect bad.contains("Services file not applied: line 3: there's no service named shpo\n")
+  expect bad.lines()[..15] == good.lines()[..15] and running.after() == bad
+  expect running.after_saving(changed) == good
+}
+
+test "the last good services are kept while the file can't be read" {
+  var running = Running.start(shop)
+  good = running.after()
+  io.remove("services.txt")
+  reason = each("no such file or folder", "UTF-8", "it describes no service", "it's a folder")
+  match reason {
+    "UTF-8" => io.save("services.txt", [u8(0xff)])
+    "it describes no service" => io.save("services.txt", "")
+    "it's a folder" => io.make_folders("services.txt")
+    else => {}
+  }
+
+  bad = running.after()
+  expect has_row(bad, ["Services file not applied: ", reason]) and bad.contains("▶ shop")
+  io.remove("services.txt")
+  expect running.after_saving(shop) == good
+}
+
+test "an edit is seen though it leaves the file's size and time as they were" {
+  var running = Running.start(shop)
+  _ = running.after()
+  io.open_to_write("services.txt").write_at(0, shop.replace("99.9", "99.5"))
+  expect running.after().contains("99.5% in doubt")
+}
+
+test "the selection follows its service through an edit, or else goes to the wall's first" {
+  others = List.filled_by(20, index => "service s{index} promises 99% needs a\n").join("")
+  var running = Running.start(shop)
+  _ = running.after("d")
+  expect running.after_saving(others + shop).contains("needs db\n")
+  expect running.after("\x1b").contains("▶ shop")
+  expect running.after_saving(shop + others).contains("▶ shop")
+  expect running.after_saving(others + shop).contains("▶ shop")
+  _ = running.after(each("", "d", "u"))
+  gone = each("", "{shop}retire shop at 2027-01-01T00:00:00Z")
+  expect running.after_saving(others + gone).contains("▶ s0 ")
+  expect running.after_saving(shop + others).contains("▶ s0 ")
 }

@@ -14,6 +14,7 @@ import ./wording
 pub const theme = ui.Theme { selection: Style {}, inactive_selection: Style {} }
 
 const warning = Style { color: :yellow }
+const alarm = Style { color: :red, bold: true }
 
 pub fn show(edit state: App) {
   ui.column(padding: (1, 0), () => {
@@ -57,8 +58,16 @@ fn title(shown: Board) {
 
 fn footer(state: App) {
   log = state.board.log
+  if state.plan_problem is some(problem) {
+    // A reason can quote the rest of its line, so it's cut short if it would crowd the page.
+    ui.column(
+      height: :at_most(2),
+      () => ui.text("Services file not applied: {problem}", style: alarm),
+    )
+  }
+
   if state.read_problem is some(problem) {
-    ui.label("Can't read the checks: {problem}", style: Style { color: :red, bold: true })
+    ui.label("Can't read the checks: {problem}", style: alarm)
   }
 
   if log.last_skipped is some(last) {

@@ -34,9 +34,12 @@ test "every page says that the history is missing, and keeps its other warnings"
   var shown = Screen.describing("service s promises 99% needs db")
   shown.add_check("{check}\n2027-01-01T00:00:00Z db broken")
   shown.state.read_problem = "it's gone"
-  foot = shown.after(each("", "d", "u", "\r")).lines().last_items(5).map(row => "{row.trim()}")
-  expect foot[0] == "Can't read the checks: it's gone" and foot[1].contains("skipped. Line 2")
-  expect foot[2] == expected
+  has_mistake = each(false, true)
+  if has_mistake { shown.state.plan_problem = "it's wrong" }
+  foot = shown.after(each("", "d", "u", "\r")).lines().last_items(6).map(row => "{row.trim()}")
+  expect (foot[0] == "Services file not applied: it's wrong") == has_mistake
+  expect foot[1] == "Can't read the checks: it's gone" and foot[2].contains("skipped. Line 2")
+  expect foot[3] == expected
 }
 
 test "the checks begin with the earliest of any part, and may be one trust period late" {
@@ -65,6 +68,13 @@ test "the checks are late only for the month's first second in which any service
   shown.add_check("2027-01-02T00:05:00Z db up")
   expect not shown.text().contains("Checks begin")
   expect shown.after(left).contains("Checks begin 2027-01-02 00:05:00 UTC.")
+}
+
+test "a long reason for not applying the services is shown whole, on a second row" {
+  var shown = Screen.new()
+  shown.state.plan_problem =
+    "line 1: expected a promise from 0% to 100%, with at most six decimal places"
+  expect shown.text().contains("not applied: line 1") and shown.text().contains("decimal places")
 }
 
 test "a check at either end of the calendar doesn't break the warning" {
@@ -111,7 +121,8 @@ test "each page has room for what it's about, however much a service needs" {
   var shown =
     Screen.describing("service s promises 99% needs db and ({servers})", each(ordinary_sizes))
   shown.add_check("2027-01-02T00:00:00Z db down\nnonsense")
-  shown.state.read_problem = "it's gone"  // With all three warnings, the page is at its shortest.
+  shown.state.read_problem = "it's gone"
+  shown.state.plan_problem = servers  // With all four warnings, the page is at its shortest.
 
   outages = shown.after("\r")
   expect outages.contains("▶ █ Sat 02 00:00:00") and outages.contains("Enough to cause it: db")

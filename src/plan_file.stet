@@ -1,0 +1,48 @@
+// Watches the services file for edits.
+import io
+import ./plan
+import ./service { Service }
+
+pub type PlanFile {
+  path: Path,
+  is_pipe: Bool,                       // if so, it could only be read once
+  last_text: Text?,                    // what it held when it was last looked at
+  pub readonly problem: Text? = none,  // why what it holds now can't be applied
+}
+
+pub fn PlanFile.open(take path: Path) -> (PlanFile, List<Service>) {
+  is_pipe = is_special(path)
+  text = io.read_text(path)
+  services = plan.parse(text)
+  (PlanFile { path, is_pipe, last_text: text }, services)
+}
+
+// Returns the services if the file has been edited, and has no mistake. It compares all the text,
+// since an edit needn't change the file's size or its time.
+pub fn PlanFile.edited(edit self) -> List<Service>? {
+  if @is_pipe { return none }
+  text = @read() catch e {
+    @last_text = none
+    @problem = "{e.reason} ({e.path})"  // The path is last, since it may not fit.
+    return none
+  }
+
+  if text == @last_text { return none }
+  @last_text = text
+  @problem = none
+  plan.parse(text) catch e {
+    @problem = e.text()
+    none
+  }
+}
+
+fn PlanFile.read(self) -> Text {
+  // Opening a named pipe would freeze the screen until something wrote to it.
+  if is_special(@path) { fail io.error(@path, :not_file) }
+
+  io.read_text(@path)
+}
+
+fn is_special(path: Path) -> Bool {
+  io.stat(path) is some(found) and found.kind is not :file | :folder
+}
