@@ -148,6 +148,16 @@ pub proof fn nothing_is_uncounted(shown: Account, histories: Histories, now: Int
   }
 
   totals_add_up(shown.service, histories, shown.term.start, shown.timeline.end)
+  count_in_service(shown.service, shown.month, shown.term, min(now, shown.month.end))
+}
+
+proof fn count_in_service(described: Service, month: Period, term: Period, end: Int) {
+  require term == described.term_in(month), end <= month.end
+  decreases max(end - month.start, 0)
+  claim range_list(month.start, end).count(second => described.is_in_service(second))
+    == max(min(end, term.end) - term.start, 0)
+
+  if month.start < end { count_in_service(described, month, term, end - 1) }
 }
 
 // How a second would have been counted with nothing unchecked. `reality` says which parts were

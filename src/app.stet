@@ -30,6 +30,13 @@ pub fn App.turn_month(edit self, months: Int) {
 // Whatever can change which services are on the wall goes through here, even the clock, so that the
 // selection follows its service's name.
 pub fn App.change_board(edit self, change: fn(edit Board)) {
+  spec before = (old @board).accounts.get(old @selected_service)?.service.name
+  claim if any shown in @board.accounts { shown.service.name == before } {
+    @board.accounts.get(@selected_service)?.service.name == before and @page == old @page
+  } else {
+    @selected_service == 0 and @page == :wall
+  }
+
   name = copy @board.accounts.get(@selected_service)?.service.name
   change(edit @board)
   found = @board.accounts.find_where(shown => shown.service.name == name)

@@ -82,7 +82,7 @@ fn apply(edit services: List<Service>, subject: Subject, event: Event, line: Int
     else fail PlanError { line, message: "there's no service named {name}" }
   message: Text = match event {
     :change(setup) => {
-      if described.setups.add(at, setup) { return }
+      if described.change(at, setup) { return }
       "{name} already has a change in that second"
     }
     :launch if described.launch is not none => "{name} is launched twice"
@@ -93,10 +93,7 @@ fn apply(edit services: List<Service>, subject: Subject, event: Event, line: Int
     :retirement if described.retirement is not none => "{name} is retired twice"
     :retirement if described.launch is some(launch) and at <= launch =>
       "{name} has to be retired after it's launched"
-    :retirement => {
-      described.retirement = at
-      return
-    }
+    :retirement => return described.retire(at)
   }
 
   fail PlanError { line, message }

@@ -90,8 +90,8 @@ pub fn Postmortem.rewind(edit self, second: Int) {
 }
 
 pub spec fn Postmortem.is_start_of(self, whole: Postmortem) -> Bool {
-  @service == whole.service
-    and @parts == whole.parts
+  identical(@service, whole.service)
+    and identical(@parts, whole.parts)
     and @stages.are_start_of(whole.stages)
     and @part_lines.size == whole.part_lines.size
     and every i, line in @part_lines {

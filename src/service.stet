@@ -2,7 +2,7 @@
 import ./need {
   Health, Need, health_is_certain, health_of, is_possible, meets, more_parts_never_hurt,
 }
-import ./setups { Setups }
+import ./setups { Setup, Setups }
 
 pub type Percent = Decimal(6)
 pub type Promise = Percent where 0 <= it <= 100
@@ -49,6 +49,36 @@ pub fn Service.serves_in(self, period: Period) -> Bool {
 
   term = @term_in(period)
   term.start < term.end
+}
+
+// Whether they have the same say in how this second is judged.
+pub spec fn Service.is_same_at(self, other: Service, second: Int) -> Bool {
+  @is_in_service(second) == other.is_in_service(second)
+    and @setups.in_force(second) == other.setups.in_force(second)
+    and @trust == other.trust
+    and @maintenance == other.maintenance
+    and identical(@part_maintenance, other.part_maintenance)
+}
+
+// Returns false if there's already a change in this second.
+pub fn Service.change(edit self, at: Int, take setup: Setup) -> Bool {
+  claim every second: Int {
+    if second < at { @is_same_at(old self, second) }
+  }
+
+  claim result == not (old @setups).changes_at(at)
+  claim if result { @setups.in_force(at) == old setup }
+
+  @setups.add(at, setup)
+}
+
+pub fn Service.retire(edit self, at: Int) {
+  require @retirement is none
+  claim every second: Int {
+    if second < at { @is_same_at(old self, second) } else { not @is_in_service(second) }
+  }
+
+  @retirement = at
 }
 
 // The part's own windows, without the service's.

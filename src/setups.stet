@@ -58,7 +58,25 @@ pub fn Setups.add(edit self, at: Int, take setup: Setup) -> Bool {
 
   count = @count_through(at)
   if count > 0 and @changes[count - 1].at == at { return false }
+  spec before = self
   @changes.insert(count, Change { at, setup })
+  prove every second: Int {
+    if second < at { @in_force(second) == before.in_force(second) }
+  }
+
+  prove every second: Int {
+    if at <= second and (count == before.changes.size or second < before.changes[count].at) {
+      @in_force(second) == @changes[count].setup
+    }
+  }
+
+  prove every second: Int {
+    if count < before.changes.size and before.changes[count].at <= second {
+      @in_force(second) == before.in_force(second)
+    }
+  }
+
+  prove if count < before.changes.size { before.changes_at(before.changes[count].at) }
   true
 }
 
@@ -72,10 +90,26 @@ pub fn Setups.next_change(self, rest: Period) -> Int {
   min(next.at, rest.end)
 }
 
+// They cover just the seconds from `start` to `end`, and each has one setup all through.
+spec fn Setups.are_eras_of(self, eras: [Period], start: Int, end: Int) -> Bool {
+  (every era in eras {
+    start <= era.start < era.end <= end
+      and every second in era.start..era.end { @in_force(second) == @in_force(era.start) }
+  })
+    and every second in start..end {
+      any era in eras { era.start <= second < era.end }
+    }
+}
+
 // Cuts a period at each change in it.
 pub fn Setups.eras(self, period: Period) -> List<Period> {
+  claim @are_eras_of(result, period.start, period.end)
+
   var eras = List<Period>(), start = period.start
   while start < period.end {
+    invariant period.start <= start <= max(period.start, period.end)
+    invariant @are_eras_of(eras, period.start, start)
+
     end = @next_change(Period { start, end: period.end })
     eras.push(Period { start, end })
     start = end
@@ -91,7 +125,15 @@ pub fn Setups.parts_during(self, period: Period) -> List<Text> {
   }
 
   var parts = Set<Text>()
-  for era in @eras(period) { parts.extend(@at(era.start).parts) }
+  eras = @eras(period)
+  for done, era in eras {
+    invariant every part: Text {
+      parts.has(part) == any i in 0..done { @in_force(eras[i].start).parts.has(part) }
+    }
+
+    parts.extend(@at(era.start).parts)
+  }
+
   parts.keys()
 }
 

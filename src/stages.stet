@@ -4,7 +4,7 @@ import ./need { Need }
 import ./phases { Histories, Walk, agree_before, same_checks_same_states, states_at }
 import ./service { PartState, Period, Service, Verdict, is_all_up_outside_maintenance }
 import ./setups { Setup }
-import ./timeline { Span }
+import ./timeline { Span, is_waived_at, verdict_at }
 import ./wording { formula }
 
 // A stretch of an outage that has one explanation.
@@ -101,6 +101,21 @@ pub proof fn stages_stay_true(
   } by {
     same_checks_same_states(described, before, after, changed_since, second)
   }
+}
+
+// With the claims on `Service.change` and `Service.retire`, this says that adding either never
+// alters how an earlier second is counted or explained.
+pub proof fn the_past_is_kept(before: Service, after: Service, histories: Histories, second: Int) {
+  spec verdict = verdict_at(before, histories, second)
+
+  require after.is_same_at(before, second)
+
+  claim verdict_at(after, histories, second) == verdict
+  claim is_waived_at(after, histories, second) == is_waived_at(before, histories, second)
+  claim explanation_of(after.setups.in_force(second), states_at(after, histories, second), verdict)
+    == explanation_of(before.setups.in_force(second), states_at(before, histories, second), verdict)
+
+  prove states_at(after, histories, second) == states_at(before, histories, second)
 }
 
 // Whether they go from `start` to `end`, with no gap and no overlap.

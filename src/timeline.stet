@@ -111,6 +111,18 @@ pub proof fn same_checks_same_verdict(
   same_checks_same_states(service, a, b, limit, second)
 }
 
+// A part that isn't needed in a second can't make it down or unknown, or raise doubt over it.
+pub proof fn only_needed_parts_matter(service: Service, a: Histories, b: Histories, second: Int) {
+  require every part in service.setups.in_force(second).parts {
+    identical(a.get(part), b.get(part))
+  }
+
+  claim verdict_at(service, a, second) == verdict_at(service, b, second)
+  claim is_waived_at(service, a, second) == is_waived_at(service, b, second)
+
+  prove states_at(service, a, second) == states_at(service, b, second)
+}
+
 // The verdicts from before the earliest new check are still true.
 pub proof fn stays_true(
   line: Timeline,
