@@ -31,12 +31,20 @@ The first describes the services. In both files, `#` starts a comment.
     maintenance of part db from 2027-01-03T02:00:00Z to 2027-01-03T03:00:00Z
     maintenance of service search from 2027-01-09T22:00:00+01:00 to 2027-01-09T23:00:00+01:00
 
+    launch shop at 2026-12-10T00:00:00Z
+    change shop at 2026-12-15T00:00:00Z needs db2 and 2 of (web1, web2, web3)
+    retire search at 2027-03-01T00:00:00Z
+
+To replace a part, add a `change`, since editing the service's own line would judge its past by the new needs too. Times may be past or future, and the statements may be in any order. Edits show within five seconds, plus the time that starting takes. If one has a mistake, the board keeps the last good file, and says why at the foot of the screen.
+
 The second has the health checks, in any order. The board reads new lines as they're added, and sees a correction anywhere in the file within a minute. It goes only by what the file holds, so the foot of the screen warns if the checks begin late in the month, as they do once the file is rotated.
 
     2027-01-06T05:00:00Z db up
     2027-01-06T05:00:00Z web1 down
 
 ## How a second is counted
+
+Only the seconds from a service's launch up to its retirement are counted, and its allowance is a share of those that are in the month. Each is judged by the needs that were in force then.
 
 - **Up:** the parts that are known to work meet the service's needs.
 - **Planned:** the parts that are down in maintenance are enough to break it by themselves, and the failures outside maintenance aren't.
@@ -47,23 +55,26 @@ A promise is **kept** until its allowance is overspent, and then it's **broken**
 
 ## What's proved, and what's only tested
 
-These are proved for any needs, checks and maintenance. The proofs start from the services and checks as they were parsed, and stop short of the text on the screen.
-- **The figures are never stale.** After any batch of late checks, any jump of the clock and any turn of the month, each service's outages, totals and present state are what judging each second afresh would give. An update takes in every check that has been read, and none is lost unless the board is told to forget them all.
-- **No second is counted twice or left out.** Each total is the number of seconds with that verdict, and the four add up to the month so far.
+These are proved for any needs, changes, checks and maintenance. The proofs start from the services and checks as they were parsed, and stop short of the text on the screen.
+- **The figures are never stale.** After any batch of late checks, any jump of the clock, any turn of the month and any switch to edited services, each service's outages, totals and present state are what judging each second afresh would give. An update takes in every check that has been read, and none is lost unless the board is told to forget them all.
+- **No second is counted twice or left out.** Each total is the number of seconds in service with that verdict, and the four add up to the month's seconds in service so far. No other second is in an outage. The board has an account for just the services that have a second in service in the month.
+- **A change or a retirement leaves the past alone.** Adding one to a service never alters how an earlier second is counted or explained. A change is in force from its own second until the next, in whatever order they're added. The checks of a part that isn't needed in a second can't affect how it's counted, or whether it raises doubt.
 - **A verdict means what the list above says.** Up, down and planned are right whatever the unchecked parts were really doing. A second is unknown only if those parts really could change how it's counted. Maintenance by itself is never charged, for a need that's met when every part works, and it never excuses an outage that it wasn't enough to cause.
 - **The order of checks doesn't matter,** and nor does when they arrived. The same checks give the same outages and totals.
-- **The allowance and what remains of it are exact** to the second, and only down time is charged. A promise is broken just when that's more than it allows, and kept just when it would hold even if all the unknown time was down, apart from that when every part outside maintenance was known to be up. A promise that's called kept really was, whatever the unchecked parts did in each second.
+- **The allowance and what remains of it are exact** to the second, for the month's time in service, and only down time is charged. A promise is broken just when that's more than it allows, and kept just when it would hold even if all the unknown time was down, apart from that when every part outside maintenance was known to be up. A promise that's called kept really was, whatever the unchecked parts did in each second.
 - **Every second that's down or planned has a cause.** It names only parts that had failed, and gives exactly the combinations of them that were enough. Charged time is blamed on a part in maintenance only if the known failures outside it weren't enough.
-- **An outage's stages cover all of it,** and each has the explanation of every second in it, even after late checks. Unknown time names just the parts that had no usable check, and says whether it's held against the promise. An outage lists just the parts that were down in maintenance. Putting those into words is only tested.
-- **The board knows when its history is missing:** just when it has no check, or its earliest is more than the trust period into the month on show. Showing that at the foot of each page is only tested.
-- **A cell of a strip stands for the worst of its seconds,** so unknown time is never passed off as up, and each cell covers its own share of the strip's time, with no second left out. The shapes and colors, and which period a page asks for, are only tested.
+- **An outage's stages cover all of it,** and each has the explanation of every second in it, even after late checks. Unknown time names just the needed parts that had no usable check, and says whether it's held against the promise. An outage lists just the needed parts that were down in maintenance, and has a timeline for just the parts that were needed at some time in it. Putting those into words, their order, and which windows cover a part on its strip are only tested.
+- **The board knows when its history is missing:** just when it has no check, or its earliest is more than the trust period after the month's first second in which any service is in service. Showing that at the foot of each page is only tested.
+- **The selection follows its service's name** when the board's services or month change, and the page stays. If the service is gone, the wall's first is selected. That keys, edits and the clock all go this way is only tested.
+- **A cell of a strip stands for the worst of its seconds in service,** so unknown time is never passed off as up, and each cell covers its own share of the strip's time, with no second left out. The shapes and colors, and which period a page asks for, are only tested.
 
 These are only tested:
 - **Reading both files,** from made-up teams and by examples. The whole board is compared with a second-by-second model that shares no code with it, as checks arrive in any order and the clock jumps.
 - **Following the checks file** as it grows, is edited anywhere, is cut short or replaced, or can't be read. An edit that leaves no other sign is found by a 64-bit hash of the file, which someone could fool on purpose.
+- **Following the services file:** noticing an edit, keeping the last good file, and reading the checks again so that the figures come to those of a restart. A file that's caught half written is taken as it is until the next look, half a second later.
 - **The calendar:** where months and days begin and end, and which month is shown.
 - **The words of needs and causes,** which are read back and tried on every combination of failures, for made-up teams.
-- **All that's drawn.** The wall's cards and the list of outages are compared with the model, and the rest with examples, which include services with many parts and long names.
-- **Speed.** One script runs a month of two million checks for 20 services through the built program, which takes about a second and 70 MB. Another checks that keys and new checks stay cheap on every page, for services of 100 parts. A third corrects a growing file of two million checks in place. Looking for such edits takes about 25 ms every 20 seconds, and once one is found, keys wait while the file is read again, as at the start. Turning to a month, or opening an outage that lasts one, takes about 1.5 seconds for a service of 200 parts that are often checked late.
+- **All that's drawn.** The wall's cards and the list of outages are compared with the model, and the rest with examples, which include the `needs` line, and services with many parts and long names.
+- **Speed.** One script runs a month of two million checks for 20 services through the built program, which takes about a second and 70 MB. Another checks that keys and new checks stay cheap on every page, for services of 100 parts. A third corrects a growing file of two million checks in place. Looking for such edits takes about 25 ms every 20 seconds, and once one is found, keys wait while the file is read again, as at the start. They do after an edit of the services too. A fourth script gives 20 services a change on each day of a month of two million checks, while the board runs, which takes under a second. Turning to a month, or opening an outage that lasts one, takes about 1.5 seconds for a service of 200 parts that are often checked late.
 
-Nothing proves that the program can't panic. Indexes and arithmetic are checked as it runs, such as that a need refers only to its own service's parts.
+Nothing proves that the program can't panic. Indexes and arithmetic are checked as it runs, such as that a need refers only to the parts that it named.
