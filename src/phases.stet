@@ -74,14 +74,23 @@ pub type Walk {
 }
 
 pub spec fn Walk.is_true_of(self, service: Service, histories: Histories) -> Bool {
-  every second in @rest.start..@next_change {
-    setup = service.setups.in_force(second)
-    setup == service.setups.in_force(@rest.start)
-      and @known.size == setup.parts.size
-      and every i, steady in @known {
-        second >= steady.until
-          or state_at(setup.parts[i], service, histories, second) == steady.state
-      }
+  setup = service.setups.in_force(@rest.start)
+  @next_change <= @rest.start
+    or (are_steady(@known, setup.parts, service, histories, @rest.start)
+      and every second in @rest.start..@next_change { service.setups.in_force(second) == setup })
+}
+
+spec fn are_steady(
+  known: [Steady],
+  parts: [Text],
+  service: Service,
+  histories: Histories,
+  start: Int,
+) -> Bool {
+  known.size == parts.size and every i in 0..known.size {
+    every second in start..known[i].until {
+      state_at(parts[i], service, histories, second) == known[i].state
+    }
   }
 }
 
@@ -117,12 +126,17 @@ pub fn Walk.next(edit self, service: Service, histories: Histories) -> Phase {
   var end = unchanged.end
   for index, part in parts {
     invariant @rest.start < end <= unchanged.end and every i in 0..index { end <= @known[i].until }
+    invariant are_steady(@known, parts, service, histories, @rest.start)
 
     if @known[index].until <= @rest.start {
       @known[index] = look_up(part, service, histories, unchanged)
     }
 
     end = min(end, @known[index].until)
+  }
+
+  prove every second in @rest.start..end {
+    states_at(service, histories, second) == @known.map(steady => steady.state)
   }
 
   start = replace(edit @rest.start, end)
