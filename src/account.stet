@@ -147,6 +147,7 @@ pub proof fn nothing_is_uncounted(shown: Account, histories: Histories, now: Int
         and shown.service.is_in_service(second))
   }
 
+  // The totals add up to the length of the timeline, and that is the count of those seconds.
   totals_add_up(shown.service, histories, shown.term.start, shown.timeline.end)
   count_in_service(shown.service, shown.month, shown.term, min(now, shown.month.end))
 }

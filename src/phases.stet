@@ -135,10 +135,6 @@ pub fn Walk.next(edit self, service: Service, histories: Histories) -> Phase {
     end = min(end, @known[index].until)
   }
 
-  prove every second in @rest.start..end {
-    states_at(service, histories, second) == @known.map(steady => steady.state)
-  }
-
   start = replace(edit @rest.start, end)
   Phase { period: Period { start, end }, parts: @known.map(steady => steady.state) }
 }

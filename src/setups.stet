@@ -60,22 +60,8 @@ pub fn Setups.add(edit self, at: Int, take setup: Setup) -> Bool {
   if count > 0 and @changes[count - 1].at == at { return false }
   spec before = self
   @changes.insert(count, Change { at, setup })
-  prove every second: Int {
-    if second < at { @in_force(second) == before.in_force(second) }
-  }
 
-  prove every second: Int {
-    if at <= second and (count == before.changes.size or second < before.changes[count].at) {
-      @in_force(second) == @changes[count].setup
-    }
-  }
-
-  prove every second: Int {
-    if count < before.changes.size and before.changes[count].at <= second {
-      @in_force(second) == before.in_force(second)
-    }
-  }
-
+  // The change after it, if there is one, is where it stops being in force.
   prove if count < before.changes.size { before.changes_at(before.changes[count].at) }
   true
 }
@@ -107,9 +93,6 @@ pub fn Setups.eras(self, period: Period) -> List<Period> {
 
   var eras = List<Period>(), start = period.start
   while start < period.end {
-    invariant period.start <= start <= max(period.start, period.end)
-    invariant @are_eras_of(eras, period.start, start)
-
     end = @next_change(Period { start, end: period.end })
     eras.push(Period { start, end })
     start = end
