@@ -18,6 +18,7 @@ pub type Postmortem {
 
 pub spec fn Postmortem.is_true_of(self, histories: Histories) -> Bool {
   @stages.are_true_of(@service, histories)
+    and (every part in @parts { identical(part, alone(@service, part.name)) })
     and every i, line in @part_lines { line.is_true_of(@parts[i], histories) }
 }
 
