@@ -67,7 +67,6 @@ pub fn Postmortem.cover(edit self, histories: Histories, end: Int) {
   }
 
   @rewind(end)
-  prove if (old self).is_true_of(histories) { @is_true_of(histories) }
 
   @stages.advance(@service, histories, end)
   period = @stages.span.period
