@@ -1,8 +1,7 @@
 # Notes
 
 ## Open questions about the spec
-- **What should a part's strip show for the seconds of an outage in which it wasn't needed?** For now it shows how the part really was, all through the outage. The service's window doesn't cover it in those seconds, so a failure there is drawn as down, unless the part has a window of its own.
-- **Should the `needs` line of a retired service follow a change that's dated after its retirement?** For now it does, since it goes by the month's latest second, whether or not that's in service.
+- **What should the availability say when some of the time is unknown?** It's the share that wasn't charged, so a month with no checks at all would read `100.000% available`, which rule 3 forbids. For now the number stays, and reads `100.000% available at best` whenever any unknown second counts toward "in doubt". It could instead give a range, or no figure.
 
 ## Rules that must always hold
 1. No second is charged twice, however many failures overlap, and every second in service so far is counted exactly once. No other second is.
@@ -13,14 +12,19 @@
 6. The figures depend on which checks the file holds, and not on their order or on when they arrived. They come to what a restart on the same files would show, after any good edit of the services file too.
 7. A promise is never called kept if the unknown time could hide enough charged time to break it.
 8. Adding a change, or a retirement, never alters how any earlier second is counted or explained.
+9. A service with any charged time in the month never shows 100% available.
+10. Once a month is over, a broken promise never shows an availability that reaches what was promised.
 
 ## Other rules
 - Each second is judged by the needs in force: those of the latest change at or before it, or else those of the service's line. Only the parts that they name can be in its explanation, in their order, or decide whether it raises doubt.
 - Checks count, and maintenance may be given, for any part that any needs name, past or future. A service's window covers whatever it needs in each second.
 - An outage that runs across a change stays one outage, with a new stage only if the explanation differs. It has a strip for each part that was needed at some time during it, in the order that they were first needed.
-- The `needs` line gives those in force in the latest second so far of the month on show. In the present month, that's this second.
+- A part's strip shows how it really was all through the outage. The service's window doesn't cover it while it isn't needed, so a failure then is drawn as down, unless the part has a window of its own.
+- The `needs` line gives those in force in the service's latest second in service so far, in the month on show. While it's in service in the present month, that's this second. Before its launch, the line gives those that it will launch with.
 - A service is in service from its launch, up to but not including its retirement. Other seconds are in no total or list, and raise no doubt. A change may be dated outside that time.
 - The allowance is the promise's share of all the month's seconds in service, past and to come, rounded down. Maintenance doesn't shorten them.
+- A card's availability is the share of the month's seconds in service so far that weren't charged. It's rounded down to three decimal places, or to as many as the card's promise shows if that's more, and trailing zeros stay. There's no figure until one such second has passed.
+- The availability follows the totals, on the wall and on the service's own pages. If it doesn't fit there, it gets a row of its own.
 - A card says `● not in service now` when that's so, whichever month is on show. A service with no second in service in that month is left off the wall. If none remains, the wall says `No services in this month.`, and no other page opens.
 - The selection follows the service's name, through an edit or a turn of the month. If that service isn't on the wall any more, the board shows the wall and selects the first.
 - Times are cut to whole seconds. Two checks of a part that disagree in the same second leave it unknown until its next check.
