@@ -125,6 +125,9 @@ pub fn Account.standing(self) -> Standing {
   if @doubtful > @remaining() { :in_doubt } else { :kept }
 }
 
+// The month's latest second in service so far, or its first if that's still to come.
+pub fn Account.latest_second(self, now: Int) -> Int { max(@term.start, min(now, @term.end - 1)) }
+
 pub fn Account.day_count(self) -> Size { @month.seconds() / day_seconds }
 
 // The first day's index is 0.

@@ -39,7 +39,7 @@ pub fn heading(state: App, page_rows: Size) {
     card(shown, columns)
   })
 
-  setup = shown.service.setups.at(min(state.board.now.seconds(), shown.month.end - 1))
+  setup = shown.service.setups.at(shown.latest_second(state.board.now.seconds()))
   ui.column(
     height: :at_most(max(page_rows / 5, 1)),
     padding: (indent, 0),

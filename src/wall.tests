@@ -128,6 +128,22 @@ test "the needs on show are those of the month's latest second so far" {
   expect shown.after(screen.left).contains("needs b\n")
 }
 
+test "the needs on show are those of the launch until then, and stop at the retirement" {
+  var shown = Screen.describing("""
+    service s promises 99% needs a
+    change s at 2027-01-03T12:00:02Z needs b
+    launch s at 2027-01-03T12:00:02Z
+    change s at 2027-01-03T12:00:03Z needs c
+    retire s at 2027-01-03T12:00:04Z
+    change s at 2027-01-03T12:00:04Z needs d
+    """)
+  _ = shown.after(each("\r", "d", "u"))
+  for part in ["b", "b", "b", "c", "c", "c"] {
+    expect shown.text().contains("needs {part}\n")
+    shown.wait(1s)
+  }
+}
+
 test "a service is in service from its launch, up to but not including its retirement" {
   var shown = Screen.describing("""
     service s promises 50% needs db
