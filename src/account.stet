@@ -14,6 +14,8 @@ pub const day_seconds = 86_400
 // Seconds, by verdict.
 pub data Totals { up: Size = 0, down: Size = 0, planned: Size = 0, unknown: Size = 0 }
 
+pub fn Totals.seconds(self) -> Int { @up + @down + @planned + @unknown }
+
 // A promise is in doubt if the unknown time could be hiding enough downtime to break it.
 pub type Standing = kept | in_doubt | broken
 

@@ -314,3 +314,11 @@ pub fn Team.totals(self, index: Size, start: Int, end: Int) -> List<Int> {
 
   totals
 }
+
+// How many whole millionths of the seconds in service weren't charged, and whether that's certain.
+pub fn Team.availability(self, index: Size, start: Int, end: Int) -> (Int, Bool)? {
+  served = @seconds_in_service(index, start, end)
+  if served == 0 { return none }
+  [_, charged, _, unknown] = @totals(index, start, end) else panic("there are four")
+  (1_000_000 - (charged * 1_000_000).ceil_div(served), unknown == @waived(index, start, end))
+}
