@@ -250,3 +250,11 @@ test "the selection follows its service through an edit, or else goes to the wal
   expect running.after_saving(others + gone).contains("▶ s0 ")
   expect running.after_saving(shop + others).contains("▶ s0 ")
 }
+
+test "the availability follows an edit of the promise, or of the time in service" {
+  io.save("checks.log", "2027-02-28T23:57:00Z db down\n2027-02-28T23:58:00Z db up\n")
+  var running = Running.start("{shop}launch shop at 2027-02-28T23:57:00Z")
+  expect running.after(left).contains(" 66.666% available\n")
+  edited = "{shop.replace("99.9", "99.99990")}launch shop at 2027-02-28T23:57:30Z"
+  expect running.after_saving(edited).contains(" 80.0000% available\n")
+}

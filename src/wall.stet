@@ -3,6 +3,7 @@ import extra/term_ui as ui
 import extra/tui { Run, Style }
 import ./account { Account, Standing }
 import ./app { App }
+import ./availability
 import ./service { Verdict }
 import ./strips { muted }
 import ./wording { duration }
@@ -82,11 +83,25 @@ fn card(shown: Account, columns: Size, is_selected: Bool = false) {
     ui.progress_bar(max(shown.remaining(), 0), shown.allowance(), style: Style { color })
   })
 
+  totals_and_availability(shown)
+}
+
+fn totals_and_availability(shown: Account) {
   totals = shown.totals
-  ui.label(
-    "  down {duration(totals.down)} · planned {duration(totals.planned)} · unknown {duration(totals.unknown)}",
-    style: muted,
-  )
+  times = "  down {duration(totals.down)} · planned {duration(totals.planned)} · unknown {duration(totals.unknown)}"
+  figure = availability.reached(shown) else return ui.label(times, style: muted)
+  share = wording.available(figure)
+  both = "{times} · {share}"
+
+  // These are the card's own columns, without any that a scrollbar has taken.
+  ui.with_size(height: :fit, (columns, _) => {
+    if both.char_count() <= columns {
+      ui.label(both, style: muted)
+    } else {
+      ui.label(times, style: muted)
+      ui.label("  {share}", style: muted)
+    }
+  })
 }
 
 fn present_state(current: Verdict?) -> Run {

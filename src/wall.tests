@@ -74,7 +74,13 @@ test "each card has the model's figures, for any team" (seed: Int) {
     expect rows[top].contains("● {now} now  99.9998% {standing} ")
     expect rows[top].ends_with(" {left}")
     expect rows[top + 1].starts_with("{today}{" ·".repeat(27)}")
-    expect rows[top + 2] == "down {charged}s · planned {planned}s · unknown {unknown}s"
+    var totals = "down {charged}s · planned {planned}s · unknown {unknown}s"
+    if team.availability(index, model.february, model.last_second) is some((share, is_certain)) {
+      totals.add(" · {share / 10_000}.{(share % 10_000).zero_pad(4)}% available")
+      if not is_certain { totals.add(" at best") }
+    }
+
+    expect rows[top + 2] == totals
   }
 }
 
@@ -161,5 +167,41 @@ test "a service is in service from its launch, up to but not including its retir
   ] {
     expect has_row(shown.text(), ["● {status}", left])
     shown.wait(1s)
+  }
+}
+
+test "the availability appears after the first second in service, and keeps up" {
+  var shown = Screen.describing("service s promises 99% needs db\nlaunch s at 2027-01-03T12:00:00Z")
+  shown.add_check("2027-01-03T12:00:00Z db down")
+  expect not shown.text().contains("available")
+  shown.wait(1s)
+  expect shown.text().contains(" · 0.000% available\n")
+  shown.wait(2s)
+  shown.add_check("2027-01-03T12:00:01Z db up")
+  expect shown.text().contains(" · 66.666% available\n")
+  shown.wait(1s)
+  expect shown.text().contains(" · 75.000% available\n")
+}
+
+test "a service that was never checked isn't passed off as available" {
+  var shown = Screen.describing("service s promises 99% needs db")
+  expect shown.after(each("", "\r", "d", "u")).contains(" 100.000% available at best\n")
+}
+
+test "the availability gets a row of its own just when it doesn't fit after the totals" {
+  // There are enough services to need a scrollbar on the wall.
+  others = List.filled_by(20, index => "service s{index} promises 99% needs db").join("\n")
+  (key, least_columns) = each(("", 82), ("d", 81))
+  columns = each(80..=83)
+  var shown = Screen.describing("service s promises 99.999999% needs db\n{others}", (columns, 24))
+  rows = shown.after(key).lines()
+  totals = "down 0s · planned 0s · unknown 2d 12h 00m 00s"
+  at = rows.find_where(row => row.contains(totals)) else panic("it has no totals")
+  if columns >= least_columns {
+    expect rows[at].contains("{totals} · 100.000000% available at best")
+    expect not rows[at + 1].contains("available")
+  } else {
+    expect rows[at + 1].starts_with("   100.000000% available at best")
+    expect not rows[at].contains("%")
   }
 }

@@ -1,6 +1,8 @@
-// Times and needs, as the board writes them.
+// Times, availability and needs, as the board writes them.
 import time
+import ./availability { Availability }
 import ./need { Need }
+import ./service { Percent }
 
 // This is always exact, since a promise can turn on one second.
 pub fn duration(seconds: Size) -> Text {
@@ -40,6 +42,13 @@ pub fn timestamp(second: Int) -> Text {
 }
 
 expect timestamp(90_061) == "1970-01-02 01:01:01 UTC"
+
+// Unknown time isn't charged, so it's in the figure, but it mustn't be passed off as up.
+pub fn available(figure: Availability) -> Text {
+  digits = figure.percent.text()
+  number = digits[..digits.size - (Percent.places - figure.places)]
+  "{number}% available{if figure.is_certain { "" } else { " at best" }}"
+}
 
 // Writes a need as the services file would.
 pub fn formula(needed: Need, parts: [Text], is_operand: Bool = false) -> Text {

@@ -31,3 +31,11 @@ test "a duration is written exactly" {
 
   expect total == seconds
 }
+
+test "an availability keeps its trailing zeros" {
+  expect available(Availability { percent: 100, places: 3, is_certain: true })
+    == "100.000% available"
+  expect available(Availability { percent: 0, places: 4, is_certain: true }) == "0.0000% available"
+  expect available(Availability { percent: 9.05, places: 6, is_certain: false })
+    == "9.050000% available at best"
+}
