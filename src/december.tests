@@ -53,8 +53,8 @@ pub fn checks_file(parts: [Text], spells: [Spell]) -> Text {
   text
 }
 
-fn december(needs: Str, statements: [Text], spells: [Spell]) -> Screen {
-  services = plan.parse("service shop promises 99.9% needs {needs}\n{statements.join("\n")}")
+fn december(needs: Str, statements: [Text], spells: [Spell], promise: Str = "99.9") -> Screen {
+  services = plan.parse("service shop promises {promise}% needs {needs}\n{statements.join("\n")}")
   var board = Board.new(services, first_moment() + 24h * 31)
   board.turn_month(-1)
   board.feed(checks_file(services[0].setups.all_parts().keys(), spells))
@@ -119,7 +119,8 @@ fn db_is_paused(more_spells: [Spell]) -> Screen {
 fn expect_unknown(take shown: Screen, standing: Str, explanation: [Str]) {
   text = shown.after("u")
   expect has_row(text, ["99.9% {standing}", " 44m 38s left"]) and text.contains("  ▄▄ ?? ▄▄ ")
-  expect text.contains("down 0s · planned 0s · unknown 2h 56m 00s")
+  caveat = if standing == "kept" { "" } else { " at best" }
+  expect text.contains("down 0s · planned 0s · unknown 2h 56m 00s · 100.000% available{caveat}\n")
   expect text.contains("Unknown time (1)") and has_row(text, ["▶ ? Wed 02 10:04:00", "2h 56m 00s"])
   rows = explanation_rows(text)
   expect rows[..explanation.size].join("\n") == explanation.join("\n")
@@ -278,4 +279,66 @@ test "a retirement ends an outage, and the allowance" {
   expect has_days(text, "▄█{"·".repeat(29)}")
   expect shown.after("d").contains("Thu 31 {"·".repeat(72)}")
   expect shown.after(right).contains("No services in this month.")
+}
+
+test "one second that's down is enough to fall short of 100%" {
+  var shown = december("db", [], [])
+  expect shown.text().contains(" · 100.000% available\n")
+  shown.add_check("2026-12-02T10:00:30Z db down\n2026-12-02T10:00:31Z db up")
+  expect shown.text().contains("down 1s · planned 0s · unknown 0s · 99.999% available\n")
+}
+
+test "the availability follows the totals on every page" {
+  var shown = december("db", [], [failing("db", "10:00", "10:30")])
+  for key in ["", "\r", "d", "u"] {
+    expect shown.after(key).contains("down 30m 00s · planned 0s · unknown 0s · 99.932% available\n")
+  }
+}
+
+test "planned time doesn't lower the availability" {
+  var shown =
+    december("db", [window("part db", "10:00", "12:00")], [failing("db", "10:00", "12:10")])
+  text = shown.text()
+  expect text.contains("down 10m 00s · planned 2h 00m 00s · unknown 0s · 99.977% available\n")
+}
+
+test "the availability reaches the promise just when that was kept" {
+  (promise, next_minute, recovery, standing, figure) = each(
+    ("99.9", "10:45", "10:44:38", "kept", "99.900"),
+    ("99.9", "10:45", "10:44:39", "broken", "99.899"),
+    ("99.9999", "10:01", "10:00:03", "broken", "99.9998"),
+  )
+  var shown = december("db", [], [failing("db", "10:00", next_minute)], promise)
+  shown.add_check("2026-12-02T{recovery}Z db up")
+  text = shown.text()
+  expect text.contains(" {promise}% {standing} ") and text.contains(" · {figure}% available\n")
+}
+
+test "long totals and the availability can both be read at 80 columns" {
+  wide = december(
+    "db",
+    [window("part db", month_start, "12T00:00")],
+    [failing("db", month_start, "23T00:00")],
+  )
+  var shown = Screen.of(wide.state.board, (80, 24))
+  totals = "down 11d 00h 00m 00s · planned 11d 00h 00m 00s · unknown 0s"
+  for key in ["", "\r", "d", "u"] {
+    expect shown.after(key).contains("   {totals}\n   64.516% available\n")
+  }
+}
+
+test "the time before a launch doesn't raise the availability" {
+  var shown = launched_late()
+  expect shown.text().contains("99.9% broken") and shown.text().contains(" · 99.895% available\n")
+}
+
+test "a retired service's availability and needs stop at its retirement" {
+  var shown = december(
+    "db",
+    ["retire shop at {stamp_of("10:30")}", change("15T00:00", "db2")],
+    [failing("db", "10:00", "11:00")],
+  )
+  for key in ["\r", "d", "u"] {
+    expect shown.after(key).contains(" · 98.550% available\n   needs db\n")
+  }
 }

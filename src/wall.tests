@@ -1,3 +1,4 @@
+import time
 import ./board
 import ./model
 import ./plan
@@ -203,5 +204,29 @@ test "the availability gets a row of its own just when it doesn't fit after the 
   } else {
     expect rows[at + 1].starts_with("   100.000000% available at best")
     expect not rows[at].contains("%")
+  }
+}
+
+test "the present month's availability is of its time so far, and there's none before a launch" {
+  services = plan.parse("""
+    service shop promises 99.9% needs db
+    service later promises 99.9% needs db
+    change later at 2027-01-10T00:00:00Z needs db2
+    launch later at 2027-01-20T00:00:00Z
+    """)
+  start = time.parse("2027-01-01T00:00:00Z") else panic("that's a time")
+  var shown = Screen.of(board.Board.new(services, start + 24h), (80, 24))
+  for minute in 0..2 * 1440 {
+    at = time.format(start + 1m * minute)
+    shown.add_check("{at} db {if 600 <= minute < 630 { "down" } else { "up" }}\n{at} db2 up")
+  }
+
+  expect has_row(shown.text(), ["shop", "99.9% kept"])
+  expect shown.text().contains(" · 97.916% available\n")
+  shown.wait(24h)
+  expect shown.text().contains(" · 98.958% available\n")
+  expect shown.after(down).count("available") == 1
+  for key in ["\r", "d", "u"] {
+    expect shown.after(key).contains("down 0s · planned 0s · unknown 0s\n   needs db2\n")
   }
 }
