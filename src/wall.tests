@@ -230,3 +230,20 @@ test "the present month's availability is of its time so far, and there's none b
     expect shown.after(key).contains("down 0s · planned 0s · unknown 0s\n   needs db2\n")
   }
 }
+
+test "the selected card's availability is whole, as cards of two heights scroll or just fit" {
+  // At this width, a figure of six places fits after the totals only if there's no scrollbar.
+  var shown = Screen.describing(
+    """
+      service a promises 99.999999% needs db
+      service b promises 99% needs db
+      service c promises 99.999999% needs db
+      """,
+    (81, each(11..=21)),
+  )
+  for (key, name) in [("", "a"), (down, "b"), (down, "c"), (screen.up + screen.up, "a")] {
+    rows = shown.after(key).lines()
+    top = rows.find_where(row => row.contains("▶ {name}")) else panic("it has no card")
+    expect rows[top + 2..top + 4].any(row => row.contains("% available at best"))
+  }
+}

@@ -29,6 +29,7 @@ with Screen() as screen:
     screen.press("", f"{days * 8640 * len(PARTS):,} checks")
     half = f"{days // 2}d {days % 2 * 12:02}h 00m 00s"
     screen.press("\x1b[D", f" 0s left of {half}", f"down {half} · planned 0s · unknown 0s")
+    screen.press("\x0c", "unknown 0s · 50.000% available", "unknown 0s · 0.000% available", "quit")
     screen.press("\r", f"Outages ({days * 1440})", "db or (web1 and web2)")
     screen.press("d", "12h 00m 00s down")
     screen.press("\x1b", "doomed")
