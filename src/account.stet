@@ -98,7 +98,7 @@ pub fn Account.totals_in(self, period: Period) -> Totals {
 }
 
 // Whether the promised share of the term is left once this many seconds are lost.
-spec fn Account.can_afford(self, lost: Int) -> Bool {
+pub spec fn Account.can_afford(self, lost: Int) -> Bool {
   length = @term.end - @term.start
   (length - lost) * 100_000_000 >= length * @service.promise.units
 }
@@ -128,7 +128,17 @@ pub fn Account.standing(self) -> Standing {
 }
 
 // The month's latest second in service so far, or its first if that's still to come.
-pub fn Account.latest_second(self, now: Int) -> Int { max(@term.start, min(now, @term.end - 1)) }
+pub fn Account.latest_second(self, now: Int) -> Int {
+  claim every second in @month.start..@month.end {
+    if @service.is_in_service(second) {
+      @month.start <= result < @month.end
+        and @service.is_in_service(result)
+        and if second <= now { second <= result <= now } else { result <= second }
+    }
+  }
+
+  max(@term.start, min(now, @term.end - 1))
+}
 
 pub fn Account.day_count(self) -> Size { @month.seconds() / day_seconds }
 
