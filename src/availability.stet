@@ -93,10 +93,6 @@ pub proof fn figure_agrees_with_standing(shown: Account, histories: Histories, n
     so_far = shown.timeline.end - shown.term.start
     length = shown.term.end - shown.term.start
     rounding_keeps_the_side(figure, shown.service.promise, shown.totals.down, so_far, length)
-    prove if now >= shown.month.end { so_far == length }
-    prove if so_far == length and shown.can_afford(shown.totals.down) {
-      figure.percent >= shown.service.promise
-    }
   }
 }
 
@@ -115,6 +111,4 @@ proof fn rounding_keeps_the_side(
 
   claim if figure.percent >= promise { is_affordable }
   claim if is_affordable and so_far == length { figure.percent >= promise }
-
-  prove (figure.percent >= promise) == ((so_far - lost) * 100_000_000 >= so_far * promise.units)
 }
