@@ -1,6 +1,6 @@
 # Uptime Allowance Board
 
-A full-screen status wall that counts down how much downtime each service may still have this month. It allows for redundant parts and planned maintenance, draws a strip for each day, and shows which failed parts were enough to cause each outage.
+A full-screen status wall that counts down how much downtime each service may still have this month, and shows the availability that it has reached. It allows for redundant parts and planned maintenance, draws a strip for each day, and shows which failed parts were enough to cause each outage.
 
 ## Try it
 
@@ -51,7 +51,15 @@ Only the seconds from a service's launch up to its retirement are counted, and i
 - **Down:** it's broken in any other way, such as by a failure while the spare is in maintenance. Only these seconds are charged.
 - **Unknown:** the answer depends on a part that has no recent check.
 
-A promise is **kept** until its allowance is overspent, and then it's **broken**. It's **in doubt** if there's more unknown time than allowance left, leaving out the time when every part outside maintenance was known to be up. Months and days are those of UTC. NOTES.md has the finer rules.
+A promise is **kept** until its allowance is overspent, and then it's **broken**. It's **in doubt** if there's more unknown time than allowance left, leaving out the time when every part outside maintenance was known to be up.
+
+After its totals, a card gives the service's **availability**: the share of the month's seconds in service so far that weren't charged. It's rounded down to three decimal places, or to as many as the promise shows if that's more.
+
+    down 30m 00s · planned 0s · unknown 0s · 99.932% available
+
+Neither planned nor unknown time lowers it. So if there's any unknown time of the kind that can put a promise in doubt, it reads `99.932% available at best`.
+
+Months and days are those of UTC. NOTES.md has the finer rules.
 
 ## What's proved, and what's only tested
 
@@ -62,6 +70,7 @@ These are proved for any needs, changes, checks and maintenance. The proofs star
 - **A verdict means what the list above says.** Up, down and planned are right whatever the unchecked parts were really doing. A second is unknown only if those parts really could change how it's counted. Maintenance by itself is never charged, for a need that's met when every part works, and it never excuses an outage that it wasn't enough to cause.
 - **The order of checks doesn't matter,** and nor does when they arrived. The same checks give the same outages and totals.
 - **The allowance and what remains of it are exact** to the second, for the month's time in service, and only down time is charged. A promise is broken just when that's more than it allows, and kept just when it would hold even if all the unknown time was down, apart from that when every part outside maintenance was known to be up. A promise that's called kept really was, whatever the unchecked parts did in each second.
+- **The availability is the uncharged share of the time in service so far, rounded down** to the fewest places, from three, that can show the promise. There's none just when no such second has passed. It's below 100% just when some time was charged. A broken promise's figure never reaches what was promised, and once the month is over, any other's does. It's marked as uncertain just when some unknown time counts toward "in doubt". Writing its digits and `at best` on the card is only tested.
 - **Every second that's down or planned has a cause.** It names only parts that had failed, and gives exactly the combinations of them that were enough. Charged time is blamed on a part in maintenance only if the known failures outside it weren't enough.
 - **An outage's stages cover all of it,** and each has the explanation of every second in it, even after late checks. Unknown time names just the needed parts that had no usable check, and says whether it's held against the promise. An outage lists just the needed parts that were down in maintenance, and has a timeline for just the parts that were needed at some time in it. Putting those into words, their order, and which windows cover a part on its strip are only tested.
 - **The board knows when its history is missing:** just when it has no check, or its earliest is more than the trust period after the month's first second in which any service is in service. Showing that at the foot of each page is only tested.
