@@ -63,19 +63,19 @@ Months and days are those of UTC. NOTES.md has the finer rules.
 
 ## What's proved, and what's only tested
 
-These are proved for any needs, changes, checks and maintenance. The proofs start from the services and checks as they were parsed, and stop short of the text on the screen.
-- **The figures are never stale.** After any batch of late checks, any jump of the clock, any turn of the month and any switch to edited services, each service's outages, totals and present state are what judging each second afresh would give. An update takes in every check that has been read, and none is lost unless the board is told to forget them all.
-- **No second is counted twice or left out.** Each total is the number of seconds in service with that verdict, and the four add up to the month's seconds in service so far. No other second is in an outage. The board has an account for just the services that have a second in service in the month.
-- **A change or a retirement leaves the past alone.** Adding one to a service never alters how an earlier second is counted or explained. A change is in force from its own second until the next, in whatever order they're added. The checks of a part that isn't needed in a second can't affect how it's counted, or whether it raises doubt.
-- **A verdict means what the list above says.** Up, down and planned are right whatever the unchecked parts were really doing. A second is unknown only if those parts really could change how it's counted. Maintenance by itself is never charged, for a need that's met when every part works, and it never excuses an outage that it wasn't enough to cause.
+These are proved for any needs, changes, checks and maintenance. The proofs start from the services and checks as they were parsed, so they know nothing of a skipped line. They take each check as true until it expires or another contradicts it. They stop short of the screen: its words, digits, shapes and colors are only tested. Below, *doubtful time* is the unknown time, leaving out that when every part outside maintenance was known to be up.
+- **The figures match the checks that have been read.** After late checks, a jump of the clock, a turn of the month or a switch to edited services, each service's outages, totals and present state are what judging each second afresh would give. Each update takes in all those checks. None is lost, except when the board forgets them all to read the file again. How soon a new line shows isn't proved.
+- **No second is counted twice or left out.** Up, down, planned and unknown each total just the seconds in service of that kind, and the four add up to the month's seconds in service so far. No second outside those is in an outage. The board has figures for just the services that are in service at some time in the month.
+- **A change or a retirement never alters how an earlier second is counted or explained.** A retirement does shrink its month's allowance, so earlier downtime may then break the promise. A change is in force from its own second until the next change, in whatever order they're added. The checks of a part that isn't needed in a second can't affect how it's counted, or make it doubtful.
+- **Up, down, planned and unknown mean what the list above says.** The first three are right whatever the unchecked parts were really doing. A second is unknown only if those parts really could change how it's counted. Maintenance by itself is never charged, for a service that works when all its parts do, and it never excuses an outage that it wasn't enough to cause.
 - **The order of checks doesn't matter,** and nor does when they arrived. The same checks give the same outages and totals.
-- **The allowance and what remains of it are exact** to the second, for the month's time in service, and only down time is charged. A promise is broken just when that's more than it allows, and kept just when it would hold even if all the unknown time was down, apart from that when every part outside maintenance was known to be up. A promise that's called kept really was, whatever the unchecked parts did in each second.
-- **The availability is the uncharged share of the time in service so far, rounded down** to the fewest places, from three, that can show the promise. There's none just when no such second has passed. It's below 100% just when some time was charged. A broken promise's figure never reaches what was promised, and once the month is over, any other's does. It's marked as uncertain just when some unknown time counts toward "in doubt". Writing its digits and `at best` on the card is only tested.
+- **The allowance and what remains of it are exact** to the second, for the month's time in service, and only down time is charged. A promise is broken just when the down time exceeds the allowance. It's kept just when the down and doubtful time together fit in the allowance. So a promise that's called kept has held so far, whatever the unchecked parts were doing.
+- **The availability is the uncharged share of the time in service so far, rounded down** to three decimal places, or to more if the promise has more. There's a figure as soon as one second in service has passed. It's below 100% just when some time was charged, and it's "at best" just when there's doubtful time. A broken promise's figure is always below what was promised. Once the month is over, the figure of a promise that's kept or in doubt is at least what was promised.
 - **Every second that's down or planned has a cause.** It names only parts that had failed, and gives exactly the combinations of them that were enough. Charged time is blamed on a part in maintenance only if the known failures outside it weren't enough.
-- **An outage's stages cover all of it,** and each has the explanation of every second in it, even after late checks. Unknown time names just the needed parts that had no usable check, and says whether it's held against the promise. An outage lists just the needed parts that were down in maintenance, and has a timeline for just the parts that were needed at some time in it. Putting those into words, their order, and which windows cover a part on its strip are only tested.
-- **The board knows when its history is missing:** just when it has no check, or its earliest is more than the trust period after the month's first second in which any service is in service. Showing that at the foot of each page is only tested.
-- **The selection follows its service's name** when the board's services or month change, and the page stays. If the service is gone, the wall's first is selected. That keys, edits and the clock all go this way is only tested.
-- **A cell of a strip stands for the worst of its seconds in service,** so unknown time is never passed off as up, and each cell covers its own share of the strip's time, with no second left out. The shapes and colors, and which period a page asks for, are only tested.
+- **An outage's stages cover all of it,** and a stage's explanation holds for every second in it, even after late checks. Of the parts that were needed, an outage lists as down for maintenance just those that were. Unknown time names just those that had no usable check, and says whether it's doubtful. There's a strip for just the parts that were needed at some time in the outage. What a part's strip shows, and the order of the parts, are only tested.
+- **The board knows when the checks begin late:** just when it has none, or the earliest comes more than the trust period after the month's first second in service, of any service. One early check of any part is enough to stop the warning, so history can be missing without one.
+- **The selection follows its service's name** when the board's services or month change, and the page stays. If the service is gone, the board goes back to the wall and selects the first. That keys, edits and the clock all go this way is only tested.
+- **A cell of a strip stands for the worst of its seconds in service,** so a cell with unknown time is never up. Each cell covers its own share of the strip's time, with no second left out. Which period a page's strip covers is only tested.
 
 These are only tested:
 - **Reading both files,** from made-up teams and by examples. The whole board is compared with a second-by-second model that shares no code with it, as checks arrive in any order and the clock jumps.
