@@ -43,3 +43,53 @@ Each follows a rule in README.md or NOTES.md, but could mislead someone. Unless 
 - **Should the later of two checks in one second win?** An hour in which each minute has `up` at .1 seconds and `down` at .9 is unknown, so the promise is in doubt rather than broken.
 - **Should there be a warning when `needs` names a service?** `service site promises 99.9% needs shop` is unknown all month, beside a shop that's fully checked.
 - **Should a half-written services file be applied?** If the selected service's line hasn't been written yet, the board goes back to the wall's first card, and stays there once the file is whole.
+
+## 2027-01-06, at 5ae19cc
+This looks where the review above didn't. The code is the same, so its three bugs are still open. I found no wrong figure, no wrong cause and no panic. There are four small bugs.
+
+### What I tried
+All of it was on the built program, in a terminal.
+- Explanations and strips, read off the screen, for 100 random services with nested needs, changes, windows and tied checks. Each was read at the start, after late checks and after a live edit. All 1,556 outages and stretches of unknown time agreed with a separate model: their stages, each cause on every combination of failures, and the parts' strips and order. So did the daily strips, which were read after the edit.
+- 3,000 random keys, clicks and turns of the wheel, with resizes. Keys held down, and typed while the board was busy.
+- Ctrl-Z and `fg`, signals, a closed terminal, redirected input and output, another time zone, and a leap second.
+- A launch, a window, an expiry and a retirement, as the real clock passed them. I didn't see a month end by the clock.
+- A year of checks (23.7 million: 3 seconds and 300 MB), 5,000 services, 119,000 stretches of unknown time in a month, and years of windows.
+- Checks emptied under a writer that keeps its place, which leaves 657 MB of zero bytes. The next line is skipped, and the foot says so.
+
+### Bugs
+`python3 gen.py` writes both files for the first two. It has 20 services of two parts, and two million checks. Each service had a window every night for three years, and the last was in November 2026.
+
+    import random, time
+    random.seed(1)
+    DEC, iso = 1796083200, lambda at: time.strftime("%FT%TZ", time.gmtime(at))
+    with open("services.txt", "w") as plan, open("checks.log", "w") as log:
+        print("trust checks for 1m", file=plan)
+        for n in range(20):
+            print(f"service s{n} promises 99.9% needs a{n} or b{n}", file=plan)
+            for at in range(DEC - 1095 * 86400, DEC, 86400):
+                print(f"maintenance of service s{n} from {iso(at)} to {iso(at + 600)}", file=plan)
+            for part in f"a{n}", f"b{n}":
+                for at in range(DEC - random.randrange(60), int(time.time()), 60):
+                    print(iso(at + random.randrange(4)), part, "up", file=log)
+
+1. **While the board is busy, Esc and the key after it are both lost.**
+   - Input: press Enter. Then press Left to turn to December, and Esc, Down and Enter, a second apart, while it works.
+   - Right: the outages of `s1`, which the same keys give when the board isn't busy. README.md says that Esc goes back to the wall, and that keys wait while the file is read again.
+   - Seen: the outages of `s0`. After Left, Esc and `q`, a second apart, it neither went back to the wall nor quit. On any files, sending Esc and Up in one write loses both.
+2. **Windows that ended before a month make it 20 times slower to show.**
+   - Input: turn to December.
+   - Right: about the 0.2 seconds that it takes without the `maintenance` lines, since none of them touches December. README.md gives about a second for 20 services and two million checks. The old lines can't be deleted without changing their own months' figures.
+   - Seen: keys waited for 4.9 seconds. With four parts to a service, and half as many checks, it was 10.4 seconds, against 3.5 with one year of windows and 0.4 with none.
+3. **The services can't be piped in on standard input.**
+   - Input: `cat services.txt | tmp/main /dev/stdin checks.log`, in a terminal, with any good files.
+   - Right: the wall. NOTES.md says that services from a pipe are read once, at the start, and `<(cat services.txt)` works.
+   - Seen: exit code 1, and `uptime: can't use the terminal: the path or the operation is invalid`.
+4. **A card's standing can be cut short at 80 columns.**
+   - Input: `service s promises 95.125% needs db`, `retire s at 2027-01-02T00:00:00Z`, five more services so that the wall scrolls, and no checks. Turn to December, at 80 by 24.
+   - Right: `in doubt`, whole, since NOTES.md says that the pages are laid out for that size.
+   - Seen: `● not in service now  95.125% in dou… 1d 12h 16m 12s left of 1d 12h 16m 12s`.
+
+### For the owner to decide
+- **Should the wall say when a service that's out of sight is down?** At 80 by 24 it holds five cards. If those are up, and a sixth has been down all month, all that shows is `up now` and `kept`, with a scrollbar. Nobody scrolls a wall that's left on display.
+- **Should unreadable lines be counted apart from those of parts that aren't needed?** If the file also checks a printer, the foot always says something like `8,310 lines skipped. Line 16346: no service needs that part`. That hides an hourly `db DOWN`, which is skipped for its capitals, while the card says `kept` and `100.000% available`. So the one warning in the first question of the review above can look harmless.
+- **Should a comma be accepted before a fraction of a second?** `date -Ins` writes times such as `2027-01-02T10:00:00,123456789+01:00`, and a check with one is skipped, with a warning.
