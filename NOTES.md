@@ -1,19 +1,20 @@
 # Notes
 
 ## Open questions about the spec
-- **What should the availability say when some of the time is unknown?** It's the share that wasn't charged, so a month with no checks at all would read `100.000% available`, which rule 3 forbids. For now the number stays, and reads `100.000% available at best` whenever any unknown second counts toward "in doubt". It could instead give a range, or no figure.
+None.
 
 ## Rules that must always hold
 1. No second is charged twice, however many failures overlap, and every second in service so far is counted exactly once. No other second is.
 2. A service is down only when its working parts can't meet its stated needs.
 3. Time without enough checks to decide is reported as unknown. It's never charged, and never passed off as up.
-4. Maintenance by itself never costs allowance. It never excuses an outage that it wasn't enough to cause, or hides a failure that would have been an outage anyway.
+4. Maintenance by itself never costs allowance. It never excuses an outage that it wasn't enough to cause, or hides failures of parts outside maintenance that were enough by themselves. A window excuses the seconds inside it, even of a failure that began earlier.
 5. The parts that are blamed for an outage really had failed, and really were enough to cause it.
 6. The figures depend on which checks the file holds, and not on their order or on when they arrived. They come to what a restart on the same files would show, after any good edit of the services file too.
 7. A promise is never called kept if the unknown time could hide enough charged time to break it.
 8. Adding a change, or a retirement, never alters how any earlier second is counted or explained.
 9. A service with any charged time in the month never shows 100% available.
 10. Once a month is over, a broken promise never shows an availability that reaches what was promised.
+11. The availability reads `available at best` whenever any unknown second counts toward "in doubt".
 
 ## Other rules
 - Each second is judged by the needs in force: those of the latest change at or before it, or else those of the service's line. Only the parts that they name can be in its explanation, in their order, or decide whether it raises doubt.
@@ -43,8 +44,8 @@
 - If the earliest check that counts, of any part, is more than the trust period after the first second of the month on show in which any service is in service, the foot of every page says `Checks begin 2026-12-20 08:00:00 UTC. Earlier time is unknown.`, with that check's time, even if it's in the future. It doesn't in a month with no service. If no check counts, it says `No checks yet.` Each warning has a row of its own.
 - If the checks file is replaced, cut short or rewritten, the board forgets its checks and reads it again, so rotating the file loses that history. New lines show within half a second. Any other change shows within a minute, even while the file grows, since the board compares the whole file with what it has read every 20 seconds.
 - If the checks file becomes unreadable, the board warns, keeps what it has and tries again. At the start, that's an error, as is any mistake in the services file. The checks can't come from a pipe.
-- Any edit or replacement of the services file shows within five seconds, plus the time that starting takes, and the month and page stay. If the checks can't be read just then, the edit applies to the checks that the board has, until they can.
-- If the services file has a mistake or can't be read, the board keeps the last good one, and the foot of every page says `Services file not applied: ` and the reason, until that's put right. It hides no other warning. Services that came from a pipe are read once, at the start.
+- Any edit or replacement of the services file shows within five seconds, plus the time that starting and turning to the month on show take, and the month and page stay. If the checks can't be read just then, the edit applies to the checks that the board has, until they can.
+- If the services file has a mistake or can't be read, the board keeps the last good one, and the foot of every page says `Services file not applied: ` and the reason, until that's put right. It hides no other warning. Services that came from a pipe are read once, at the start, and that pipe can't be standard input.
 - These are mistakes, reported with their line: a change, launch or retirement of no known service, two changes of one service in the same second, a second launch or retirement, and a retirement that isn't after the launch. The last is reported at the retirement's line.
 - Names are made of ASCII letters, digits and `- _ . : / +`. A name after `needs` is always a part, even if a service has the same name.
 - Mixing `and` with `or` takes parentheses, which can nest about 500 deep. `N of (…)` can't list the same choice twice, though `a and b` and `b and a` count as two.

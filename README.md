@@ -35,7 +35,7 @@ The first describes the services. In both files, `#` starts a comment.
     change shop at 2026-12-15T00:00:00Z needs db2 and 2 of (web1, web2, web3)
     retire search at 2027-03-01T00:00:00Z
 
-To replace a part, add a `change`, since editing the service's own line would judge its past by the new needs too. Times may be past or future, and the statements may be in any order. Edits show within five seconds, plus the time that starting takes. If one has a mistake, the board keeps the last good file, and says why at the foot of the screen.
+To replace a part, add a `change`, since editing the service's own line would judge its past by the new needs too. Times may be past or future, and the statements may be in any order. Edits show within five seconds, plus the time that it takes to start and to turn to the month on show. If one has a mistake, the board keeps the last good file, and says why at the foot of the screen. The services can't be piped in on standard input, which is where the keys come from.
 
 The second has the health checks, in any order. The board reads new lines as they're added, and sees a correction anywhere in the file within a minute. It goes only by what the file holds, so the foot of the screen warns if the checks begin late in the month, as they do once the file is rotated.
 
