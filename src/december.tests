@@ -342,3 +342,14 @@ test "a retired service's availability and needs stop at its retirement" {
     expect shown.after(key).contains(" · 98.550% available\n   needs db\n")
   }
 }
+
+fn reading(result: Str, from: Str, to: Str) -> Spell { Spell { ..failing("db", from, to), result } }
+
+test "a failure that can't be read is unknown time, and isn't passed off as up" {
+  var shown = december("db", [], [reading("down timeout", "10:00", "10:04")])
+  text = shown.after("u")
+  expect text.contains("down 0s · planned 0s · unknown 4m 00s · 100.000% available at best\n")
+  expect text.contains("99.9% kept") and text.contains(" 44,636 checks\n")
+  expect explanation_rows(text)[..2] == ["Wed 02 10:00:00 for 4m 00s", "No usable check: db"]
+  expect text.contains(" 4 lines skipped. Line 2044: expected a time, a part, and up or down\n")
+}

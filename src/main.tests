@@ -258,3 +258,20 @@ test "the availability follows an edit of the promise, or of the time in service
   edited = "{shop.replace("99.9", "99.99990")}launch shop at 2027-02-28T23:57:30Z"
   expect running.after_saving(edited).contains(" 80.0000% available\n")
 }
+
+test "a printer's lines don't mask an unreadable one, which can be corrected in place" {
+  good = december.checks_file(["db", "printer"], [])
+  io.save("checks.log", good.replace("02T10:00:00Z db up", "02T10:00:00Z db DOWN"))
+  var running = Running.start(shop)
+  before = running.after(left.repeat(3))
+  printer = " 44,640 lines skipped. Line 89280: no service needs that part\n"
+  expect before.contains("\n 1 line skipped. Line 4081: expected up or down\n{printer}")
+  expect before.contains("down 0s · planned 0s · unknown 1m 00s")
+
+  at = io.read("checks.log").find_bytes("DOWN") else panic("it was saved")
+  io.open_to_write("checks.log").write_at(at, "down")
+  _ = tasks.sleep(59s)
+  after = running.after()
+  expect after.contains("down 1m 00s · planned 0s · unknown 0s · 99.997% available\n")
+  expect after.contains(printer) and after.count("skipped") == 1
+}
