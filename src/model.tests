@@ -12,7 +12,7 @@ import ./timeline { Span }
 pub type PartName = a | b | c | d
 pub type Rule = part(PartName) | at_least(Int, List<Rule>)
 
-pub data Sample { at: Int, part: PartName, is_up: Bool }
+pub data Sample { at: Int, part: PartName, said: Text, comment: Text }
 pub data Window { start: Int, end: Int, target: Target }
 pub data Change { service: Size, at: Int, rule: Rule }
 pub type Target = part(PartName) | service(Size)
@@ -39,9 +39,32 @@ pub fn any_second(edit rng: Rng) -> Int { rng.between(first_second, last_second)
 
 fn any_part(edit rng: Rng) -> PartName { PartName.all[rng.below(4)] }
 
+const unreadable_results: List<Text> = [
+  "",
+  "DOWN",
+  "Up",
+  "down timeout",
+  "up 12ms",
+  "up down",
+  "upp",
+  "\u{0}",
+  "é",
+]
+
 pub fn any_sample(edit rng: Rng) -> Sample {
-  Sample { at: any_second(edit rng), part: any_part(edit rng), is_up: rng.chance(0.6) }
+  said: Text = if rng.chance(0.15) {
+    unreadable_results[rng.below(unreadable_results.size)]
+  } else if rng.chance(0.6) {
+    "up"
+  } else {
+    "down"
+  }
+
+  comment: Text = if rng.chance(0.2) { ["#up", " # down", " # slow"][rng.below(3)] } else { "" }
+  Sample { at: any_second(edit rng), part: any_part(edit rng), said, comment }
 }
+
+pub fn Sample.is_readable(self) -> Bool { @said is "up" | "down" }
 
 // A part often comes up in several places.
 pub fn any_rule(edit rng: Rng, depth: Int) -> Rule {
@@ -188,9 +211,7 @@ fn read_term(edit words: List<Text>) -> Rule {
 
 fn stamp(second: Int) -> Text { time.format(Moment.from_seconds(second)) }
 
-pub fn Sample.line(self) -> Text {
-  "{stamp(@at)} {@part.name} {if @is_up { "up" } else { "down" }}\n"
-}
+pub fn Sample.line(self) -> Text { "{stamp(@at)} {@part.name} {@said}{@comment}\n" }
 
 pub fn Team.services_file(self) -> Text {
   var text = "trust checks for {@trust}s\n"
@@ -225,12 +246,16 @@ pub fn subsets(parts: [PartName]) -> List<List<PartName>> {
   others + others.map(other => other + [first])
 }
 
-// The parts whose latest fresh checks all had this result.
+// The parts whose latest fresh checks all had this result. A check is no use unless it's later than
+// each of its part's unreadable results so far.
 pub fn Team.known(self, is_up: Bool, second: Int) -> List<PartName> {
   PartName.all.filter(part => {
-    fresh = @samples.filter(sample => sample.part == part and second - @trust < sample.at <= second)
+    so_far = @samples.filter(sample => sample.part == part and sample.at <= second)
+    fresh = so_far
+      .filter(sample => second - @trust < sample.at)
+      .filter(sample => so_far.all(other => other.is_readable() or other.at < sample.at))
     latest = fresh.filter(sample => fresh.all(other => other.at <= sample.at))
-    not latest.is_empty() and latest.all(sample => sample.is_up == is_up)
+    not latest.is_empty() and latest.all(sample => (sample.said == "up") == is_up)
   })
 }
 

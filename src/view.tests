@@ -1,3 +1,5 @@
+import random
+import ./model
 import ./plan
 import ./screen { Screen, left, right }
 
@@ -12,6 +14,40 @@ test "skipped lines are reported" {
   expect not shown.text().contains("skipped")
   shown.add_check("2027-01-03T12:00:00Z db broken")
   expect shown.text().contains("1 line skipped. Line 12: expected up or down")
+}
+
+// What the foot should say of these lines, each of which is given by its number and its problem.
+fn skipped_row(lines: [(Int, Text)]) -> List<Text> {
+  (number, problem) = lines.last() else return []
+  ["{lines.size.with_noun("line", "lines")} skipped. Line {number}: {problem}"]
+}
+
+test "the foot accounts for each line once, whatever kinds of line the file mixes" (seed: Int) {
+  var rng = random.new(seed)
+  var shown = Screen.describing("service s promises 99% needs a and b")
+  var unreadable = List<(Int, Text)>(), unneeded = List<(Int, Text)>(), good = 0
+  for number in 1..=rng.below(12) {
+    sample = model.any_sample(edit rng)
+    has_time = rng.chance(0.9)
+    shown.add_check("{if has_time { "" } else { "x" }}{sample.line().trim_end()}")
+    if sample.said.words().count() != 1 {
+      unreadable.push((number, "expected a time, a part, and up or down"))
+    } else if not has_time {
+      unreadable.push((number, "expected a time such as 2027-01-06T05:00:00Z"))
+    } else if not sample.is_readable() {
+      unreadable.push((number, "expected up or down"))
+    } else if sample.part is :c | :d {
+      unneeded.push((number, "no service needs that part"))
+    } else {
+      good += 1
+    }
+  }
+
+  text = shown.text()
+  rows = text.lines().filter(row => row.contains("skipped")).map(row => "{row.trim()}")
+  expect rows == skipped_row(unreadable) + skipped_row(unneeded)
+  expect text.contains(" {good.with_noun("check", "checks")}\n")
+  expect text.contains("No checks yet.") == (good == 0)
 }
 
 test "every page says that the history is missing, and keeps its other warnings" {
