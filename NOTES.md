@@ -15,6 +15,7 @@ None.
 9. A service with any charged time in the month never shows 100% available.
 10. Once a month is over, a broken promise never shows an availability that reaches what was promised.
 11. The availability reads `available at best` whenever any unknown second counts toward "in doubt".
+12. A part is never taken to be up, or down, on the word of a check that's no later than an unreadable result for it, once that result's time has come.
 
 ## Other rules
 - Each second is judged by the needs in force: those of the latest change at or before it, or else those of the service's line. Only the parts that they name can be in its explanation, in their order, or decide whether it raises doubt.
@@ -41,6 +42,8 @@ None.
 - A cell of a strip shows the worst second in it: down, then unknown, then planned, then up. It ignores seconds that are out of service or still to come, and is `·` if it has no others.
 - The pages are laid out for 80 by 24 or more. The line that says what a service needs gets at most a fifth of the page, and ends in `…` if it's longer.
 - A line of checks counts once its newline is written. One that can't be read, or that names a part which no service ever needs, is skipped, and the foot of the screen says so. It counts once an edit makes that part needed.
+- A line that begins with a good time and a part that some service ever needs, but whose rest, without any comment, isn't just `up` or `down`, is an unreadable result. It's still reported as skipped, and it doesn't add to the number of checks, or count for `Checks begin` or `No checks yet.`
+- The foot has a row for unreadable lines, and then one for lines of unneeded parts, each with its own count and last line. A line that's both, such as `printer DOWN` after a time, is counted only as unreadable.
 - If the earliest check that counts, of any part, is more than the trust period after the first second of the month on show in which any service is in service, the foot of every page says `Checks begin 2026-12-20 08:00:00 UTC. Earlier time is unknown.`, with that check's time, even if it's in the future. It doesn't in a month with no service. If no check counts, it says `No checks yet.` Each warning has a row of its own.
 - If the checks file is replaced, cut short or rewritten, the board forgets its checks and reads it again, so rotating the file loses that history. New lines show within half a second. Any other change shows within a minute, even while the file grows, since the board compares the whole file with what it has read every 20 seconds.
 - If the checks file becomes unreadable, the board warns, keeps what it has and tries again. At the start, that's an error, as is any mistake in the services file. The checks can't come from a pipe.

@@ -42,6 +42,8 @@ The second has the health checks, in any order. The board reads new lines as the
     2027-01-06T05:00:00Z db up
     2027-01-06T05:00:00Z web1 down
 
+If a result is anything but `up` or `down`, as in `db DOWN` or `db down timeout`, the board doesn't guess. The part is unknown from that second until its next good check in a later second. The foot of the screen counts unreadable lines apart from those of parts that no service needs.
+
 ## How a second is counted
 
 Only the seconds from a service's launch up to its retirement are counted, and its allowance is a share of those that are in the month. Each is judged by the needs that were in force then.
@@ -49,7 +51,7 @@ Only the seconds from a service's launch up to its retirement are counted, and i
 - **Up:** the parts that are known to work meet the service's needs.
 - **Planned:** the parts that are down in maintenance are enough to break it by themselves, and the failures outside maintenance aren't.
 - **Down:** it's broken in any other way, such as by a failure while the spare is in maintenance. Only these seconds are charged.
-- **Unknown:** the answer depends on a part that has no recent check.
+- **Unknown:** the answer depends on a part that has no recent check, or none since an unreadable result.
 
 A promise is **kept** until its allowance is overspent, and then it's **broken**. It's **in doubt** if there's more unknown time than allowance left, leaving out the time when every part outside maintenance was known to be up.
 

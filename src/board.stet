@@ -2,6 +2,7 @@
 import time { YearMonth }
 import ./account { Account, day_seconds }
 import ./checks { CheckLog }
+import ./history { Outcome }
 import ./phases { Histories, first_check, has_check, is_checked_at }
 import ./postmortem { Postmortem, postmortem_stays_true }
 import ./service { Period, Service }
@@ -26,8 +27,8 @@ pub type Board {
 
   // No check that has been read is lost.
   claim every method except [forget_checks] {
-    every name: Text, at: Int, has_passed: Bool {
-      if (old @log).has(name, at, has_passed) { @log.has(name, at, has_passed) }
+    every name: Text, at: Int, outcome: Outcome {
+      if (old @log).has(name, at, outcome) { @log.has(name, at, outcome) }
     }
   }
 
@@ -56,7 +57,7 @@ pub fn Board.new(take services: List<Service>, now: Moment) -> Board {
 pub fn Board.feed(edit self, bytes: [u8]) { @log.feed(bytes) }
 
 pub fn Board.forget_checks(edit self) {
-  claim every name: Text, at: Int, has_passed: Bool { not @log.has(name, at, has_passed) }
+  claim every name: Text, at: Int, outcome: Outcome { not @log.has(name, at, outcome) }
 
   @log = CheckLog.new(@services)
   @examined = none
@@ -76,8 +77,8 @@ pub fn Board.set_services(edit self, take services: List<Service>) {
 pub fn Board.update(edit self, now: Moment) {
   // The figures are then those of this time, and of just the checks that have been read.
   claim @now == now
-  claim every name: Text, at: Int, has_passed: Bool {
-    has_check(@log.histories, name, at, has_passed) == (old @log).has(name, at, has_passed)
+  claim every name: Text, at: Int, outcome: Outcome {
+    has_check(@log.histories, name, at, outcome) == (old @log).has(name, at, outcome)
   }
 
   month = if @is_present_month() { month_of(now) } else { min(@month, month_of(now)) }
@@ -143,8 +144,8 @@ pub fn Board.turn_month(edit self, months: Int) {
 
 fn Board.open_month(edit self, month: YearMonth, now: Moment) {
   claim @now == now and @month == month
-  claim every name: Text, at: Int, has_passed: Bool {
-    has_check(@log.histories, name, at, has_passed) == (old @log).has(name, at, has_passed)
+  claim every name: Text, at: Int, outcome: Outcome {
+    has_check(@log.histories, name, at, outcome) == (old @log).has(name, at, outcome)
   }
 
   _ = @log.settle()

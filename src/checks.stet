@@ -1,7 +1,7 @@
 // Turns the bytes of the checks file into each part's history. A line is a time, a part, and up or
 // down, as in "2027-01-06T05:00:00Z db up".
 import time
-import ./history { Check, History }
+import ./history { Check, History, Outcome }
 import ./phases { Histories, agree_before, has_check }
 import ./service { Service }
 
@@ -12,13 +12,14 @@ pub table Problem | message: Str {
   unknown_part    | "no service needs that part"
 }
 
-pub data Skipped { line: Int, problem: Problem }
+// How many lines of one kind were skipped, and the number and problem of the last.
+pub data Skipped { count: Size, line: Int, problem: Problem }
 
 pub type CheckLog {
   pub readonly histories: Histories = Map(),
-  pub readonly check_count: Size = 0,
-  pub readonly skipped_count: Size = 0,
-  pub readonly last_skipped: Skipped? = none,
+  pub readonly check_count: Size = 0,  // without the unreadable ones
+  pub readonly unreadable_lines: Skipped? = none,
+  pub readonly unneeded_lines: Skipped? = none,  // good checks of parts that no service needs
   line_count: Size = 0,
   unfinished_line: List<u8> = [],
 
@@ -33,9 +34,9 @@ pub fn CheckLog.new(services: [Service]) -> CheckLog {
 }
 
 // Whether this check has been read, though it may not be in its part's history yet.
-pub spec fn CheckLog.has(self, name: Text, at: Int, has_passed: Bool) -> Bool {
-  has_check(@histories, name, at, has_passed)
-    or (@pending.get(name) is some(waiting) and waiting.has(Check { at, has_passed }))
+pub spec fn CheckLog.has(self, name: Text, at: Int, outcome: Outcome) -> Bool {
+  has_check(@histories, name, at, outcome)
+    or (@pending.get(name) is some(waiting) and waiting.has(Check { at, outcome }))
 }
 
 // Takes the file's next bytes. A line counts only once its newline has arrived.
@@ -43,8 +44,8 @@ pub fn CheckLog.feed(edit self, bytes: [u8]) {
   claim identical(@histories, old @histories)
 
   // No check that has been read is lost, whatever comes after it.
-  claim every name: Text, at: Int, has_passed: Bool {
-    if (old self).has(name, at, has_passed) { @has(name, at, has_passed) }
+  claim every name: Text, at: Int, outcome: Outcome {
+    if (old self).has(name, at, outcome) { @has(name, at, outcome) }
   }
 
   (whole_lines, some(rest)) = bytes.cut_last('\n') else return @unfinished_line.extend(bytes)
@@ -53,8 +54,8 @@ pub fn CheckLog.feed(edit self, bytes: [u8]) {
   for line in text.split('\n') {
     @line_count += 1
     @add_line(line) catch problem {
-      @skipped_count += 1
-      @last_skipped = Skipped { line: @line_count, problem }
+      edit skipped = if problem is :unknown_part { @unneeded_lines } else { @unreadable_lines }
+      skipped = Skipped { count: (skipped?.count else 0) + 1, line: @line_count, problem }
     }
   }
 }
@@ -65,9 +66,9 @@ pub fn CheckLog.has_unfinished_line(self) -> Bool { not @unfinished_line.trim().
 // Doing that in one go means that a file in any order is sorted just once.
 pub fn CheckLog.settle(edit self) -> Int? {
   // The histories then have each check that was read, and no other.
-  claim every name: Text, at: Int, has_passed: Bool {
-    has_check(@histories, name, at, has_passed) == (old self).has(name, at, has_passed)
-      and @has(name, at, has_passed) == (old self).has(name, at, has_passed)
+  claim every name: Text, at: Int, outcome: Outcome {
+    has_check(@histories, name, at, outcome) == (old self).has(name, at, outcome)
+      and @has(name, at, outcome) == (old self).has(name, at, outcome)
   }
 
   // No part's history has changed before the time that's returned.
@@ -76,15 +77,14 @@ pub fn CheckLog.settle(edit self) -> Int? {
   var starts = List<Int>()
   names = @pending.keys()
   for done, name in names {
-    invariant every other: Text, at: Int, has_passed: Bool {
-      @has(other, at, has_passed) == (old self).has(other, at, has_passed)
+    invariant every other: Text, at: Int, outcome: Outcome {
+      @has(other, at, outcome) == (old self).has(other, at, outcome)
     }
 
     invariant every other: Text { @pending.has(other) == (old @pending).has(other) }
     invariant every i in 0..done { @pending[names[i]].is_empty() }
-    invariant every other: Text, at: Int, has_passed: Bool {
-      has_check(@histories, other, at, has_passed)
-          == has_check(old @histories, other, at, has_passed)
+    invariant every other: Text, at: Int, outcome: Outcome {
+      has_check(@histories, other, at, outcome) == has_check(old @histories, other, at, outcome)
         or any start in starts { start <= at }
     }
 
@@ -97,15 +97,31 @@ pub fn CheckLog.settle(edit self) -> Int? {
   starts.min()
 }
 
+// Fails if the line is to be reported as skipped. Its part is told of an unreadable result first.
 fn CheckLog.add_line(edit self, line: [u8]) {
   (content, _) = (line.strip_prefix("\u{feff}") else line).cut('#')
   words = content.words().list()
   if words.is_empty() { return }
-  [stamp, part, outcome] = words else fail Problem.wrong_shape
-  moment = time.parse(stamp) else fail Problem.bad_time
-  if outcome != "up" and outcome != "down" { fail Problem.bad_result }
-  name = part.utf8() else fail Problem.unknown_part
-  edit waiting = @pending.get(name) else fail Problem.unknown_part
-  waiting.push(Check { at: moment.seconds(), has_passed: outcome == "up" })
+  [stamp, part, ..] = words else fail Problem.wrong_shape
+  moment = time.parse(stamp)
+  outcome: Outcome = match words {
+    [_, _, "up"] => :passed
+    [_, _, "down"] => :failed
+    else => :unreadable
+  }
+
+  is_added = moment is some(known) and @add_check(part, Check { at: known.seconds(), outcome })
+  if words.size != 3 { fail Problem.wrong_shape }
+  if moment is none { fail Problem.bad_time }
+  if outcome is :unreadable { fail Problem.bad_result }
+  if not is_added { fail Problem.unknown_part }
   @check_count += 1
+}
+
+// Returns false if no service ever needs the part.
+fn CheckLog.add_check(edit self, part: [u8], check: Check) -> Bool {
+  name = part.utf8() else return false
+  edit waiting = @pending.get(name) else return false
+  waiting.push(check)
+  true
 }

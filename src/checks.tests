@@ -12,7 +12,7 @@ test "checks are read wherever the bytes are cut" {
   log.feed(two_checks.bytes[..cut])
   log.feed(two_checks.bytes[cut..])
   expect log.settle() == 10
-  expect log.check_count == 2 and log.skipped_count == 0
+  expect log.check_count == 2 and log.unreadable_lines is none and log.unneeded_lines is none
   expect log.histories["db"].reading(60, 10, 999) == Reading { health: :up, until: 20 }
   expect log.histories["db"].reading(60, 20, 999) == Reading { health: :down, until: 80 }
   expect log.settle() is none
@@ -36,8 +36,14 @@ test "a line that can't be used is reported, and the rest are still read" {
   )
   var log = empty_log()
   log.feed("{two_checks}{line}\n{two_checks}")
-  expect log.check_count == 4 and log.skipped_count == 1
-  expect log.last_skipped == Skipped { line: 4, problem }
+  expect log.check_count == 4
+  (reported, other) = if problem is :unknown_part {
+    (log.unneeded_lines, log.unreadable_lines)
+  } else {
+    (log.unreadable_lines, log.unneeded_lines)
+  }
+
+  expect reported == Skipped { count: 1, line: 4, problem } and other is none
 }
 
 test "no bytes stop the lines after them from being read" (noise: List<u8>) {
@@ -45,4 +51,12 @@ test "no bytes stop the lines after them from being read" (noise: List<u8>) {
   log.feed(noise)
   log.feed("\n{two_checks}")
   expect log.check_count >= 2
+}
+
+test "whatever follows a time and a part, the check before it isn't believed" (rest: List<u8>) {
+  var log = empty_log()
+  log.feed(concat(["{two_checks}1970-01-01T00:00:15Z db ?", rest, "\n"]))
+  _ = log.settle()
+  expect log.histories["db"].reading(60, 10, 999) == Reading { health: :up, until: 15 }
+  expect log.histories["db"].reading(60, 15, 999) == Reading { health: :unknown, until: 20 }
 }

@@ -24,13 +24,17 @@ fn Watcher.seconds_down(edit self) -> Int {
   @shown.accounts[0].totals.down
 }
 
+fn Watcher.skipped_count(self) -> Int {
+  (@shown.log.unreadable_lines?.count else 0) + (@shown.log.unneeded_lines?.count else 0)
+}
+
 test "added lines are read once each, even if they come in pieces" {
   var watcher = watch(failure + recovery[..9])
   expect watcher.seconds_down() == 90
   io.open_to_write("checks.log").add(recovery[9..])
   expect watcher.seconds_down() == 20
   expect watcher.seconds_down() == 20
-  expect watcher.shown.log.check_count == 2 and watcher.shown.log.skipped_count == 0
+  expect watcher.shown.log.check_count == 2 and watcher.skipped_count() == 0
 }
 
 test "a file that's replaced is read from its start" {
@@ -68,7 +72,12 @@ test "a file that goes missing is a failure, and its checks are kept" {
 
 type Second = Int where 0 <= it < 60
 type Cut = Int where 0 <= it <= 30
-type Line = check(Second, Bool) | check_spare(Second, Bool) | nonsense
+
+type Line =
+  | check(Second, Bool)
+  | check_spare(Second, Bool)
+  | garbled(Second, is_spare: Bool)
+  | nonsense
 
 type Change =
   | add(Line, pause_at: Cut)
@@ -84,6 +93,8 @@ fn Line.text(self) -> Text {
     :check(second, is_up) =>
       "{Moment.from_seconds(second)} db {if is_up { "up" } else { "down" }}\n"
     :check_spare(second, is_up) => Line.check(second, is_up).text().replace("db", "spare")
+    :garbled(second, is_spare) =>
+      "{Moment.from_seconds(second)} {if is_spare { "spare" } else { "db" }} DOWN\n"
     :nonsense => "nonsense\n"
   }
 }
@@ -104,9 +115,9 @@ fn Watcher.expect_as_new(edit self) {
   expect @seconds_down() == fresh.seconds_down()
   expect @shown.accounts[0].timeline.spans == fresh.shown.accounts[0].timeline.spans
   (log, fresh_log) = (@shown.log, fresh.shown.log)
-  expect log.check_count == fresh_log.check_count and log.last_skipped == fresh_log.last_skipped
-  expect log.skipped_count == fresh_log.skipped_count
-    and @shown.coverage() == fresh.shown.coverage()
+  expect log.check_count == fresh_log.check_count and @shown.coverage() == fresh.shown.coverage()
+  expect log.unreadable_lines == fresh_log.unreadable_lines
+  expect log.unneeded_lines == fresh_log.unneeded_lines
 }
 
 test "the figures are those of what the file holds, however it came to hold it" (changes: Changes) {
@@ -146,7 +157,7 @@ test "a read that fails partway loses no check, and repeats none" {
 
   expect watcher.seconds_down() == if is_replaced { 0 } else { 20 }
   expect watcher.shown.log.check_count == if is_replaced { 5000 } else { 5001 }
-  expect watcher.shown.log.skipped_count == 0
+  expect watcher.skipped_count() == 0
 }
 
 test "a file that's replaced is read again, even if only its start is different" {
@@ -245,11 +256,11 @@ const spare_failure = "1970-01-01T00:00:50Z spare down\n"
 
 test "checks count once their part is needed, and are skipped once it isn't" {
   var watcher = watch(failure + recovery + spare_failure)
-  expect watcher.seconds_down() == 20 and watcher.shown.log.skipped_count == 1
+  expect watcher.seconds_down() == 20 and watcher.skipped_count() == 1
   watcher.move_to_spare(60)
-  expect watcher.seconds_down() == 60 and watcher.shown.log.skipped_count == 0
+  expect watcher.seconds_down() == 60 and watcher.skipped_count() == 0
   watcher.move_to_spare(none)
-  expect watcher.seconds_down() == 20 and watcher.shown.log.skipped_count == 1
+  expect watcher.seconds_down() == 20 and watcher.skipped_count() == 1
 }
 
 test "services that are edited while the checks can't be read apply to those that were" {
@@ -260,7 +271,7 @@ test "services that are edited while the checks can't be read apply to those tha
   expect watcher.seconds_down() fails io.Error { reason: :missing, .. }
   expect watcher.shown.accounts[0].totals.down == 50
   io.rename("away.log", "checks.log")
-  expect watcher.seconds_down() == 90 and watcher.shown.log.skipped_count == 0
+  expect watcher.seconds_down() == 90 and watcher.skipped_count() == 0
 }
 
 test "failures while the services are switched lose no check for good, and repeat none" {

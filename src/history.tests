@@ -1,14 +1,14 @@
 type Early = Int where 0 <= it < 30
 type ShortTrust = Int where 1 <= it <= 8
 
-fn history_of(checks: [(Int, Bool)]) -> History {
+fn history_of(checks: [(Int, Outcome)]) -> History {
   var history = History.new()
-  history.add(checks.map(((at, has_passed)) => Check { at, has_passed }))
+  history.add(checks.map(((at, outcome)) => Check { at, outcome }))
   history
 }
 
 test "a check is believed until it's too old, or another says otherwise" {
-  history = history_of([(100, true), (160, true), (200, false)])
+  history = history_of([(100, :passed), (160, :passed), (200, :failed)])
   expect history.reading(60, 0, 999) == Reading { health: :unknown, until: 100 }
   expect history.reading(60, 100, 999) == Reading { health: :up, until: 200 }
   expect history.reading(60, 200, 999) == Reading { health: :down, until: 260 }
@@ -16,17 +16,17 @@ test "a check is believed until it's too old, or another says otherwise" {
 }
 
 test "checks that disagree in the same second decide nothing" {
-  history = history_of([(0, true), (10, true), (10, false), (20, true)])
+  history = history_of([(0, :passed), (10, :passed), (10, :failed), (20, :passed)])
   expect history.reading(60, 10, 999) == Reading { health: :unknown, until: 20 }
 }
 
 test "each second goes by the latest checks, however they were batched" (
-  batches: List<List<(Early, Bool)>>,
+  batches: List<List<(Early, Outcome)>>,
   trust: ShortTrust,
 ) {
   var history = History.new(), all = List<Check>()
   for batch in batches {
-    checks = batch.map(((at, has_passed)) => Check { at, has_passed })
+    checks = batch.map(((at, outcome)) => Check { at, outcome })
     history.add(checks)
     all.extend(checks)
   }
@@ -35,11 +35,12 @@ test "each second goes by the latest checks, however they were batched" (
     fresh = all.filter(check => second - trust < check.at <= second)
     latest = fresh.filter(check => fresh.all(other => other.at <= check.at))
     expected: Health = match (
-      latest.any(check => check.has_passed),
-      latest.any(check => not check.has_passed),
+      latest.any(check => check.outcome is :passed),
+      latest.any(check => check.outcome is :failed),
+      latest.any(check => check.outcome is :unreadable),
     ) {
-      (true, false) => :up
-      (false, true) => :down
+      (true, false, false) => :up
+      (false, true, false) => :down
       else => :unknown
     }
 

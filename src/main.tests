@@ -261,7 +261,7 @@ test "the availability follows an edit of the promise, or of the time in service
 
 test "a printer's lines don't mask an unreadable one, which can be corrected in place" {
   good = december.checks_file(["db", "printer"], [])
-  io.save("checks.log", good.replace("02T10:00:00Z db up", "02T10:00:00Z db DOWN"))
+  io.save("checks.log", good.replace("02T10:00:00.000Z db up", "02T10:00:00Z db DOWN"))
   var running = Running.start(shop)
   before = running.after(left.repeat(3))
   printer = " 44,640 lines skipped. Line 89280: no service needs that part\n"

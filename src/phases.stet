@@ -1,6 +1,6 @@
 // Cuts a period into phases, during each of which neither a service's needs nor any of their
 // parts changes.
-import ./history { History, same_checks_same_health }
+import ./history { History, Outcome, same_checks_same_health }
 import ./service { PartState, Period, Service }
 
 // Each part's history, by its name. A part that has never been checked needn't have one.
@@ -12,15 +12,15 @@ pub data Phase { period: Period, parts: List<PartState> }
 // A part's state from some second on, and the first second at which it may be different.
 data Steady { state: PartState, until: Int }
 
-pub spec fn has_check(histories: Histories, name: Text, at: Int, has_passed: Bool) -> Bool {
-  histories.get(name) is some(known) and known.has(at, has_passed)
+pub spec fn has_check(histories: Histories, name: Text, at: Int, outcome: Outcome) -> Bool {
+  histories.get(name) is some(known) and known.has(at, outcome)
 }
 
 pub spec fn is_checked_at(histories: Histories, at: Int) -> Bool {
-  any _, known in histories { known.has(at, true) or known.has(at, false) }
+  any _, known in histories { known.has(at, :passed) or known.has(at, :failed) }
 }
 
-// The time of the earliest check of any part.
+// The time of the earliest readable check of any part.
 pub fn first_check(histories: Histories) -> Int? {
   claim if result is some(first) { is_checked_at(histories, first) }
   claim every at: Int {
@@ -32,9 +32,9 @@ pub fn first_check(histories: Histories) -> Int? {
 
 // Whether both have the same checks before `limit`, or the same checks altogether if it's none.
 pub spec fn agree_before(a: Histories, b: Histories, limit: Int?) -> Bool {
-  every name: Text, at: Int, has_passed: Bool {
+  every name: Text, at: Int, outcome: Outcome {
     (limit is some(second) and at >= second)
-      or has_check(a, name, at, has_passed) == has_check(b, name, at, has_passed)
+      or has_check(a, name, at, outcome) == has_check(b, name, at, outcome)
   }
 }
 

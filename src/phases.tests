@@ -4,9 +4,9 @@ import ./setups { Setup, Setups }
 test "a phase ends when a check changes or expires, or maintenance begins or ends" {
   var checked = History.new()
   checked.add([
-    Check { at: 0, has_passed: true },
-    Check { at: 20, has_passed: true },
-    Check { at: 40, has_passed: false },
+    Check { at: 0, outcome: :passed },
+    Check { at: 20, outcome: :passed },
+    Check { at: 40, outcome: :failed },
   ])
   windows: List<Period> = [Period { start: 55, end: 80 }, Period { start: 50, end: 55 }]
   pair = Service {

@@ -4,7 +4,11 @@ import ./plan
 // It's judged up to second 80, and the checks run out at 70.
 fn drawn(failed_at: Int, width: Size) -> Text {
   var checked = History.new(), line = Timeline.new(0)
-  checked.add(List.filled_by(70, at => Check { at, has_passed: at != failed_at }))
+  checked.add(List.filled_by(70, at => Check {
+    at,
+    outcome: if at == failed_at { :failed } else { :passed },
+  }))
+
   services = plan.parse("trust checks for 1s\nservice s promises 99% needs db")
   line.advance(services[0], Map.of_pairs([("db", checked)]), 80)
   strip(line, Period { start: 0, end: 100 }, width).map(run => run.text).join("")
@@ -30,7 +34,7 @@ test "each verdict has its own shape and color" {
 test "a second that's unknown shows, unless its cell has one that's down" {
   // These are the shapes of four seconds: ▄▒?█
   var checked = History.new(), line = Timeline.new(0)
-  checked.add([0, 1, 3].map(at => Check { at, has_passed: at == 0 }))
+  checked.add([0, 1, 3].map(at => Check { at, outcome: if at == 0 { :passed } else { :failed } }))
   services = plan.parse("""
     trust checks for 1s
     service s promises 99% needs db

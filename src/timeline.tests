@@ -15,9 +15,9 @@ fn both() -> Service {
 fn down_between(start: Int, end: Int) -> History {
   var checked = History.new()
   checked.add([
-    Check { at: 0, has_passed: true },
-    Check { at: start, has_passed: false },
-    Check { at: end, has_passed: true },
+    Check { at: 0, outcome: :passed },
+    Check { at: start, outcome: :failed },
+    Check { at: end, outcome: :passed },
   ])
   checked
 }

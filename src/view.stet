@@ -4,6 +4,7 @@ import extra/term_ui as ui
 import extra/tui { Style }
 import ./app { App }
 import ./board { Board }
+import ./checks { Skipped }
 import ./days
 import ./outages
 import ./strips
@@ -70,10 +71,8 @@ fn footer(state: App) {
     ui.label("Can't read the checks: {problem}", style: alarm)
   }
 
-  if log.last_skipped is some(last) {
-    skipped = log.skipped_count.with_noun("line", "lines")
-    ui.label("{skipped} skipped. Line {last.line}: {last.problem.message}", style: warning)
-  }
+  if log.unreadable_lines is some(lines) { skipped_row(lines) }
+  if log.unneeded_lines is some(lines) { skipped_row(lines) }
 
   match state.board.coverage() {
     :no_checks => ui.label("No checks yet.", style: warning)
@@ -89,4 +88,9 @@ fn footer(state: App) {
   })
 
   ui.key_help()
+}
+
+fn skipped_row(skipped: Skipped) {
+  lines = skipped.count.with_noun("line", "lines")
+  ui.label("{lines} skipped. Line {skipped.line}: {skipped.problem.message}", style: warning)
 }

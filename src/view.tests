@@ -17,7 +17,7 @@ test "skipped lines are reported" {
 }
 
 // What the foot should say of these lines, each of which is given by its number and its problem.
-fn skipped_row(lines: [(Int, Text)]) -> List<Text> {
+fn row_for(lines: [(Int, Text)]) -> List<Text> {
   (number, problem) = lines.last() else return []
   ["{lines.size.with_noun("line", "lines")} skipped. Line {number}: {problem}"]
 }
@@ -45,7 +45,7 @@ test "the foot accounts for each line once, whatever kinds of line the file mixe
 
   text = shown.text()
   rows = text.lines().filter(row => row.contains("skipped")).map(row => "{row.trim()}")
-  expect rows == skipped_row(unreadable) + skipped_row(unneeded)
+  expect rows == row_for(unreadable) + row_for(unneeded)
   expect text.contains(" {good.with_noun("check", "checks")}\n")
   expect text.contains("No checks yet.") == (good == 0)
 }
@@ -72,10 +72,15 @@ test "every page says that the history is missing, and keeps its other warnings"
   shown.state.read_problem = "it's gone"
   has_mistake = each(false, true)
   if has_mistake { shown.state.plan_problem = "it's wrong" }
-  foot = shown.after(each("", "d", "u", "\r")).lines().last_items(6).map(row => "{row.trim()}")
+  has_unneeded = check.contains("cache")
+  foot = shown.after(each("", "d", "u", "\r"))
+    .lines()
+    .last_items(6 + Int(has_unneeded))
+    .map(row => "{row.trim()}")
   expect (foot[0] == "Services file not applied: it's wrong") == has_mistake
   expect foot[1] == "Can't read the checks: it's gone" and foot[2].contains("skipped. Line 2")
-  expect foot[3] == expected
+  expect (foot[3] == "1 line skipped. Line 1: no service needs that part") == has_unneeded
+  expect foot[3 + Int(has_unneeded)] == expected
 }
 
 test "the checks begin with the earliest of any part, and may be one trust period late" {
@@ -156,9 +161,9 @@ test "each page has room for what it's about, however much a service needs" {
   servers = long_names(each(1, 4, 12, 40, 200), each(3, 20, 40, 100)).join(" or ")
   var shown =
     Screen.describing("service s promises 99% needs db and ({servers})", each(ordinary_sizes))
-  shown.add_check("2027-01-02T00:00:00Z db down\nnonsense")
+  shown.add_check("2027-01-02T00:00:00Z db down\nnonsense\n2027-01-02T00:00:00Z printer up")
   shown.state.read_problem = "it's gone"
-  shown.state.plan_problem = servers  // With all four warnings, the page is at its shortest.
+  shown.state.plan_problem = servers  // With all five warnings, the page is at its shortest.
 
   outages = shown.after("\r")
   expect outages.contains("▶ █ Sat 02 00:00:00") and outages.contains("Enough to cause it: db")
