@@ -9,6 +9,10 @@ import subprocess
 import termios
 import time
 
+UP, DOWN, RIGHT, LEFT, ESCAPE, REDRAW = "\x1b[A", "\x1b[B", "\x1b[C", "\x1b[D", "\x1b", "\x0c"
+PAGE_UP, TO_END = "\x1b[5~", "\x1b[F"
+CLEAR = "\x1b[2J"
+
 
 def plain(output):
     return re.sub(rb"\x1b\[[0-9;]*m", b"", output).decode(errors="replace")
@@ -28,16 +32,38 @@ class Screen:
     def __exit__(self, *_):
         self.program.kill()
 
-    def press(self, keys, *expected):
-        """Waits until all that's expected is drawn, and returns what was."""
+    def read_until(self, is_drawn, expected):
         began, output = time.monotonic(), b""
-        os.write(self.terminal, keys.encode())
-        while not all(text in plain(output) for text in expected):
+        while not is_drawn(plain(output)):
             assert time.monotonic() - began < 60, f"it didn't show {expected}: {output[-3000:]}"
             if select.select([self.terminal], [], [], 1)[0]:
                 output += os.read(self.terminal, 65536)
-        print(f"{time.monotonic() - began:.2f} s until {expected[0]!r}")
         return plain(output)
+
+    def press(self, keys, *expected):
+        """Waits until all that's expected is drawn, and returns what was."""
+        began = time.monotonic()
+        os.write(self.terminal, keys.encode())
+        drawn = self.read_until(lambda drawn: all(text in drawn for text in expected), expected)
+        print(f"{time.monotonic() - began:.2f} s until {expected[0]!r}")
+        return drawn
+
+    def page_after(self, keys, *expected):
+        """Waits until the screen holds all that's expected, and returns the whole of it."""
+        deadline = time.monotonic() + 60
+        while True:
+            os.write(self.terminal, (keys + REDRAW).encode())
+            drawn = self.read_until(lambda drawn: "quit" in drawn.partition(CLEAR)[2], expected)
+            page = drawn.partition(CLEAR)[2]
+            if all(text in page for text in expected):
+                return page
+            assert time.monotonic() < deadline, f"it didn't show {expected}: {page}"
+            keys = ""
+            time.sleep(0.1)
+
+    def peak_megabytes(self):
+        with open(f"/proc/{self.program.pid}/status") as status:
+            return int(re.search(r"VmHWM:\s*(\d+)", status.read())[1]) * 1024 // 1_000_000
 
     def cpu_time(self):
         with open(f"/proc/{self.program.pid}/stat") as stat:
