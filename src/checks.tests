@@ -53,10 +53,24 @@ test "no bytes stop the lines after them from being read" (noise: List<u8>) {
   expect log.check_count >= 2
 }
 
-test "whatever follows a time and a part, the check before it isn't believed" (rest: List<u8>) {
+// Has good checks at 10 and 20, and then a line for 15 whose result begins with a question mark.
+fn history_with_result(rest: [u8]) -> History {
   var log = empty_log()
   log.feed(concat(["{two_checks}1970-01-01T00:00:15Z db ?", rest, "\n"]))
   _ = log.settle()
-  expect log.histories["db"].reading(60, 10, 999) == Reading { health: :up, until: 15 }
-  expect log.histories["db"].reading(60, 15, 999) == Reading { health: :unknown, until: 20 }
+  log.histories["db"]
+}
+
+test "whatever follows a time and a part, the check before it isn't believed" (rest: List<u8>) {
+  expect history_with_result(rest).reading(60, 15, 999).health == :unknown
+
+  // After a newline come other lines, which have their own say in the other seconds.
+  known = history_with_result(rest.cut('\n').0)
+  expect known.reading(60, 10, 999) == Reading { health: :up, until: 15 }
+  expect known.reading(60, 15, 999) == Reading { health: :unknown, until: 20 }
+}
+
+test "an unreadable result cancels a good check in its own second" {
+  known = history_with_result("\n1970-01-01T01:00:10+0100\tdb")
+  expect known.reading(60, 10, 999) == Reading { health: :unknown, until: 20 }
 }
