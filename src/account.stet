@@ -1,6 +1,6 @@
 // One service's figures for one month.
 import ./need { is_possible }
-import ./phases { Histories, Walk, agree_before, states_at }
+import ./phases { Histories, agree_before, states_at, states_in }
 import ./service {
   Period, Service, Verdict, judge, outcome, verdict_is_certain, waived_is_never_down,
 }
@@ -81,8 +81,7 @@ pub fn Account.update(edit self, histories: Histories, changed_since: Int?, now:
   @totals = @totals_in(@term)
   @doubtful = @totals.unknown - @timeline.waived_seconds()
   @current = if @service.is_in_service(now) {
-    var this_second = Walk.new(Period { start: now, end: now + 1 })
-    judge(@service.setups.at(now).need, this_second.next(@service, histories).parts)
+    judge(@service.setups.at(now).need, states_in(@service, histories, now))
   } else {
     none
   }

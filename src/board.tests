@@ -152,7 +152,8 @@ test "an explanation that was kept is the one that a restart would give" (seed: 
 
     expected = model.postmortem_of(edit fresh, position, span)
     kept = model.postmortem_of(edit board, position, span)
-    expect kept.stages.list == expected.stages.list
+    expect model.stages_of(edit board, position, span)
+      == model.stages_of(edit fresh, position, span)
     expect kept.parts == expected.parts
     expect kept.part_lines.map(line => line.spans) == expected.part_lines.map(line => line.spans)
   }
@@ -164,12 +165,7 @@ fn past_of(team: Team, months_back: Int, end: Int) -> List<Text> {
   board.turn_month(-months_back)
   for position, shown in copy board.accounts {
     for span in shown.timeline.spans {
-      stages = if span.verdict is :up {
-        []
-      } else {
-        model.postmortem_of(edit board, position, span).stages.list
-      }
-
+      stages = if span.verdict is :up { [] } else { model.stages_of(edit board, position, span) }
       for second in max(span.period.start, model.first_second - 1)..min(span.period.end, end) {
         words = stages.last_where(stage => stage.period.start <= second)?.explanation else ""
         said.push("{shown.service.name} {second} {span.verdict.name} {words}")

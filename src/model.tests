@@ -7,6 +7,7 @@ import ./board { Board }
 import ./plan
 import ./postmortem { Postmortem }
 import ./service { Verdict }
+import ./stages { Stage }
 import ./timeline { Span }
 
 pub type PartName = a | b | c | d
@@ -328,6 +329,14 @@ pub fn Team.board(self) -> Board {
 pub fn postmortem_of(edit board: Board, index: Size, span: Span) -> Postmortem {
   board.examine(index, span)
   board.examined else panic("it has just been examined")
+}
+
+pub fn stages_of(edit board: Board, index: Size, span: Span) -> List<Stage> {
+  found = postmortem_of(edit board, index, span)
+  List.filled_by(
+    found.stages.periods.size,
+    at => found.stages.stage(at, found.service, board.log.histories),
+  )
 }
 
 // How many seconds are up, down, planned and unknown. Those before `first_second` have no checks.

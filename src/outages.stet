@@ -2,6 +2,7 @@
 import extra/term_ui as ui
 import extra/tui { Run, Style }
 import ./app { App, Page }
+import ./phases { Histories }
 import ./postmortem { Postmortem }
 import ./service { Period, Verdict }
 import ./stages { Stage }
@@ -45,7 +46,10 @@ fn panels(edit state: App, title: Str, listed: [Span], width: ui.Length) {
   span = listed[selected]
   state.board.examine(state.selected_service, span)
   found = state.board.examined else panic("it has just been examined")
-  ui.component("{span.period.start}", () => details(found, state.board.now))
+  ui.component(
+    "{span.period.start}",
+    () => details(found, state.board.log.histories, state.board.now),
+  )
 }
 
 table is_listed(verdict: Verdict, page: Page) -> Bool {
@@ -72,20 +76,20 @@ fn list_row(span: Span, is_selected: Bool) {
   )
 }
 
-fn details(found: Postmortem, now: Moment) {
+fn details(found: Postmortem, histories: Histories, now: Moment) {
   span = found.stages.span
-  stages = found.stages.list
+  stage_count = found.stages.periods.size
   parts = found.parts
   until = if span.period.end == now.seconds() { "now" } else { day_and_clock(span.period.end) }
   name_width = parts.map(part => part.name.size).max() else panic("a service has a part")
   ui.panel("{span.verdict.name} until {until}", width: :fill, () => {
-    ui.scroll_list("details", stages.size + 1 + parts.size, index => {
-      if index < stages.size {
-        stage_rows(stages[index], span.verdict)
-      } else if index == stages.size {
+    ui.scroll_list("details", stage_count + 1 + parts.size, index => {
+      if index < stage_count {
+        stage_rows(found.stages.stage(index, found.service, histories), span.verdict)
+      } else if index == stage_count {
         ui.separator()
       } else {
-        part = index - stages.size - 1
+        part = index - stage_count - 1
         part_strip(parts[part].name, name_width, found.part_lines[part])
       }
     })

@@ -95,7 +95,7 @@ test "each of the model's outages is listed once, and selecting it shows its sta
       expect text.contains("{span.verdict.name} until")
       var expected = List<Text>()
       var fresh = team.board()
-      for stage in model.postmortem_of(edit fresh, listed.size - 1, span).stages.list {
+      for stage in model.stages_of(edit fresh, listed.size - 1, span) {
         expected.push("{day_and_clock(stage.period.start)} for {stage.period.seconds()}s")
         expected.extend(stage.explanation.lines().map(line => "{line}"))
       }

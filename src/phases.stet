@@ -139,6 +139,13 @@ pub fn Walk.next(edit self, service: Service, histories: Histories) -> Phase {
   Phase { period: Period { start, end }, parts: @known.map(steady => steady.state) }
 }
 
+pub fn states_in(service: Service, histories: Histories, second: Int) -> List<PartState> {
+  claim result == states_at(service, histories, second)
+
+  var walk = Walk.new(Period { start: second, end: second + 1 })
+  walk.next(service, histories).parts
+}
+
 fn look_up(part: Text, service: Service, histories: Histories, rest: Period) -> Steady {
   proved require rest.start < rest.end
   claim rest.start < result.until

@@ -1,7 +1,7 @@
 // Explains an outage, or a stretch of unknown time, one stage after another.
 import ./cause
 import ./need { Need }
-import ./phases { Histories, Walk, agree_before, same_checks_same_states, states_at }
+import ./phases { Histories, Walk, agree_before, same_checks_same_states, states_at, states_in }
 import ./service { PartState, Period, Service, Verdict, is_all_up_outside_maintenance }
 import ./setups { Setup }
 import ./timeline { Span, is_waived_at, verdict_at }
@@ -15,20 +15,46 @@ type Finding =
   | unchecked(names: List<Text>, is_waived: Bool)
   | failed(enough: Need, excused: List<Text>)
 
-// The stages of the part of an outage that has been explained so far.
-pub type Stages { pub readonly span: Span, pub readonly list: List<Stage> = [] }
-  claim run_from(@list, @span.period.start, @span.period.end)
+// The stages of the part of an outage that has been explained so far. There can be a million, each
+// naming hundreds of parts, so only their periods are kept, and `stage` finds the words again.
+pub type Stages { pub readonly span: Span, pub readonly periods: List<Period> = [] }
+  claim run_from(@periods, @span.period.start, @span.period.end)
 
-  // A new stage begins only where the explanation changes.
-  claim every i in 1..@list.size { @list[i - 1].explanation != @list[i].explanation }
-
-// Each stage is the explanation of every second in it.
+// Each stage has one explanation all through, and a new one begins only where that changes.
 pub spec fn Stages.are_true_of(self, described: Service, histories: Histories) -> Bool {
-  every stage in @list { stage.is_true_of(described, histories, @span.verdict) }
+  every i, period in @periods {
+    explanation = explanation_at(described, histories, @span.verdict, period.start)
+    (every second in period.start..period.end {
+      explanation_at(described, histories, @span.verdict, second) == explanation
+    })
+      and (i == 0
+        or explanation_at(described, histories, @span.verdict, @periods[i - 1].start)
+          != explanation)
+  }
 }
 
 pub fn Stages.new(start: Int, verdict: Verdict) -> Stages {
   Stages { span: Span { period: Period { start, end: start }, verdict } }
+}
+
+// It looks up one second of each part, so it's cheap enough to call for each frame.
+pub fn Stages.stage(self, index: Size, described: Service, histories: Histories) -> Stage {
+  require index < @periods.size
+  claim result.period == @periods[index]
+  claim result.explanation
+    == explanation_at(described, histories, @span.verdict, result.period.start)
+
+  // Its words are the explanation of every second in it.
+  claim if @are_true_of(described, histories) {
+    every second in result.period.start..result.period.end {
+      result.explanation == explanation_at(described, histories, @span.verdict, second)
+    }
+  }
+
+  period = @periods[index]
+  states = states_in(described, histories, period.start)
+  setup = described.setups.at(period.start)
+  Stage { period, explanation: explanation_of(setup, states, @span.verdict) }
 }
 
 // Explains the seconds before `end` that haven't been yet. They must all have the span's verdict.
@@ -38,20 +64,36 @@ pub fn Stages.advance(edit self, described: Service, histories: Histories, end: 
   claim if (old self).are_true_of(described, histories) { @are_true_of(described, histories) }
 
   if end <= @span.period.end { return }
+  var latest: Text? = none
+  if not @periods.is_empty() {
+    latest = @stage(@periods.size - 1, described, histories).explanation
+  }
+
   var walk = Walk.new(Period { start: @span.period.end, end })
   while not walk.is_done() {
     invariant @span.period.end == walk.rest.start
       and @span.period.end <= end
       and walk.rest.end == end
+    invariant (latest is none) == @periods.is_empty()
+    invariant if @periods.last() is some(last) {
+      latest == explanation_at(described, histories, @span.verdict, last.start)
+    }
+
+    invariant if (old self).are_true_of(described, histories) { @are_true_of(described, histories) }
 
     phase = walk.next(described, histories)
     setup = described.setups.at(phase.period.start)
     explanation = explanation_of(setup, phase.parts, @span.verdict)
+    prove every second in phase.period.start..phase.period.end {
+      explanation_at(described, histories, @span.verdict, second) == explanation
+    }
+
     @span.period.end = phase.period.end
-    if edit @list.last() is some(last) and last.explanation == explanation {
-      last.period.end = phase.period.end
+    if explanation == latest {
+      @periods[@periods.size - 1].end = phase.period.end
     } else {
-      @list.push(Stage { period: phase.period, explanation })
+      @periods.push(phase.period)
+      latest = explanation
     }
   }
 }
@@ -63,19 +105,17 @@ pub fn Stages.rewind(edit self, second: Int) {
 
   if second >= @span.period.end { return }
   @span.period.end = max(@span.period.start, second)
-  kept = @list.partition_point(stage => stage.period.start < second)
-  @list.truncate(kept)
-  if kept > 0 { @list[kept - 1].period.end = second }
+  kept = @periods.partition_point(period => period.start < second)
+  @periods.truncate(kept)
+  if kept > 0 { @periods[kept - 1].end = second }
 }
 
 pub spec fn Stages.are_start_of(self, whole: Stages) -> Bool {
   @span.verdict == whole.span.verdict
     and @span.period.start == whole.span.period.start
-    and @list.size <= whole.list.size
-    and every i, stage in @list {
-      stage.explanation == whole.list[i].explanation
-        and stage.period.start == whole.list[i].period.start
-        and stage.period.end <= whole.list[i].period.end
+    and @periods.size <= whole.periods.size
+    and every i, period in @periods {
+      period.start == whole.periods[i].start and period.end <= whole.periods[i].end
     }
 }
 
@@ -119,22 +159,26 @@ pub proof fn the_past_is_kept(before: Service, after: Service, histories: Histor
 }
 
 // Whether they go from `start` to `end`, with no gap and no overlap.
-spec fn run_from(stages: [Stage], start: Int, end: Int) -> Bool {
-  if stages.size == 0 { return start == end }
-  stages[0].period.start == start
-    and stages[stages.size - 1].period.end == end
-    and (every stage in stages { start <= stage.period.start < stage.period.end <= end })
-    and every i in 1..stages.size { stages[i - 1].period.end == stages[i].period.start }
+spec fn run_from(periods: [Period], start: Int, end: Int) -> Bool {
+  if periods.size == 0 { return start == end }
+  periods[0].start == start
+    and periods[periods.size - 1].end == end
+    and (every period in periods { start <= period.start < period.end <= end })
+    and every i in 1..periods.size { periods[i - 1].end == periods[i].start }
 }
 
-spec fn Stage.is_true_of(self, described: Service, histories: Histories, verdict: Verdict) -> Bool {
-  every second in @period.start..@period.end {
-    @explanation == explanation_of(
-      described.setups.in_force(second),
-      states_at(described, histories, second),
-      verdict,
-    )
-  }
+pub spec fn explanation_at(
+  described: Service,
+  histories: Histories,
+  verdict: Verdict,
+  second: Int,
+) -> Text {
+  opaque
+  explanation_of(
+    described.setups.in_force(second),
+    states_at(described, histories, second),
+    verdict,
+  )
 }
 
 fn explanation_of(setup: Setup, states: [PartState], verdict: Verdict) -> Text {

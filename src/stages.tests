@@ -41,7 +41,7 @@ test "each stage's words are true of every second in it, for any team" (seed: In
   for position, shown in copy board.accounts {
     index = model.index_of(shown)
     for span in shown.timeline.spans.filter(each_span => each_span.verdict != :up) {
-      stages = model.postmortem_of(edit board, position, span).stages.list
+      stages = model.stages_of(edit board, position, span)
       expect stages.flat_map(stage => seconds_of(stage.period)) == seconds_of(span.period)
       for at, stage in stages {
         expect at == 0 or stages[at - 1].explanation != stage.explanation
