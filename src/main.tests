@@ -4,8 +4,9 @@ import system { FakeDisk, FakeEnv, FakeLog, FakeStdin, FakeStdout }
 import tasks
 import time
 import unix { FakeTerminal }
+import extra/tui
 import ./december
-import ./screen { Screen, has_row, left }
+import ./screen { Screen, down, has_row, left }
 
 fn disk_with_files() -> FakeDisk {
   var disk = FakeDisk.new()
@@ -274,4 +275,60 @@ test "a printer's lines don't mask an unreadable one, which can be corrected in 
   after = running.after()
   expect after.contains("down 1m 00s · planned 0s · unknown 0s · 99.997% available\n")
   expect after.contains(printer) and after.count("skipped") == 1
+}
+
+// The first service has an outage of several stages, and each has outages and unknown time.
+fn save_two_services() {
+  io.save(
+    "services.txt",
+    """
+      trust checks for 1h
+      service first promises 99% needs a and b and c and d
+      service second promises 99% needs e
+      """,
+  )
+  var checks = ""
+  for day in ["02-27", "02-28", "03-01"] {
+    for minute in 0..20 {
+      part = ["a", "b", "c", "d", "e"][minute % 5]
+      result = if minute < 10 { "down" } else { "up" }
+      checks.add("2027-{day}T00:{minute.zero_pad(2)}:00Z {part} {result}\n")
+    }
+  }
+
+  io.save("checks.log", checks)
+  _ = tasks.sleep(2h)
+}
+
+// Runs the program for a little over half a minute, and returns what's then on its terminal.
+fn screen_of_main() -> Text {
+  Stdin.after(31s, "q")
+  (code, text) = tasks.all(
+    () => main(),
+    () => {
+      _ = tasks.sleep(30250ms)
+      var pane = tui.Pane.new(80, 24, 0)
+      _ = pane.push(Stdout.out)
+      pane.frame(0).text()
+    },
+  )
+  expect code == 0
+  text
+}
+
+test "Esc, Down and Enter open the next service's outages, though they arrive together" {
+  run_as_written()
+  save_two_services()
+  Stdin.after(1s, "\r")
+  Stdin.after(2s, "\x1b{down}\r")
+  text = screen_of_main()
+  expect text.contains("  second  ●") and text.contains("Enough to cause it: e")
+}
+
+test "Esc and q quit, though they arrive together" {
+  run_as_written()
+  Stdin.after(1s, "\r")
+  Stdin.after(2s, "\x1bq")
+  Stdin.after(3s, "\x03")
+  expect main() == 0
 }

@@ -40,10 +40,13 @@ class Screen:
                 output += os.read(self.terminal, 65536)
         return plain(output)
 
+    def type(self, keys):
+        os.write(self.terminal, keys.encode())
+
     def press(self, keys, *expected):
         """Waits until all that's expected is drawn, and returns what was."""
         began = time.monotonic()
-        os.write(self.terminal, keys.encode())
+        self.type(keys)
         drawn = self.read_until(lambda drawn: all(text in drawn for text in expected), expected)
         print(f"{time.monotonic() - began:.2f} s until {expected[0]!r}")
         return drawn
@@ -52,7 +55,7 @@ class Screen:
         """Waits until the screen holds all that's expected, and returns the whole of it."""
         deadline = time.monotonic() + 60
         while True:
-            os.write(self.terminal, (keys + REDRAW).encode())
+            self.type(keys + REDRAW)
             drawn = self.read_until(lambda drawn: "quit" in drawn.partition(CLEAR)[2], expected)
             page = drawn.partition(CLEAR)[2]
             if all(text in page for text in expected):
@@ -64,6 +67,10 @@ class Screen:
     def peak_megabytes(self):
         with open(f"/proc/{self.program.pid}/status") as status:
             return int(re.search(r"VmHWM:\s*(\d+)", status.read())[1]) * 1024 // 1_000_000
+
+    def bytes_read(self):
+        with open(f"/proc/{self.program.pid}/io") as counts:
+            return int(re.search(r"rchar: (\d+)", counts.read())[1])
 
     def cpu_time(self):
         with open(f"/proc/{self.program.pid}/stat") as stat:
