@@ -1,4 +1,5 @@
 // These tests run the real main on a fake terminal. Time is simulated, so waiting takes no time.
+import random
 import sockets { FakeSignals }
 import system { FakeDisk, FakeEnv, FakeLog, FakeStdin, FakeStdout }
 import tasks
@@ -6,7 +7,7 @@ import time
 import unix { FakeTerminal }
 import extra/tui
 import ./december
-import ./screen { Screen, down, has_row, left }
+import ./screen { Screen, down, has_row, left, right, up }
 
 fn disk_with_files() -> FakeDisk {
   var disk = FakeDisk.new()
@@ -331,4 +332,32 @@ test "Esc and q quit, though they arrive together" {
   Stdin.after(2s, "\x1bq")
   Stdin.after(3s, "\x03")
   expect main() == 0
+}
+
+fn rows_of(text: Str) -> List<Text> { text.lines().map(row => "{row.trim_end()}") }
+
+test "any keys lead to the same screen, however close together they arrive" (seed: Int) {
+  run_as_written()
+  save_two_services()
+  choices = ["\r", "d", "u", "\t", "\x1b", "\x1b", up, down, down, left, right]
+  var rng = random.new(seed)
+  keys = List.filled_by(rng.below(20), _ => choices[rng.below(choices.size)])
+
+  // Here each key is drawn before the next is pressed.
+  var patient = Running.start(io.read_text("services.txt"))
+  _ = patient.after()
+  for key in keys { _ = patient.shown.after(key) }
+  patient.shown.wait(30s)
+
+  var at = 1s, together = ""
+  for key in keys {
+    together.add(key)
+    if rng.chance(0.2) {
+      Stdin.after(at, replace(edit together, ""))
+      at += [1ms, 40ms, 1s][rng.below(3)]
+    }
+  }
+
+  if not together.is_empty() { Stdin.after(at, together) }
+  expect rows_of(screen_of_main()) == rows_of(patient.shown.text())
 }
