@@ -16,6 +16,7 @@ None.
 10. Once a month is over, a broken promise never shows an availability that reaches what was promised.
 11. The availability reads `available at best` whenever any unknown second counts toward "in doubt".
 12. A part is never taken to be up, or down, on the word of a check that's no later than an unreadable result for it, once that result's time has come.
+13. The same keys lead to the same page, whether or not the board is busy.
 
 ## Other rules
 - Each second is judged by the needs in force: those of the latest change at or before it, or else those of the service's line. Only the parts that they name can be in its explanation, in their order, or decide whether it raises doubt.
@@ -29,6 +30,7 @@ None.
 - The availability follows the totals, on the wall and on the service's own pages. If it doesn't fit there, it gets a row of its own.
 - A card says `● not in service now` when that's so, whichever month is on show. A service with no second in service in that month is left off the wall. If none remains, the wall says `No services in this month.`, and no other page opens.
 - The selection follows the service's name, through an edit or a turn of the month. If that service isn't on the wall any more, the board shows the wall and selects the first.
+- Keys act in order, however close together they arrive, even those typed while the first month loads. So Alt and a key count as Esc and that key. Only `[` or `O` straight after Esc is taken to begin a key such as an arrow.
 - Times are cut to whole seconds. Two checks of a part that disagree in the same second leave it unknown until its next check.
 - A check says nothing about the time before it, so a month is unknown until its checks begin. A check that's dated in the future takes effect when its time comes.
 - Maintenance doesn't stand in for checks: unchecked time in a window is still unknown, and a service that keeps working through one is up.

@@ -58,7 +58,7 @@ pub fn Follower.switch_services(edit self, edit target: Board, take services: Li
   @was_read_for_old_services = true
 }
 
-fn Follower.open(self) -> io.File {
+pub fn Follower.open(self) -> io.File {
   // Opening a named pipe would freeze the screen until something wrote to it.
   if io.stat(@path) is some(found) and found.kind is not :file { fail io.error(@path, :not_file) }
 

@@ -6,6 +6,7 @@ import cli
 import io
 import screen_io { ScreenIo }
 import system
+import tasks
 import terminal
 import extra/term_ui as ui
 import ./app { App }
@@ -44,24 +45,33 @@ fn refresh(edit state: App, edit services_file: PlanFile, edit checks: Follower)
   state.change_board((edit shown) => shown.update(Clock.now()))
 }
 
-// Takes over the terminal, runs the view until it ends, and then puts the terminal back.
+// Takes over the terminal, reads the checks, runs the view until it ends, and puts the terminal
+// back.
 fn run_on_screen(
   edit state: App,
   edit services_file: PlanFile,
   edit checks: Follower,
 ) -> ui.Ending {
   (ending, received) = terminal.full_screen(time_to_stop, screen => with ScreenIo = screen.io() {
-    // `ui.run` would copy every check at each event, and there's no unsaved work to protect.
-    ui.run_without_undo(
-      ui.Options { theme: view.theme },
-      (edit provider) => with ui.View = edit provider {
-        if ui.every("refresh", refresh_interval) {
-          refresh(edit state, edit services_file, edit checks)
-        }
+    // Taking the terminal drops what was typed before, so the slow work of starting comes after.
+    checks.catch_up(edit state.board) catch e {
+      if tasks.is_canceled() { return :interrupted }
+      fail e
+    }
 
-        view.show(edit state)
-      },
-    )
+    state.board.update(Clock.now())
+
+    // Keys that were typed while the board was busy arrive together, so Esc is never read as Alt.
+    options = ui.Options { theme: view.theme, uses_alt: false }
+
+    // `ui.run` would copy every check at each event, and there's no unsaved work to protect.
+    ui.run_without_undo(options, (edit provider) => with ui.View = edit provider {
+      if ui.every("refresh", refresh_interval) {
+        refresh(edit state, edit services_file, edit checks)
+      }
+
+      view.show(edit state)
+    })
   })
 
   // If a signal stopped the program, it exits by that signal once main has returned.
@@ -82,11 +92,15 @@ fn main() -> u8 {
 
   var state = App { board: Board.new(services, Clock.now()) }
   var checks = Follower.new(options.checks.path())
-  checks.catch_up(edit state.board) catch e { return io.report(1, "uptime: {e}") }
-  state.board.update(Clock.now())
+
+  // This is said before the screen is cleared, and even if there's no terminal.
+  _ = checks.open() catch e { return io.report(1, "uptime: {e}") }
 
   ending = run_on_screen(edit state, edit services_file, edit checks) catch e {
-    return io.report(1, "uptime: can't use the terminal: {e}")
+    return match e {
+      io.Error(problem) => io.report(1, "uptime: {problem}")
+      else => io.report(1, "uptime: can't use the terminal: {e}")
+    }
   }
 
   match ending {
