@@ -9,7 +9,7 @@ None.
 3. Time without enough checks to decide is reported as unknown. It's never charged, and never passed off as up.
 4. Maintenance by itself never costs allowance. It never excuses an outage that it wasn't enough to cause, or hides failures of parts outside maintenance that were enough by themselves. A window excuses the seconds inside it, even of a failure that began earlier.
 5. The parts that are blamed for an outage really had failed, and really were enough to cause it.
-6. The figures depend on which checks the file holds, and not on their order or on when they arrived. They come to what a restart on the same files would show, after any good edit of the services file too.
+6. The figures and explanations depend on which checks the file holds, and not on their order or on when they arrived. They come to what a restart on the same files would show, after any good edit of the services file too.
 7. A promise is never called kept if the unknown time could hide enough charged time to break it.
 8. Adding a change, or a retirement, never alters how any earlier second is counted or explained.
 9. A service with any charged time in the month never shows 100% available.
@@ -47,7 +47,7 @@ None.
 - A line that begins with a good time and a part that some service ever needs, but whose rest, without any comment, isn't just `up` or `down`, is an unreadable result. It's still reported as skipped, and it doesn't add to the number of checks, or count for `Checks begin` or `No checks yet.`
 - The foot has a row for unreadable lines, and then one for lines of unneeded parts, each with its own count and last line. A line that's both, such as `printer DOWN` after a time, is counted only as unreadable.
 - If the earliest check that counts, of any part, is more than the trust period after the first second of the month on show in which any service is in service, the foot of every page says `Checks begin 2026-12-20 08:00:00 UTC. Earlier time is unknown.`, with that check's time, even if it's in the future. It doesn't in a month with no service. If no check counts, it says `No checks yet.` Each warning has a row of its own.
-- If the checks file is replaced, cut short or rewritten, the board forgets its checks and reads it again, so rotating the file loses that history. New lines show within half a second. Any other change shows within a minute, even while the file grows, since the board compares the whole file with what it has read every 20 seconds.
+- If the checks file is replaced, cut short or rewritten, the board forgets its checks and reads it again, so rotating the file loses that history. New lines show within half a second, plus the time to judge again the services that need their parts at or after their times, in the month on show. Any other change shows within a minute, even while the file grows, since the board compares the whole file with what it has read every 20 seconds.
 - If the checks file becomes unreadable, the board warns, keeps what it has and tries again. At the start, that's an error, as is any mistake in the services file. The checks can't come from a pipe.
 - Any edit or replacement of the services file shows within five seconds, plus the time that starting and turning to the month on show take, and the month and page stay. If the checks can't be read just then, the edit applies to the checks that the board has, until they can.
 - If the services file has a mistake or can't be read, the board keeps the last good one, and the foot of every page says `Services file not applied: ` and the reason, until that's put right. It hides no other warning. Services that came from a pipe are read once, at the start, and that pipe can't be standard input.

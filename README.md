@@ -42,6 +42,8 @@ The second has the health checks, in any order. The board reads new lines as the
     2027-01-06T05:00:00Z db up
     2027-01-06T05:00:00Z web1 down
 
+A late check costs nothing to the services that don't need its part. Each one that does is judged again from the check's time, or from the start of the month on show if that's later, and keys wait meanwhile. So if many wide services need the part, an old check can take as long as turning to the month: about 8 seconds for 20 services of 100 parts that are often checked late. Lines that are added together pay that once.
+
 If a result is anything but `up` or `down`, as in `db DOWN` or `db down timeout`, the board doesn't guess. The part is unknown from that second until its next good check in a later second. The foot of the screen counts unreadable lines apart from those of parts that no service needs.
 
 ## How a second is counted
@@ -67,6 +69,7 @@ Months and days are those of UTC. NOTES.md has the finer rules.
 
 These are proved for any needs, changes, checks and maintenance. The proofs start from the services and checks as they were parsed, so they know nothing of a skipped line. They take each check as true until it expires or another contradicts it. They stop short of the screen: its words, digits, shapes and colors are only tested. Below, *doubtful time* is the unknown time, leaving out that when every part outside maintenance was known to be up.
 - **The figures match the checks that have been read.** After late checks, a jump of the clock, a turn of the month or a switch to edited services, each service's outages, totals and present state are what judging each second afresh would give. Each update takes in all those checks. None is lost, except when the board forgets them all to read the file again. How soon a new line shows isn't proved.
+- **New checks make a service forget its verdicts only from a second in which it needs a part that has a new check by then.** That the board is then quick is only tested.
 - **No second is counted twice or left out.** Up, down, planned and unknown each total just the seconds in service of that kind, and the four add up to the month's seconds in service so far. No second outside those is in an outage. The board has figures for just the services that are in service at some time in the month.
 - **A change or a retirement never alters how an earlier second is counted or explained.** A retirement does shrink its month's allowance, so earlier downtime may then break the promise. A change is in force from its own second until the next change, in whatever order they're added. The checks of a part that isn't needed in a second can't affect how it's counted, or make it doubtful.
 - **Up, down, planned and unknown mean what the list above says.** The first three are right whatever the unchecked parts were really doing. A second is unknown only if those parts really could change how it's counted. Maintenance by itself is never charged, for a service that works when all its parts do, and it never excuses an outage that it wasn't enough to cause.
@@ -87,7 +90,7 @@ These are only tested:
 - **The words of needs and causes,** which are read back and tried on every combination of failures, for made-up teams.
 - **All that's drawn.** The wall's cards and the list of outages are compared with the model, and the rest with examples, which include the `needs` line, and services with many parts and long names.
 - **Keys** that arrive together, or while a month loads, lead to the same screen as keys that are each drawn before the next.
-- **Speed.** One script runs a month of two million checks for 20 services through the built program, which takes about a second and 70 MB. Another checks that keys and new checks stay cheap on every page, for services of 100 parts. A third corrects a growing file of two million checks in place. Looking for such edits takes about 25 ms every 20 seconds, and once one is found, keys wait while the file is read again, as at the start. They do after an edit of the services too. A fourth script gives 20 services a change on each day of a month of two million checks, while the board runs, which takes under a second. Turning to a month, or opening an outage that lasts one, takes about 1.5 seconds for a service of 200 parts that are often checked late.
+- **Speed.** One script runs a month of two million checks for 20 services through the built program, which takes about a second and 70 MB. Another checks that keys and new checks stay cheap on every page, for services of 100 parts. A third corrects a growing file of two million checks in place. Looking for such edits takes about 25 ms every 20 seconds, and once one is found, keys wait while the file is read again, as at the start. They do after an edit of the services too. A fourth script gives 20 services a change on each day of a month of two million checks, while the board runs, which takes under a second. A fifth adds late checks beside 20 services of 100 parts that don't need them. Turning to a month, or opening an outage that lasts one, takes about 1.5 seconds for a service of 200 parts that are often checked late.
 - **Memory.** A script opens every page of a month whose explanation changes every few seconds, and allows a megabyte for each part. It takes about 40 MB for a service of 200 parts, and 80 MB for one of 500.
 
 Nothing proves that the program can't panic. Indexes and arithmetic are checked as it runs, such as that a need refers only to the parts that it named.

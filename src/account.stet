@@ -1,6 +1,6 @@
 // One service's figures for one month.
 import ./need { is_possible }
-import ./phases { Histories, agree_before, states_at, states_in }
+import ./phases { Histories, News, agree_before, states_at, states_in }
 import ./service {
   Period, Service, Verdict, judge, outcome, verdict_is_certain, waived_is_never_down,
 }
@@ -55,27 +55,17 @@ pub fn Account.new(take described: Service, month: Period) -> Account {
   Account { service: described, month, term, timeline: Timeline.new(term.start) }
 }
 
-// `changed_since` is the time of the earliest check that was added since the last update. A check
-// says nothing about the seconds before it, so their verdicts are kept.
-pub fn Account.update(edit self, histories: Histories, changed_since: Int?, now: Int) {
+// `news` is of the checks that were added since the last update. The verdicts before the first that
+// they could change are kept.
+pub fn Account.update(edit self, histories: Histories, news: News, now: Int) {
   claim @service == old @service and @month == old @month
   claim every before: Histories {
-    if (old @timeline).is_true_of(@service, before)
-        and agree_before(before, histories, changed_since) {
+    if (old @timeline).is_true_of(@service, before) and agree_before(before, histories, news) {
       @is_true_of(histories, now)
     }
   }
 
-  if changed_since is some(second) { @timeline.rewind(second) }
-  prove every before: Histories {
-    if (old @timeline).is_true_of(@service, before)
-        and agree_before(before, histories, changed_since) {
-      @timeline.is_true_of(@service, histories)
-    }
-  } by {
-    stays_true(@timeline, @service, before, histories, changed_since)
-  }
-
+  @timeline.forget_touched(@service, news)
   @timeline.rewind(now)  // The clock may have been set back.
   @timeline.advance(@service, histories, min(now, @term.end))
   @totals = @totals_in(@term)
@@ -255,7 +245,7 @@ pub proof fn same_checks_same_figures(
 ) {
   require identical(a.service, b.service),
     a.month == b.month,
-    agree_before(a_checks, b_checks, none)
+    agree_before(a_checks, b_checks, Map())
   require a.is_true_of(a_checks, now), b.is_true_of(b_checks, now)
   claim a.timeline.spans == b.timeline.spans and a.totals == b.totals and a.current == b.current
   claim a.doubtful == b.doubtful
@@ -264,9 +254,9 @@ pub proof fn same_checks_same_figures(
     verdict_at(a.service, a_checks, second) == verdict_at(a.service, b_checks, second)
   }
 
-  same_checks_same_verdict(a.service, a_checks, b_checks, none, now)
+  same_checks_same_verdict(a.service, a_checks, b_checks, Map(), now)
 
   // So both timelines are true of the same checks, and only one can be.
-  stays_true(a.timeline, a.service, a_checks, b_checks, none)
+  stays_true(a.timeline, a.service, a_checks, b_checks, Map())
   only_one_is_true(a.timeline, b.timeline, a.service, b_checks)
 }

@@ -72,8 +72,8 @@ test "the figures match the model, as checks arrive in any order and the clock j
     if step is :set_clock(second) { now = second }
     record(edit log, added)
     samples.extend(added)
-    changed_since = log.settle()
-    account.update(log.histories, changed_since, now)
+    news = log.settle()
+    account.update(log.histories, news, now)
 
     verdicts = List.filled_by(now.clamp(2, 22) - 2, i => model_verdict(samples, 2 + i))
     expect account.current == model_verdict(samples, now)
@@ -91,15 +91,15 @@ test "the promise is broken by the first second past the allowance" {
     each((3, 1, Standing.kept), (4, 0, Standing.kept), (5, -1, Standing.broken))
   var log = CheckLog.new([shop()]), account = Account.new(shop(), short_month)
   record(edit log, [Sample { at: 1, part: :db, is_up: false }])
-  changed_since = log.settle()
-  account.update(log.histories, changed_since, now)
+  news = log.settle()
+  account.update(log.histories, news, now)
   expect account.remaining() == remaining and account.standing() == standing
 }
 
 test "unknown time costs nothing, but enough of it puts the promise in doubt" {
   (now, standing) = each((4, Standing.kept), (5, Standing.in_doubt))
   var account = Account.new(shop(), short_month)
-  account.update(Map(), none, now)
+  account.update(Map(), Map(), now)
   expect account.remaining() == 2 and account.standing() == standing
 }
 
@@ -108,7 +108,7 @@ test "unchecked time in the service's own window raises no doubt, but the next s
     each((11, Standing.kept), (12, Standing.kept), (13, Standing.kept), (14, Standing.in_doubt))
   var log = CheckLog.new([shop()]), account = Account.new(shop(), short_month)
   record(edit log, PartName.all.map(part => Sample { at: 2, part, is_up: true }))
-  changed_since = log.settle()
-  account.update(log.histories, changed_since, now)
+  news = log.settle()
+  account.update(log.histories, news, now)
   expect account.totals.unknown == now - 8 and account.standing() == standing
 }

@@ -3,8 +3,8 @@ import time { YearMonth }
 import ./account { Account, day_seconds }
 import ./checks { CheckLog }
 import ./history { Outcome }
-import ./phases { Histories, first_check, has_check, is_checked_at }
-import ./postmortem { Postmortem, postmortem_stays_true }
+import ./phases { Histories, agree_before, first_check, has_check, is_checked_at }
+import ./postmortem { Postmortem }
 import ./service { Period, Service }
 import ./timeline { Span }
 
@@ -85,16 +85,15 @@ pub fn Board.update(edit self, now: Moment) {
   if month != @month { return @open_month(month, now) }
 
   @now = now
-  changed_since = @log.settle()
+  news = @log.settle()
   if edit @examined is some(kept) {
-    spec whole = kept
-    if changed_since is some(second) { kept.rewind(second) }
-    proof postmortem_stays_true(kept, whole, old @log.histories, @log.histories, changed_since)
+    prove kept.is_true_of(old @log.histories)
+    prove agree_before(old @log.histories, @log.histories, news)
+    kept.forget_touched(news)
+    prove kept.is_true_of(@log.histories)
   }
 
-  for edit each_account in @accounts {
-    each_account.update(@log.histories, changed_since, now.seconds())
-  }
+  for edit each_account in @accounts { each_account.update(@log.histories, news, now.seconds()) }
 }
 
 // Makes `examined` the postmortem of a span in this account's timeline, other than one that's up.
@@ -103,6 +102,9 @@ pub fn Board.examine(edit self, index: Size, span: Span) {
   claim @examined is some(made)
     and made.service == @accounts[index].service
     and made.stages.span == span
+    and every line in made.part_lines {
+      line.start == span.period.start and line.end == span.period.end
+    }
 
   described = @accounts[index].service
   if not (@examined is some(last) and last.is_about(described, span)) {
@@ -164,7 +166,9 @@ fn open_accounts(
 
   services.filter(described => described.serves_in(period_of(month))).map(described => {
     var opened = Account.new(described, period_of(month))
-    opened.update(histories, none, now.seconds())
+    prove opened.timeline.is_true_of(opened.service, histories)
+      and agree_before(histories, histories, Map())
+    opened.update(histories, Map(), now.seconds())
     opened
   })
 }

@@ -2,7 +2,7 @@
 // down, as in "2027-01-06T05:00:00Z db up".
 import time
 import ./history { Check, History, Outcome }
-import ./phases { Histories, agree_before, has_check }
+import ./phases { Histories, News, agree_before, has_check }
 import ./service { Service }
 
 pub table Problem | message: Str {
@@ -62,19 +62,19 @@ pub fn CheckLog.feed(edit self, bytes: [u8]) {
 
 pub fn CheckLog.has_unfinished_line(self) -> Bool { not @unfinished_line.trim().is_empty() }
 
-// Moves all that's been fed into the histories, and returns the time of the earliest check in it.
+// Moves all that's been fed into the histories, and returns the time of each part's earliest.
 // Doing that in one go means that a file in any order is sorted just once.
-pub fn CheckLog.settle(edit self) -> Int? {
+pub fn CheckLog.settle(edit self) -> News {
   // The histories then have each check that was read, and no other.
   claim every name: Text, at: Int, outcome: Outcome {
     has_check(@histories, name, at, outcome) == (old self).has(name, at, outcome)
       and @has(name, at, outcome) == (old self).has(name, at, outcome)
   }
 
-  // No part's history has changed before the time that's returned.
+  // No part's history has changed before the time that's returned for it.
   claim agree_before(old @histories, @histories, result)
 
-  var starts = List<Int>()
+  var news: News = Map()
   names = @pending.keys()
   for done, name in names {
     invariant every other: Text, at: Int, outcome: Outcome {
@@ -83,18 +83,18 @@ pub fn CheckLog.settle(edit self) -> Int? {
 
     invariant every other: Text { @pending.has(other) == (old @pending).has(other) }
     invariant every i in 0..done { @pending[names[i]].is_empty() }
-    invariant every other: Text, at: Int, outcome: Outcome {
-      has_check(@histories, other, at, outcome) == has_check(old @histories, other, at, outcome)
-        or any start in starts { start <= at }
+    invariant agree_before(old @histories, @histories, news)
+    invariant every other: Text {
+      if news.has(other) { @pending.has(other) and @pending[other].is_empty() }
     }
 
     added = replace(edit @pending[name], [])
     earliest = added.min_by(check => check.at) else continue
-    starts.push(earliest.at)
+    news[name] = earliest.at
     @histories.get_or_insert(name, History.new()).add(added)
   }
 
-  starts.min()
+  news
 }
 
 // Fails if the line is to be reported as skipped. Its part is told of an unreadable result first.

@@ -11,19 +11,19 @@ test "checks are read wherever the bytes are cut" {
   var log = empty_log()
   log.feed(two_checks.bytes[..cut])
   log.feed(two_checks.bytes[cut..])
-  expect log.settle() == 10
+  expect log.settle() == Map.of_pairs([("db", 10)])
   expect log.check_count == 2 and log.unreadable_lines is none and log.unneeded_lines is none
   expect log.histories["db"].reading(60, 10, 999) == Reading { health: :up, until: 20 }
   expect log.histories["db"].reading(60, 20, 999) == Reading { health: :down, until: 80 }
-  expect log.settle() is none
+  expect log.settle().is_empty()
 }
 
 test "a line waits for its newline" {
   var log = empty_log()
   log.feed("1970-01-01T00:00:20Z db up")
-  expect log.settle() is none and log.has_unfinished_line()
+  expect log.settle().is_empty() and log.has_unfinished_line()
   log.feed("\n")
-  expect log.settle() == 20 and not log.has_unfinished_line()
+  expect log.settle() == Map.of_pairs([("db", 20)]) and not log.has_unfinished_line()
 }
 
 test "a line that can't be used is reported, and the rest are still read" {

@@ -6,6 +6,9 @@ import ./service { PartState, Period, Service }
 // Each part's history, by its name. A part that has never been checked needn't have one.
 pub type Histories = Map<Text, History>
 
+// The time of each part's earliest new check, by its name, if it has any.
+pub type News = Map<Text, Int>
+
 // The parts are those that are needed then, in the order of those needs.
 pub data Phase { period: Period, parts: List<PartState> }
 
@@ -30,12 +33,40 @@ pub fn first_check(histories: Histories) -> Int? {
   histories.filter_map((_, known) => known.first()).min()
 }
 
-// Whether both have the same checks before `limit`, or the same checks altogether if it's none.
-pub spec fn agree_before(a: Histories, b: Histories, limit: Int?) -> Bool {
+// Whether this part has a new check at or before this second.
+spec fn has_news(news: News, name: Text, second: Int) -> Bool {
+  news.get(name) is some(earliest) and earliest <= second
+}
+
+// Whether both have the same checks of each part before its news, or altogether if it has none.
+pub spec fn agree_before(a: Histories, b: Histories, news: News) -> Bool {
   every name: Text, at: Int, outcome: Outcome {
-    (limit is some(second) and at >= second)
-      or has_check(a, name, at, outcome) == has_check(b, name, at, outcome)
+    has_news(news, name, at) or has_check(a, name, at, outcome) == has_check(b, name, at, outcome)
   }
+}
+
+// Whether the new checks could have a say in this second, since one of its parts has one by then.
+pub spec fn is_touched(service: Service, news: News, second: Int) -> Bool {
+  any part in service.setups.in_force(second).parts { has_news(news, part, second) }
+}
+
+// Returns the first second of the period that has to be judged again, or else its end.
+pub fn first_touched(service: Service, news: News, period: Period) -> Int {
+  claim every second in period.start..result { not is_touched(service, news, second) }
+
+  // A check of a part that it doesn't need then costs it nothing.
+  claim result == period.end
+    or (period.start <= result < period.end and is_touched(service, news, result))
+
+  var start = period.start
+  while start < period.end {
+    end = service.setups.next_change(Period { start, end: period.end })
+    earliest = service.setups.at(start).parts.filter_map(part => news.get(part)).min() else end
+    if earliest < end { return max(earliest, start) }
+    start = end
+  }
+
+  period.end
 }
 
 pub spec fn state_at(part: Text, service: Service, histories: Histories, second: Int) -> PartState {
@@ -185,15 +216,15 @@ fn next_edge(windows: [Period], rest: Period) -> Int {
   edge
 }
 
-// A check changes nothing before its own time.
+// A check changes nothing before its own time, or while its part isn't needed.
 pub proof fn same_checks_same_states(
   service: Service,
   a: Histories,
   b: Histories,
-  limit: Int?,
+  news: News,
   second: Int,
 ) {
-  require agree_before(a, b, limit), if limit is some(end) { second < end }
+  require agree_before(a, b, news), not is_touched(service, news, second)
   claim states_at(service, a, second) == states_at(service, b, second)
 
   prove every part in service.setups.in_force(second).parts {

@@ -1,10 +1,10 @@
 // All that's shown of one outage, or one stretch of unknown time. It can take seconds to work out,
 // so it's kept, and only what new checks or the clock have changed is worked out again.
-import ./phases { Histories, agree_before }
+import ./phases { Histories, News, agree_before }
 import ./service { Service, Verdict }
 import ./setups { Setup, Setups }
-import ./stages { Stages, stages_stay_true }
-import ./timeline { Span, Timeline, stays_true }
+import ./stages { Stages }
+import ./timeline { Span, Timeline }
 
 pub type Postmortem {
   pub readonly service: Service,
@@ -12,9 +12,8 @@ pub type Postmortem {
   pub readonly parts: List<Service> = [],        // each as if it were a service by itself
   pub readonly part_lines: List<Timeline> = [],  // for each of those
 }
-  claim @part_lines.size == @parts.size and every line in @part_lines {
-    line.start == @stages.span.period.start and line.end == @stages.span.period.end
-  }
+  claim @part_lines.size == @parts.size
+    and every line in @part_lines { line.start == @stages.span.period.start }
 
 pub spec fn Postmortem.is_true_of(self, histories: Histories) -> Bool {
   @stages.are_true_of(@service, histories)
@@ -57,6 +56,7 @@ pub fn Postmortem.cover(edit self, histories: Histories, end: Int) {
   claim @service == old @service and @stages.span.verdict == old @stages.span.verdict
   claim @stages.span.period.start == old @stages.span.period.start
   claim @stages.span.period.end == max(@stages.span.period.start, end)
+  claim every line in @part_lines { line.end == @stages.span.period.end }
   claim if (old self).is_true_of(histories) { @is_true_of(histories) }
 
   // It has each part that's needed at some time in it, and no other.
@@ -66,8 +66,7 @@ pub fn Postmortem.cover(edit self, histories: Histories, end: Int) {
     }
   }
 
-  @rewind(end)
-
+  @stages.rewind(end)
   @stages.advance(@service, histories, end)
   period = @stages.span.period
   names = @service.setups.parts_during(period)
@@ -76,52 +75,19 @@ pub fn Postmortem.cover(edit self, histories: Histories, end: Int) {
     @part_lines = names.map(_ => Timeline.new(period.start))
   }
 
-  for index, edit line in @part_lines { line.advance(@parts[index], histories, end) }
-}
-
-// Forgets everything from `second` on.
-pub fn Postmortem.rewind(edit self, second: Int) {
-  claim @is_start_of(old self)
-  claim @stages.span.period.end
-    == max(@stages.span.period.start, min(old @stages.span.period.end, second))
-
-  @stages.rewind(second)
-  for edit line in @part_lines { line.rewind(second) }
-}
-
-pub spec fn Postmortem.is_start_of(self, whole: Postmortem) -> Bool {
-  identical(@service, whole.service)
-    and identical(@parts, whole.parts)
-    and @stages.are_start_of(whole.stages)
-    and @part_lines.size == whole.part_lines.size
-    and every i, line in @part_lines {
-      every described: Service, histories: Histories {
-        if whole.part_lines[i].is_true_of(described, histories) {
-          line.is_true_of(described, histories)
-        }
-      }
-    }
-}
-
-// What was worked out for the time before the earliest new check is still true.
-pub proof fn postmortem_stays_true(
-  kept: Postmortem,
-  whole: Postmortem,
-  before: Histories,
-  after: Histories,
-  changed_since: Int?,
-) {
-  spec period = kept.stages.span.period
-
-  require kept.is_start_of(whole), whole.is_true_of(before)
-  require agree_before(before, after, changed_since)
-  require if changed_since is some(second) { period.end <= max(period.start, second) }
-
-  claim kept.is_true_of(after)
-
-  // The stages and each part's timeline stay true for the same reason.
-  stages_stay_true(kept.stages, whole.stages, kept.service, before, after, changed_since)
-  prove every i, line in kept.part_lines { line.is_true_of(kept.parts[i], after) } by {
-    stays_true(line, kept.parts[i], before, after, changed_since)
+  for index, edit line in @part_lines {
+    line.rewind(end)
+    line.advance(@parts[index], histories, end)
   }
+}
+
+// Forgets what these new checks could change, until the next `cover`. A part's strip goes by just
+// its own checks, even while it isn't needed.
+pub fn Postmortem.forget_touched(edit self, news: News) {
+  claim every before: Histories, after: Histories {
+    if (old self).is_true_of(before) and agree_before(before, after, news) { @is_true_of(after) }
+  }
+
+  @stages.forget_touched(@service, news)
+  for index, edit line in @part_lines { line.forget_touched(@parts[index], news) }
 }

@@ -1,7 +1,10 @@
 // Explains an outage, or a stretch of unknown time, one stage after another.
 import ./cause
 import ./need { Need }
-import ./phases { Histories, Walk, agree_before, same_checks_same_states, states_at, states_in }
+import ./phases {
+  Histories, News, Walk, agree_before, first_touched, is_touched, same_checks_same_states,
+  states_at, states_in,
+}
 import ./service { PartState, Period, Service, Verdict, is_all_up_outside_maintenance }
 import ./setups { Setup }
 import ./timeline { Span, is_waived_at, verdict_at }
@@ -100,8 +103,11 @@ pub fn Stages.advance(edit self, described: Service, histories: Histories, end: 
 
 // Forgets the explanations from `second` on.
 pub fn Stages.rewind(edit self, second: Int) {
-  claim @are_start_of(old self)
+  claim @span.verdict == old @span.verdict and @span.period.start == old @span.period.start
   claim @span.period.end == max(@span.period.start, min(old @span.period.end, second))
+  claim every described: Service, histories: Histories {
+    if (old self).are_true_of(described, histories) { @are_true_of(described, histories) }
+  }
 
   if second >= @span.period.end { return }
   @span.period.end = max(@span.period.start, second)
@@ -110,36 +116,40 @@ pub fn Stages.rewind(edit self, second: Int) {
   if kept > 0 { @periods[kept - 1].end = second }
 }
 
-pub spec fn Stages.are_start_of(self, whole: Stages) -> Bool {
-  @span.verdict == whole.span.verdict
-    and @span.period.start == whole.span.period.start
-    and @periods.size <= whole.periods.size
-    and every i, period in @periods {
-      period.start == whole.periods[i].start and period.end <= whole.periods[i].end
+// Forgets the explanations from the first that these new checks could change.
+pub fn Stages.forget_touched(edit self, described: Service, news: News) {
+  claim @span.verdict == old @span.verdict and @span.period.start == old @span.period.start
+  claim @span.period.end == old @span.period.end or is_touched(described, news, @span.period.end)
+  claim every before: Histories, after: Histories {
+    if (old self).are_true_of(described, before) and agree_before(before, after, news) {
+      @are_true_of(described, after)
     }
+  } by {
+    stays_true(self, described, before, after, news)
+  }
+
+  @rewind(first_touched(described, news, @span.period))
 }
 
-// The stages from before the earliest new check are still true.
-pub proof fn stages_stay_true(
+// The stages that no new check touches are still true.
+proof fn stays_true(
   stages: Stages,
-  whole: Stages,
   described: Service,
   before: Histories,
   after: Histories,
-  changed_since: Int?,
+  news: News,
 ) {
   spec period = stages.span.period
 
-  require stages.are_start_of(whole), whole.are_true_of(described, before)
-  require agree_before(before, after, changed_since)
-  require if changed_since is some(second) { period.end <= max(period.start, second) }
+  require stages.are_true_of(described, before), agree_before(before, after, news)
+  require every second in period.start..period.end { not is_touched(described, news, second) }
 
   claim stages.are_true_of(described, after)
 
   prove every second in period.start..period.end {
     states_at(described, before, second) == states_at(described, after, second)
   } by {
-    same_checks_same_states(described, before, after, changed_since, second)
+    same_checks_same_states(described, before, after, news, second)
   }
 }
 

@@ -1,5 +1,8 @@
 // One verdict for each second of a service's month so far.
-import ./phases { Histories, Walk, agree_before, same_checks_same_states, states_at }
+import ./phases {
+  Histories, News, Walk, agree_before, first_touched, is_touched, same_checks_same_states,
+  states_at,
+}
 import ./service {
   Period, Service, Verdict, is_all_up_outside_maintenance, is_waived, judge, verdict_of,
 }
@@ -98,17 +101,32 @@ pub fn Timeline.rewind(edit self, second: Int) {
   if kept > 0 { @spans[kept - 1].period.end = second }
 }
 
+// Forgets the verdicts from the first that these new checks could change.
+pub fn Timeline.forget_touched(edit self, service: Service, news: News) {
+  claim @start == old @start and @end <= old @end
+  claim @end == old @end or is_touched(service, news, @end)
+  claim every before: Histories, after: Histories {
+    if (old self).is_true_of(service, before) and agree_before(before, after, news) {
+      @is_true_of(service, after)
+    }
+  } by {
+    stays_true(self, service, before, after, news)
+  }
+
+  @rewind(first_touched(service, news, Period { start: @start, end: @end }))
+}
+
 pub proof fn same_checks_same_verdict(
   service: Service,
   a: Histories,
   b: Histories,
-  limit: Int?,
+  news: News,
   second: Int,
 ) {
-  require agree_before(a, b, limit), if limit is some(end) { second < end }
+  require agree_before(a, b, news), not is_touched(service, news, second)
   claim verdict_at(service, a, second) == verdict_at(service, b, second)
 
-  same_checks_same_states(service, a, b, limit, second)
+  same_checks_same_states(service, a, b, news, second)
 }
 
 // A part that isn't needed in a second can't make it down or unknown, or raise doubt over it.
@@ -123,22 +141,22 @@ pub proof fn only_needed_parts_matter(service: Service, a: Histories, b: Histori
   prove states_at(service, a, second) == states_at(service, b, second)
 }
 
-// The verdicts from before the earliest new check are still true.
+// The verdicts that no new check touches are still true.
 pub proof fn stays_true(
   line: Timeline,
   service: Service,
   before: Histories,
   after: Histories,
-  changed_since: Int?,
+  news: News,
 ) {
-  require line.is_true_of(service, before), agree_before(before, after, changed_since)
-  require if changed_since is some(second) { line.end <= max(line.start, second) }
+  require line.is_true_of(service, before), agree_before(before, after, news)
+  require every second in line.start..line.end { not is_touched(service, news, second) }
   claim line.is_true_of(service, after)
 
   prove every second in line.start..line.end {
     verdict_at(service, before, second) == verdict_at(service, after, second)
   } by {
-    same_checks_same_verdict(service, before, after, changed_since, second)
+    same_checks_same_verdict(service, before, after, news, second)
   }
 }
 
