@@ -343,6 +343,20 @@ test "a retired service's availability and needs stop at its retirement" {
   }
 }
 
+test "a window that begins before the month and ends after it covers all of it" {
+  target = each("service shop", "part db")
+  var shown = december(
+    "db",
+    ["maintenance of {target} from 2026-11-30T00:00:00Z to 2027-01-02T00:00:00Z"],
+    [failing("db", month_start, month_end)],
+  )
+  text = shown.after("\r")
+  expect text.contains("down 0s · planned 31d 00h 00m 00s · unknown 0s")
+  expect text.contains("Down for maintenance: db")
+  strip = explanation_rows(text)[4]
+  expect strip.starts_with("db ▒") and strip.replace("▒", "") == "db "
+}
+
 fn reading(result: Str, from: Str, to: Str) -> Spell { Spell { ..failing("db", from, to), result } }
 
 test "a failure that can't be read is unknown time, and isn't passed off as up" {

@@ -1,15 +1,16 @@
 #!/usr/bin/env python3
-"""Gives the services three years of nightly windows, which mustn't slow a month that has none.
+"""Adds three years of nightly windows, before a month or after it, which mustn't slow its pages.
 
 Costs are CPU time, and are compared with those without the windows, so a slow or busy machine gives
 the same result.
 """
 import re
 
-from probers import DAY, MONTH, START, stamp, write_checks, write_services
+from probers import DAY, END, MONTH, START, stamp, write_checks, write_services
 from screen import LEFT, Screen
 
 NIGHTS_BEFORE = range(START - 1095 * DAY, START, DAY)
+NIGHTS_AFTER = range(END, END + 1095 * DAY, DAY)
 
 
 def nightly(targets, nights):
@@ -20,19 +21,27 @@ def nightly(targets, nights):
     ]
 
 
-def turn_month(lines):
-    """Returns the cards' totals, and what they cost."""
+def visit_month(lines):
+    """Turns to it, and explains the first service. Returns the cards' totals, and the cost."""
     write_services(["trust checks for 1m"] + lines)
     with Screen() as screen:
         screen.press("", "quit")
         used = screen.cpu_time()
-        page = screen.page_after(LEFT, MONTH)
-        return re.findall(r"down \d.*? available", page), screen.cpu_time() - used
+        wall = screen.page_after(LEFT, MONTH)
+        screen.page_after("u", "Unknown time (1)", "No usable check: web-")
+        return re.findall(r"down \d.*? available", wall), screen.cpu_time() - used
 
 
-services = [f"service s{number} promises 99.9% needs a{number} or b{number}" for number in range(20)]
-write_checks([f"{letter}{number}" for letter in "ab" for number in range(20)], every=60)
-figures, plain = turn_month(services)
-found, cost = turn_month(services + nightly([f"service s{n}" for n in range(20)], NIGHTS_BEFORE))
-assert found == figures != [], found
-assert cost < 2 * plain + 0.1, f"it took {cost:.2f} s, and {plain:.2f} s without the windows"
+servers = [f"web-{number:03}.eu-west-1.example.internal" for number in range(500)]
+needs = {"wide": f"375 of ({', '.join(servers)})"} | {f"s{n}": f"a{n} or b{n}" for n in range(20)}
+services = [f"service {name} promises 99.9% needs {needs[name]}" for name in needs]
+parts = [f"{letter}{number}" for letter in "ab" for number in range(20)]
+write_checks(parts, every=60)
+
+figures, plain = visit_month(services)
+for targets in [f"service {name}" for name in needs], [f"part {name}" for name in parts]:
+    for nights in NIGHTS_BEFORE, NIGHTS_AFTER:
+        found, cost = visit_month(services + nightly(targets, nights))
+        print(f"windows of {targets[0]} and others: {cost:.2f} s, and {plain:.2f} s without")
+        assert found == figures != [], found
+        assert cost < 2 * plain + 0.1
