@@ -90,7 +90,7 @@ These are only tested:
 - **The words of needs and causes,** which are read back and tried on every combination of failures, for made-up teams.
 - **All that's drawn.** The wall's cards and the list of outages are compared with the model, and the rest with examples, which include the `needs` line, and services with many parts and long names.
 - **Keys** that arrive together, or while a month loads, lead to the same screen as keys that are each drawn before the next.
-- **Speed.** One script runs a month of two million checks for 20 services through the built program, which takes about a second and 70 MB. Another checks that keys and new checks stay cheap on every page, for services of 100 parts. A third corrects a growing file of two million checks in place. Looking for such edits takes about 25 ms every 20 seconds, and once one is found, keys wait while the file is read again, as at the start. They do after an edit of the services too. A fourth script gives 20 services a change on each day of a month of two million checks, while the board runs, which takes under a second. A fifth adds late checks beside 20 services of 100 parts that don't need them. Turning to a month, or opening an outage that lasts one, takes about 1.5 seconds for a service of 200 parts that are often checked late.
+- **Speed.** One script runs a month of two million checks for 20 services through the built program, which takes about a second and 70 MB. Another checks that keys and new checks stay cheap on every page, for services of 100 parts. A third corrects a growing file of two million checks in place. Looking for such edits takes about 25 ms every 20 seconds, and once one is found, keys wait while the file is read again, as at the start. They do after an edit of the services too. A fourth script gives 20 services a change on each day of a month of two million checks, while the board runs, which takes under a second. A fifth adds late checks beside 20 services of 100 parts that don't need them. A sixth adds three years of nightly windows before a month or after it, which add next to nothing to its time. Turning to a month, or opening an outage that lasts one, takes about 1.5 seconds for a service of 200 parts that are often checked late.
 - **Memory.** A script opens every page of a month whose explanation changes every few seconds, and allows a megabyte for each part. It takes about 40 MB for a service of 200 parts, and 80 MB for one of 500.
 
 Nothing proves that the program can't panic. Indexes and arithmetic are checked as it runs, such as that a need refers only to the parts that it named.

@@ -108,7 +108,7 @@ pub fn Board.examine(edit self, index: Size, span: Span) {
 
   described = @accounts[index].service
   if not (@examined is some(last) and last.is_about(described, span)) {
-    @examined = Postmortem.new(described, span.period.start, span.verdict)
+    @examined = Postmortem.new(described, @accounts[index].month, span.period.start, span.verdict)
   }
 
   edit kept = @examined else panic("it has just been made")

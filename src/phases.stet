@@ -76,13 +76,23 @@ pub spec fn state_at(part: Text, service: Service, histories: Histories, second:
     } else {
       :unknown
     },
-    is_in_maintenance: covers(service.maintenance, second)
-      or covers(service.windows_of(part), second),
+    is_in_maintenance: is_maintained(part, service, second),
   }
 }
 
 pub spec fn states_at(service: Service, histories: Histories, second: Int) -> [PartState] {
   service.setups.in_force(second).parts.map(part => state_at(part, service, histories, second))
+}
+
+spec fn is_maintained(part: Text, service: Service, second: Int) -> Bool {
+  covers(service.maintenance, second) or covers(service.windows_of(part), second)
+}
+
+// Whether these windows say just when the part is in maintenance, all through the period.
+spec fn are_windows_of(windows: [Period], part: Text, service: Service, period: Period) -> Bool {
+  every second in period.start..period.end {
+    covers(windows, second) == is_maintained(part, service, second)
+  }
 }
 
 spec fn covers(windows: [Period], second: Int) -> Bool {
@@ -100,14 +110,22 @@ pub spec fn Phase.is_true_of(self, service: Service, histories: Histories) -> Bo
 // part, so a list of them could take gigabytes.
 pub type Walk {
   pub readonly rest: Period,
-  known: List<Steady> = [],  // for each of the parts that are needed until `next_change`
   next_change: Int,
+
+  // These are for each of the parts that are needed until `next_change`. Its windows are only those
+  // that touch that time, since every look-up goes through them, and a file can have years of them.
+  known: List<Steady> = [],
+  windows: List<List<Period>> = [],
 }
 
 pub spec fn Walk.is_true_of(self, service: Service, histories: Histories) -> Bool {
   setup = service.setups.in_force(@rest.start)
   @next_change <= @rest.start
     or (are_steady(@known, setup.parts, service, histories, @rest.start)
+      and @windows.size == setup.parts.size
+      and (every i, part in setup.parts {
+        are_windows_of(@windows[i], part, service, Period { start: @rest.start, end: @next_change })
+      })
       and every second in @rest.start..@next_change { service.setups.in_force(second) == setup })
 }
 
@@ -150,6 +168,7 @@ pub fn Walk.next(edit self, service: Service, histories: Histories) -> Phase {
     @next_change = service.setups.next_change(@rest)
     expired = Steady { state: PartState { health: :unknown }, until: @rest.start }
     @known = List.filled(parts.size, expired)
+    @windows = windows_during(parts, service, Period { start: @rest.start, end: @next_change })
   }
 
   // Checks from after the next change aren't looked at, since the part may not be needed then.
@@ -160,7 +179,7 @@ pub fn Walk.next(edit self, service: Service, histories: Histories) -> Phase {
     invariant are_steady(@known, parts, service, histories, @rest.start)
 
     if @known[index].until <= @rest.start {
-      @known[index] = look_up(part, service, histories, unchanged)
+      @known[index] = look_up(part, @windows[index], service, histories, unchanged)
     }
 
     end = min(end, @known[index].until)
@@ -177,16 +196,37 @@ pub fn states_in(service: Service, histories: Histories, second: Int) -> List<Pa
   walk.next(service, histories).parts
 }
 
-fn look_up(part: Text, service: Service, histories: Histories, rest: Period) -> Steady {
-  proved require rest.start < rest.end
+fn windows_during(parts: [Text], service: Service, period: Period) -> List<List<Period>> {
+  claim result.size == parts.size
+    and every i, part in parts { are_windows_of(result[i], part, service, period) }
+
+  shared_by_all = touching(service.maintenance, period)
+  parts.map(part => shared_by_all + touching(service.windows_of(part), period))
+}
+
+pub fn touching(windows: [Period], period: Period) -> List<Period> {
+  claim every second in period.start..period.end {
+    covers(result, second) == covers(windows, second)
+  }
+
+  windows.filter(window => window.start < period.end and period.start < window.end)
+}
+
+fn look_up(
+  part: Text,
+  windows: [Period],
+  service: Service,
+  histories: Histories,
+  rest: Period,
+) -> Steady {
+  proved require rest.start < rest.end, are_windows_of(windows, part, service, rest)
   claim rest.start < result.until
   claim every second in rest.start..result.until {
     state_at(part, service, histories, second) == result.state
   }
 
-  windows = service.windows_of(part)
-  is_in_maintenance = is_open(service.maintenance, rest.start) or is_open(windows, rest.start)
-  until = min(next_edge(service.maintenance, rest), next_edge(windows, rest))
+  is_in_maintenance = is_open(windows, rest.start)
+  until = next_edge(windows, rest)
   known = histories.get(part)
     else return Steady { state: PartState { health: :unknown, is_in_maintenance }, until }
   reading = known.reading(service.trust, rest.start, until)
@@ -202,7 +242,7 @@ fn is_open(windows: [Period], second: Int) -> Bool {
 // Returns the next time that a window opens or closes, or else the end of `rest`.
 fn next_edge(windows: [Period], rest: Period) -> Int {
   proved require rest.start < rest.end
-  claim rest.start < result
+  claim rest.start < result <= rest.end
   claim every second in rest.start..result {
     covers(windows, second) == covers(windows, rest.start)
   }

@@ -1,13 +1,14 @@
 // All that's shown of one outage, or one stretch of unknown time. It can take seconds to work out,
 // so it's kept, and only what new checks or the clock have changed is worked out again.
-import ./phases { Histories, News, agree_before }
-import ./service { Service, Verdict }
+import ./phases { Histories, News, agree_before, touching }
+import ./service { Period, Service, Verdict }
 import ./setups { Setup, Setups }
 import ./stages { Stages }
 import ./timeline { Span, Timeline }
 
 pub type Postmortem {
   pub readonly service: Service,
+  month: Period,  // the one that it's in
   pub readonly stages: Stages,
   pub readonly parts: List<Service> = [],        // each as if it were a service by itself
   pub readonly part_lines: List<Timeline> = [],  // for each of those
@@ -17,17 +18,17 @@ pub type Postmortem {
 
 pub spec fn Postmortem.is_true_of(self, histories: Histories) -> Bool {
   @stages.are_true_of(@service, histories)
-    and (every part in @parts { identical(part, alone(@service, part.name)) })
+    and (every part in @parts { identical(part, alone(@service, part.name, @month)) })
     and every i, line in @part_lines { line.is_true_of(@parts[i], histories) }
 }
 
-// A part's timeline is that of a service that needs nothing else.
-fn alone(described: Service, part: Text) -> Service {
+// A part's timeline is that of a service that needs nothing else, in this month.
+fn alone(described: Service, part: Text, month: Period) -> Service {
   claim result.name == part
 
   // The service's windows cover the part only while it's needed.
   setups = described.setups
-  covered = described.maintenance
+  covered = touching(described.maintenance, month)
     .flat_map(window => setups.eras(window))
     .filter(era => setups.at(era.start).parts.has(part))
   Service {
@@ -35,13 +36,18 @@ fn alone(described: Service, part: Text) -> Service {
     promise: described.promise,
     setups: Setups.new(Setup { need: :part(0), parts: [part] }),
     trust: described.trust,
-    maintenance: covered + described.windows_of(part),
+    maintenance: covered + touching(described.windows_of(part), month),
   }
 }
 
 // It covers no time until `cover` is called.
-pub fn Postmortem.new(take described: Service, start: Int, verdict: Verdict) -> Postmortem {
-  Postmortem { service: described, stages: Stages.new(start, verdict) }
+pub fn Postmortem.new(
+  take described: Service,
+  month: Period,
+  start: Int,
+  verdict: Verdict,
+) -> Postmortem {
+  Postmortem { service: described, month, stages: Stages.new(start, verdict) }
 }
 
 // An outage is still the same one when its end moves.
@@ -71,7 +77,7 @@ pub fn Postmortem.cover(edit self, histories: Histories, end: Int) {
   period = @stages.span.period
   names = @service.setups.parts_during(period)
   if names != @parts.map(part => part.name) {
-    @parts = names.map(name => alone(@service, name))
+    @parts = names.map(name => alone(@service, name, @month))
     @part_lines = names.map(_ => Timeline.new(period.start))
   }
 
