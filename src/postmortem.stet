@@ -17,6 +17,7 @@ pub type Postmortem {
     and every line in @part_lines { line.start == @stages.span.period.start }
 
 pub spec fn Postmortem.is_true_of(self, histories: Histories) -> Bool {
+  opaque
   @stages.are_true_of(@service, histories)
     and (every part in @parts { identical(part, alone(@service, part.name, @month)) })
     and every i, line in @part_lines { line.is_true_of(@parts[i], histories) }

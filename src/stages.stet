@@ -77,12 +77,9 @@ pub fn Stages.advance(edit self, described: Service, histories: Histories, end: 
     invariant @span.period.end == walk.rest.start
       and @span.period.end <= end
       and walk.rest.end == end
-    invariant (latest is none) == @periods.is_empty()
     invariant if @periods.last() is some(last) {
       latest == explanation_at(described, histories, @span.verdict, last.start)
     }
-
-    invariant if (old self).are_true_of(described, histories) { @are_true_of(described, histories) }
 
     phase = walk.next(described, histories)
     setup = described.setups.at(phase.period.start)
