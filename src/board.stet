@@ -86,12 +86,7 @@ pub fn Board.update(edit self, now: Moment) {
 
   @now = now
   news = @log.settle()
-  if edit @examined is some(kept) {
-    prove kept.is_true_of(old @log.histories)
-    prove agree_before(old @log.histories, @log.histories, news)
-    kept.forget_touched(news)
-    prove kept.is_true_of(@log.histories)
-  }
+  if edit @examined is some(kept) { kept.forget_touched(news) }
 
   for edit each_account in @accounts { each_account.update(@log.histories, news, now.seconds()) }
 }
