@@ -67,9 +67,9 @@ Months and days are those of UTC. NOTES.md has the finer rules.
 
 ## What's proved, and what's only tested
 
-These are proved for any needs, changes, checks and maintenance. The proofs start from the services and checks as they were parsed, so they know nothing of a skipped line. They take each check as true until it expires or another contradicts it. They stop short of the screen: its words, digits, shapes and colors are only tested. Below, *doubtful time* is the unknown time, leaving out that when every part outside maintenance was known to be up.
-- **The figures match the checks that have been read.** After late checks, a jump of the clock, a turn of the month or a switch to edited services, each service's outages, totals and present state are what judging each second afresh would give. Each update takes in all those checks. None is lost, except when the board forgets them all to read the file again. How soon a new line shows isn't proved.
-- **New checks make a service forget its verdicts only from a second in which it needs a part that has a new check by then.** That the board is then quick is only tested.
+These are proved for any needs, changes, checks and maintenance. The proofs start from the services and checks as they were parsed, so they know nothing of a skipped line, unless it's an unreadable result. They take each check as true until it expires, or another contradicts it or can't be read. They stop short of the screen: its words, digits, shapes and colors are only tested. Below, *doubtful time* is the unknown time, leaving out that when every part outside maintenance was known to be up.
+- **The figures match the checks that have been read.** After late checks, a jump of the clock, a turn of the month or a switch to edited services, each service's outages, totals and present state are what judging each second afresh would give. Each update takes in all those checks. None is lost, except when the board forgets them all to read the file again. How soon a new line shows, and that a late one holds up no other service, are only tested.
+- **After an unreadable result, it takes a later check to call its part up or down.** Which lines are read as such results is only tested.
 - **No second is counted twice or left out.** Up, down, planned and unknown each total just the seconds in service of that kind, and the four add up to the month's seconds in service so far. No second outside those is in an outage. The board has figures for just the services that are in service at some time in the month.
 - **A change or a retirement never alters how an earlier second is counted or explained.** A retirement does shrink its month's allowance, so earlier downtime may then break the promise. A change is in force from its own second until the next change, in whatever order they're added. The checks of a part that isn't needed in a second can't affect how it's counted, or make it doubtful.
 - **Up, down, planned and unknown mean what the list above says.** The first three are right whatever the unchecked parts were really doing. A second is unknown only if those parts really could change how it's counted. Maintenance by itself is never charged, for a service that works when all its parts do, and it never excuses an outage that it wasn't enough to cause.
