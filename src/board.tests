@@ -87,8 +87,8 @@ test "any team's figures match the model, however its checks arrive and the cloc
     samples = List.filled_by(rng.below(7), _ => model.any_sample(edit rng))
     text = samples.map(sample => sample.line()).join("")
     cut = rng.between(0, text.size)
-    board.feed(text[..cut])
-    board.feed(text[cut..])
+    board.feed(text.bytes[..cut])
+    board.feed(text.bytes[cut..])
     team.samples.extend(samples)
 
     match rng.below(12) {
