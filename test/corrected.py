@@ -6,35 +6,29 @@ result.
 """
 import threading
 import time
-from datetime import datetime, timedelta, timezone
 
-from screen import Screen
+from probers import DAYS, START, add_check, check_line, write_services
+from screen import LEFT, REDRAW, Screen
 
-LEFT, REDRAW = "\x1b[D", "\x0c"
 PARTS = ["db"] + [f"web{number}" for number in range(49)]
 
-end = datetime.now(timezone.utc).replace(day=1, hour=0, minute=0, second=0, microsecond=0)
-start = (end - timedelta(days=1)).replace(day=1)
-
-with open("services.txt", "w") as services:
-    services.write(f"service shop promises 99.9% needs {' and '.join(PARTS)}\n")
+write_services([f"service shop promises 99.9% needs {' and '.join(PARTS)}"])
 
 false_alarms = []
 with open("checks.log", "wb") as checks:
-    for minute in range((end - start).days * 1440):
-        stamp = (start + timedelta(minutes=minute)).isoformat()
+    for minute in range(DAYS * 1440):
         for part in PARTS:
             is_down = part == "db" and 2040 <= minute < 2100
-            checks.write(f"{stamp} {part} {'down' if is_down else 'up'}\n".encode())
+            line = check_line(START + 60 * minute, part, "down" if is_down else "up")
+            checks.write(line.encode())
             if is_down:
                 false_alarms.append(checks.tell() - len("down\n"))
 
 
 def keep_growing():
-    with open("checks.log", "a", buffering=1) as checks:
-        while True:
-            checks.write(f"{datetime.now(timezone.utc).isoformat()} db up\n")
-            time.sleep(0.1)
+    while True:
+        add_check(time.time(), "db", "up")
+        time.sleep(0.1)
 
 
 def wait(seconds):

@@ -25,8 +25,7 @@ with Screen() as screen:
     screen.page_after("", MONTH, "Outages", "  s1  ●")
 
     type_apart(LEFT, RIGHT, ESCAPE)
-    screen.press("q", "\x1b[?1049l")
-    assert screen.program.wait(10) == 0
+    screen.quit()
 
 with Screen() as screen:
     # By the time that it has read a megabyte, it's working on its first month.

@@ -2,13 +2,13 @@
 """Gives the built program a named pipe for its checks, which it has to refuse and not wait for."""
 import os
 import subprocess
-import time
 
+from probers import add_check, write_services
 from screen import Screen
 
-with open("services.txt", "w") as services:
-    services.write("service shop promises 99% needs db\n")
+SERVICES = ["service shop promises 99% needs db"]
 
+write_services(SERVICES)
 os.mkfifo("checks.log")
 command = [os.environ["PROGRAM"], "services.txt", "checks.log"]
 ended = subprocess.run(command, stdin=subprocess.DEVNULL, capture_output=True, timeout=60)
@@ -20,13 +20,8 @@ open("checks.log", "w").close()
 os.remove("services.txt")
 os.mkfifo("services.txt")
 with Screen() as screen:
-    with open("services.txt", "w") as services:
-        services.write("service shop promises 99% needs db\n")
+    write_services(SERVICES)
     screen.press("", "▶ shop")
-    with open("checks.log", "a") as checks:
-        checks.write("1970-01-01T00:00:00Z db up\n")
-    deadline = time.monotonic() + 60
-    while "1 check" not in (text := screen.press("\x0c", "quit")):
-        assert time.monotonic() < deadline, text
-        time.sleep(0.2)
+    add_check(0, "db", "up")
+    text = screen.page_after("", "1 check")
     assert "not applied" not in text, text

@@ -1,4 +1,8 @@
-"""Makes up last month's checks, for the scripts beside this file. Times are seconds since 1970."""
+"""Last month, and the program's two files, for the scripts beside this one.
+
+Times are seconds since 1970.
+"""
+import functools
 import random
 import time
 from datetime import datetime, timedelta, timezone
@@ -11,8 +15,18 @@ START, END = int(_start.timestamp()), int(_end.timestamp())
 DAYS, MONTH = (END - START) // DAY, f"{_start:%B %Y}"
 
 
+@functools.lru_cache(maxsize=1)  # Many parts are often checked in the same second.
 def stamp(second):
     return time.strftime("%FT%TZ", time.gmtime(second))
+
+
+def check_line(second, part, result):
+    return f"{stamp(second)} {part} {result}\n"
+
+
+def add_check(second, part, result):
+    with open("checks.log", "a") as checks:
+        checks.write(check_line(second, part, result))
 
 
 def write_checks(parts, every, result="up"):
@@ -22,10 +36,10 @@ def write_checks(parts, every, result="up"):
         for part in parts:
             due = range(START - 4 - rng.randrange(every), END + 5 * DAY, every)
             times[part] = [second + rng.randrange(4) for second in due]
-            checks.writelines(f"{stamp(second)} {part} {result}\n" for second in times[part])
+            checks.writelines(check_line(second, part, result) for second in times[part])
     return times
 
 
-def write_services(lines):
-    with open("services.txt", "w") as services:
+def write_services(lines, path="services.txt"):
+    with open(path, "w") as services:
         services.writelines(f"{line}\n" for line in lines)

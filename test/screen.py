@@ -9,9 +9,12 @@ import subprocess
 import termios
 import time
 
+# The keys, as a terminal sends them. REDRAW is Ctrl-L.
 UP, DOWN, RIGHT, LEFT, ESCAPE, REDRAW = "\x1b[A", "\x1b[B", "\x1b[C", "\x1b[D", "\x1b", "\x0c"
 PAGE_UP, TO_END = "\x1b[5~", "\x1b[F"
-CLEAR = "\x1b[2J"
+
+# What the program sends before it draws a whole page, and to give the shell its screen back.
+CLEAR, LEAVE_FULL_SCREEN = "\x1b[2J", "\x1b[?1049l"
 
 
 def plain(output):
@@ -63,6 +66,11 @@ class Screen:
             assert time.monotonic() < deadline, f"it didn't show {expected}: {page}"
             keys = ""
             time.sleep(0.1)
+
+    def quit(self):
+        """Presses q, which has to put the terminal back and end the program with success."""
+        self.press("q", LEAVE_FULL_SCREEN)
+        assert self.program.wait(10) == 0
 
     def peak_megabytes(self):
         with open(f"/proc/{self.program.pid}/status") as status:
