@@ -1,6 +1,6 @@
-import time
 import ./checks { CheckLog }
 import ./plan
+import ./samples { stamp }
 
 type Second = Int where 0 <= it <= 24
 type PartName = db | a | b | c
@@ -9,8 +9,6 @@ type Step = check(Sample) | check_all(Second, [Bool; 4]) | set_clock(Second)
 
 // A "month" of 20 seconds, of which 2 may be down.
 const short_month = Period { start: 2, end: 22 }
-
-fn stamp(second: Int) -> Text { time.format(Moment.from_seconds(second)) }
 
 fn shop() -> Service {
   plan.parse("""

@@ -2,12 +2,12 @@ import random
 import ./account { Standing }
 import ./model { Team, february }
 import ./plan
-
-fn at(stamp: Str) -> Moment { time.parse(stamp) else panic("that's a time") }
+import ./samples { moment }
 
 // The database fails two minutes before the end of a leap year's February.
 fn failing_board() -> Board {
-  var board = Board.new(plan.parse("service s promises 99% needs db"), at("2028-02-29T23:59:00Z"))
+  var board =
+    Board.new(plan.parse("service s promises 99% needs db"), moment("2028-02-29T23:59:00Z"))
   board.feed("2028-02-29T23:58:00Z db down\n2999-01-01T00:00:00Z db up\n")
   board.update(board.now)
   board
@@ -16,7 +16,7 @@ fn failing_board() -> Board {
 test "an outage over the end of a month is shared between the two" {
   var board = failing_board()
   expect board.accounts[0].day_count() == 29 and board.accounts[0].totals.down == 60
-  board.update(at("2028-03-01T00:00:30Z"))
+  board.update(moment("2028-03-01T00:00:30Z"))
   expect "{board.month}" == "2028-03" and board.accounts[0].totals.down == 30
   board.turn_month(-1)
   expect "{board.month}" == "2028-02" and board.accounts[0].totals.down == 120
@@ -25,7 +25,7 @@ test "an outage over the end of a month is shared between the two" {
 test "an earlier month stays on show as time passes" {
   var board = failing_board()
   board.turn_month(-1)
-  board.update(at("2028-03-01T00:00:30Z"))
+  board.update(moment("2028-03-01T00:00:30Z"))
   expect "{board.month}" == "2028-01" and board.accounts[0].current == :down
 }
 
@@ -34,7 +34,7 @@ test "a month that hasn't begun is never shown" {
   board.turn_month(1)
   expect "{board.month}" == "2028-02"
   board.turn_month(-1)
-  board.update(at("2027-12-31T00:00:00Z"))
+  board.update(moment("2027-12-31T00:00:00Z"))
   expect "{board.month}" == "2027-12"
 }
 
@@ -46,7 +46,7 @@ test "forgotten checks leave the month unknown" {
 
 test "late checks of two parts that arrive together both count" {
   services = plan.parse("service s promises 99% needs a and b")
-  var board = Board.new(services, at("2028-02-01T00:01:00Z"))
+  var board = Board.new(services, moment("2028-02-01T00:01:00Z"))
   (early, late) = each(("a", "b"), ("b", "a"))
   board.feed("2028-02-01T00:00:10Z {early} down\n2028-02-01T00:00:40Z {late} down\n")
   board.update(board.now)
@@ -106,7 +106,8 @@ test "any team's figures match the model, however its checks arrive and the cloc
 }
 
 test "a month has all of its days, and begins where the one before it ended" {
-  var board = Board.new(plan.parse("service s promises 99% needs db"), at("2101-01-01T00:00:00Z"))
+  var board =
+    Board.new(plan.parse("service s promises 99% needs db"), moment("2101-01-01T00:00:00Z"))
   expect board.accounts[0].month.start == board.now.seconds()
   for year in reverse 1968..2101 {
     leap_days = Int(year % 4 == 0 and year != 2100)

@@ -3,6 +3,7 @@
 import time
 import ./board { Board }
 import ./plan
+import ./samples { moment }
 import ./screen { Screen, down, explanation_rows, has_row, left, right }
 
 // A part's checks say `result` from one time until another, or are left out if it's none.
@@ -32,9 +33,7 @@ fn window(target: Str, from: Str, to: Str) -> Text {
 
 fn change(at: Str, needs: Str) -> Text { "change shop at {stamp_of(at)} needs {needs}" }
 
-fn first_moment() -> Moment {
-  time.parse(stamp_of(month_start)) else panic("that's a time")
-}
+fn first_moment() -> Moment { moment(stamp_of(month_start)) }
 
 // Each part is checked on every minute, and is up outside its spells.
 pub fn checks_file(parts: [Text], spells: [Spell]) -> Text {

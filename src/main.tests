@@ -3,10 +3,10 @@ import random
 import sockets { FakeSignals }
 import system { FakeDisk, FakeEnv, FakeLog, FakeStdin, FakeStdout }
 import tasks
-import time
 import unix { FakeTerminal }
 import extra/tui
 import ./december
+import ./samples { moment }
 import ./screen { Screen, down, has_row, left, right, up }
 
 fn disk_with_files() -> FakeDisk {
@@ -107,7 +107,7 @@ test "the warning says why the checks can't be read, however long their path is"
 
 // The program as it's started in January 2027, and turned back to December.
 fn start_on_december() -> (screen.Screen, Follower) {
-  now = time.parse("2027-01-06T12:00:00Z") else panic("that's a time")
+  now = moment("2027-01-06T12:00:00Z")
   var board = Board.new(plan.parse(io.read_text("services.txt")), now)
   board.turn_month(-1)
   (screen.Screen.of(board, (80, 24)), Follower.new("checks.log"))

@@ -1,11 +1,11 @@
 // Made-up teams, and a slow, plain model of the rules to compare the board with. The model shares
 // no code with the board, and they meet only in the text of the two files.
 import random { Rng }
-import time
 import ./account { Account }
 import ./board { Board }
 import ./plan
 import ./postmortem { Postmortem }
+import ./samples { stamp }
 import ./service { Verdict }
 import ./stages { Stage }
 import ./timeline { Span }
@@ -209,8 +209,6 @@ fn read_term(edit words: List<Text>) -> Rule {
   expect words.pop() == ")"
   :at_least(count, choices)
 }
-
-fn stamp(second: Int) -> Text { time.format(Moment.from_seconds(second)) }
 
 pub fn Sample.line(self) -> Text { "{stamp(@at)} {@part.name} {@said}{@comment}\n" }
 

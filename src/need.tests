@@ -1,7 +1,4 @@
-// A database and any two of three web servers.
-fn shop() -> Need {
-  :at_least(2, [:part(0), :at_least(2, [:part(1), :part(2), :part(3)])])
-}
+import ./samples { shop }
 
 test "a spare covers one failure, but not two" {
   expect shop().health([:up, :down, :up, :up]) == :up

@@ -1,10 +1,10 @@
 // A sample board on a screen with no terminal, for the tests of each page.
-import time
 import extra/term_ui as ui
 import extra/tui
 import ./app { App }
 import ./board { Board }
 import ./plan
+import ./samples { moment }
 import ./view
 
 pub const up = "\x1b[A"
@@ -44,8 +44,7 @@ pub fn Screen.new(size: (Int, Int) = (80, 24)) -> Screen {
 
 // It has no checks yet.
 pub fn Screen.describing(services_file: Str, size: (Int, Int) = (80, 24)) -> Screen {
-  now = time.parse("2027-01-03T12:00:00Z") else panic("that's a time")
-  Screen.of(Board.new(plan.parse(services_file), now), size)
+  Screen.of(Board.new(plan.parse(services_file), moment("2027-01-03T12:00:00Z")), size)
 }
 
 pub fn Screen.of(take shown: Board, size: (Int, Int)) -> Screen {

@@ -1,13 +1,10 @@
+import ./samples { shop }
+
 const working = PartState { health: :up }
 const failed = PartState { health: :down }
 const unchecked = PartState { health: :unknown }
 const switched_off = PartState { health: :down, is_in_maintenance: true }
 const paused = PartState { health: :unknown, is_in_maintenance: true }
-
-// A database and any two of three web servers.
-fn shop() -> Need {
-  :at_least(2, [:part(0), :at_least(2, [:part(1), :part(2), :part(3)])])
-}
 
 test "the allowance is rounded down to a whole second" {
   expect allowance(99.9, 30 * 86_400) == 2592

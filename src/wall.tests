@@ -2,6 +2,7 @@ import time
 import ./board
 import ./model
 import ./plan
+import ./samples { moment }
 import ./screen { Screen, down, has_row }
 
 test "each service has its state, its allowance, its days and its totals" {
@@ -214,7 +215,7 @@ test "the present month's availability is of its time so far, and there's none b
     change later at 2027-01-10T00:00:00Z needs db2
     launch later at 2027-01-20T00:00:00Z
     """)
-  start = time.parse("2027-01-01T00:00:00Z") else panic("that's a time")
+  start = moment("2027-01-01T00:00:00Z")
   var shown = Screen.of(board.Board.new(services, start + 24h), (80, 24))
   for minute in 0..2 * 1440 {
     at = time.format(start + 1m * minute)
