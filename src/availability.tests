@@ -1,4 +1,5 @@
 import ./model
+import ./team_board { board_of, index_of }
 
 test "there are three places, or as many as the promise shows" {
   expect places_for(0) == 3 and places_for(100) == 3
@@ -17,11 +18,11 @@ test "a share is rounded down" {
 
 test "the figure is the model's, in a month that's over and in one that isn't" (seed: Int) {
   team = model.checked_team(seed)
-  var board = team.board()
+  var board = board_of(team)
   for (start, end) in [(model.february, model.last_second), (0, model.february)] {
     for shown in board.accounts {
       found = reached(shown).map(figure => (figure.percent.units, figure.places, figure.is_certain))
-      expected = team.availability(model.index_of(shown), start, end)
+      expected = team.availability(index_of(shown), start, end)
       expect found
         == expected.map(((per_million, is_certain)) => (per_million * 100, 4, is_certain))
     }

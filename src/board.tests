@@ -3,6 +3,7 @@ import ./account { Standing }
 import ./model { Team, february }
 import ./plan
 import ./samples { moment }
+import ./team_board { board_of, index_of, postmortem_of, stages_of }
 
 // The database fails two minutes before the end of a leap year's February.
 fn failing_board() -> Board {
@@ -61,9 +62,9 @@ fn expect_figures_of(team: Team, board: Board) {
     else => (-february, 0)
   }
 
-  expect board.accounts.map(model.index_of) == team.listed(start, end)
+  expect board.accounts.map(index_of) == team.listed(start, end)
   for shown in board.accounts {
-    index = model.index_of(shown)
+    index = index_of(shown)
     allowance = team.allowance(index, start, end)
     [up, down, planned, unknown] = team.totals(index, start, min(now, end)) else panic("four")
     expect shown.totals == account.Totals { up, down, planned, unknown }
@@ -120,7 +121,7 @@ test "a month has all of its days, and begins where the one before it ended" {
 }
 
 test "an explanation that was kept is the one that a restart would give" (seed: Int) {
-  var rng = random.new(seed), team = model.checked_team(seed), board = team.board()
+  var rng = random.new(seed), team = model.checked_team(seed), board = board_of(team)
   var index = 0, second = model.any_second(edit rng)
   for _ in 0..20 {
     match rng.below(12) {
@@ -142,19 +143,18 @@ test "an explanation that was kept is the one that a restart would give" (seed: 
       }
     }
 
-    position = board.accounts.find_where(shown => model.index_of(shown) == index) else continue
+    position = board.accounts.find_where(shown => index_of(shown) == index) else continue
     spans = board.accounts[position].timeline.spans
     span =
       copy (spans.last_where(it => it.verdict != :up and it.period.start <= second) else continue)
-    var fresh = team.board()
+    var fresh = board_of(team)
     if fresh.month != board.month {
       fresh.turn_month(if board.month.month == 1 { -1 } else { -2 })
     }
 
-    expected = model.postmortem_of(edit fresh, position, span)
-    kept = model.postmortem_of(edit board, position, span)
-    expect model.stages_of(edit board, position, span)
-      == model.stages_of(edit fresh, position, span)
+    expected = postmortem_of(edit fresh, position, span)
+    kept = postmortem_of(edit board, position, span)
+    expect stages_of(edit board, position, span) == stages_of(edit fresh, position, span)
     expect kept.parts == expected.parts
     expect kept.part_lines.map(line => line.spans) == expected.part_lines.map(line => line.spans)
   }
@@ -162,11 +162,11 @@ test "an explanation that was kept is the one that a restart would give" (seed: 
 
 // All that the board says of each second before `end`, in the month on show.
 fn past_of(team: Team, months_back: Int, end: Int) -> List<Text> {
-  var board = team.board(), said = List<Text>()
+  var board = board_of(team), said = List<Text>()
   board.turn_month(-months_back)
   for position, shown in copy board.accounts {
     for span in shown.timeline.spans {
-      stages = if span.verdict is :up { [] } else { model.stages_of(edit board, position, span) }
+      stages = if span.verdict is :up { [] } else { stages_of(edit board, position, span) }
       for second in max(span.period.start, model.first_second - 1)..min(span.period.end, end) {
         words = stages.last_where(stage => stage.period.start <= second)?.explanation else ""
         said.push("{shown.service.name} {second} {span.verdict.name} {words}")

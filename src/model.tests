@@ -1,14 +1,9 @@
-// Made-up teams, and a slow, plain model of the rules to compare the board with. The model shares
-// no code with the board, and they meet only in the text of the two files.
+// Made-up teams, and a slow, plain model of the rules to compare the board with. It runs none of
+// the board's code, and borrows only the names of the verdicts. team_board.tests gives a team's two
+// files to the real board.
 import random { Rng }
-import ./account { Account }
-import ./board { Board }
-import ./plan
-import ./postmortem { Postmortem }
 import ./samples { stamp }
 import ./service { Verdict }
-import ./stages { Stage }
-import ./timeline { Span }
 
 pub type PartName = a | b | c | d
 pub type Rule = part(PartName) | at_least(Int, List<Rule>)
@@ -129,11 +124,6 @@ pub fn Team.allowance(self, index: Size, start: Int, end: Int) -> Int {
 pub fn Team.listed(self, start: Int, end: Int) -> List<Size> {
   indexes: List<Size> = [0, 1]
   indexes.filter(index => @seconds_in_service(index, start, end) > 0)
-}
-
-// Which of the team's services this is, going by its name.
-pub fn index_of(shown: Account) -> Size {
-  shown.service.name[1..].to_int() else panic("it's {shown.service.name}")
 }
 
 // The needs in force.
@@ -313,28 +303,6 @@ pub fn checked_team(seed: Int) -> Team {
   var rng = random.new(seed), team = any_team(edit rng)
   team.samples = List.filled_by(rng.between(5, 40), _ => any_sample(edit rng))
   team
-}
-
-// The real board, on this team's files, at `last_second`.
-pub fn Team.board(self) -> Board {
-  var board = Board.new(plan.parse(@services_file()), Moment.from_seconds(last_second))
-  for sample in @samples { board.feed(sample.line()) }
-  board.update(board.now)
-  board
-}
-
-// What the real board has to say about one of its spans.
-pub fn postmortem_of(edit board: Board, index: Size, span: Span) -> Postmortem {
-  board.examine(index, span)
-  board.examined else panic("it has just been examined")
-}
-
-pub fn stages_of(edit board: Board, index: Size, span: Span) -> List<Stage> {
-  found = postmortem_of(edit board, index, span)
-  List.filled_by(
-    found.stages.periods.size,
-    at => found.stages.stage(at, found.service, board.log.histories),
-  )
 }
 
 // How many seconds are up, down, planned and unknown. Those before `first_second` have no checks.

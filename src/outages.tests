@@ -1,5 +1,6 @@
 import ./model { Team }
 import ./screen { Screen, down, explanation_rows, has_row, left }
+import ./team_board { board_of, stages_of }
 
 test "an outage is explained stage by stage" {
   var shown = Screen.new((100, 24))
@@ -74,7 +75,7 @@ fn model_spans(team: Team, index: Size) -> List<Span> {
 
 test "each of the model's outages is listed once, and selecting it shows its stages" (seed: Int) {
   team = model.checked_team(seed)
-  var shown = Screen.of(team.board(), (200, 70))
+  var shown = Screen.of(board_of(team), (200, 70))
   _ = shown.after(down)
 
   // That has selected the last service on the wall.
@@ -94,8 +95,8 @@ test "each of the model's outages is listed once, and selecting it shows its sta
       expect text.contains("{row} {"{span.period.seconds()}s".pad_start(15)}")
       expect text.contains("{span.verdict.name} until")
       var expected = List<Text>()
-      var fresh = team.board()
-      for stage in model.stages_of(edit fresh, listed.size - 1, span) {
+      var fresh = board_of(team)
+      for stage in stages_of(edit fresh, listed.size - 1, span) {
         expected.push("{day_and_clock(stage.period.start)} for {stage.period.seconds()}s")
         expected.extend(stage.explanation.lines().map(line => "{line}"))
       }

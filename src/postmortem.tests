@@ -1,5 +1,6 @@
 import ./model { PartName, Team }
 import ./service { Period }
+import ./team_board { board_of, index_of, postmortem_of }
 
 fn model_cell(team: Team, index: Size, part: PartName, second: Int) -> Verdict {
   if team.known(true, second).has(part) { return :up }
@@ -9,11 +10,11 @@ fn model_cell(team: Team, index: Size, part: PartName, second: Int) -> Verdict {
 
 test "an outage has a true strip for each part that it needed, for any team" (seed: Int) {
   team = model.checked_team(seed)
-  var board = team.board()
+  var board = board_of(team)
   for position, shown in copy board.accounts {
-    index = model.index_of(shown)
+    index = index_of(shown)
     for span in shown.timeline.spans.filter(each_span => each_span.verdict != :up) {
-      found = model.postmortem_of(edit board, position, span)
+      found = postmortem_of(edit board, position, span)
       seconds = List.filled_by(span.period.seconds(), i => span.period.start + i)
       needed = Set.of(seconds.flat_map(second => team.rule(index, second).parts())).keys()
       expect found.parts.map(part => part.name) == needed.map(part => "{part.name}")

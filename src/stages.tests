@@ -1,4 +1,5 @@
 import ./model { PartName, Team }
+import ./team_board { board_of, index_of, stages_of }
 
 fn listed(parts: [PartName]) -> Text { parts.map(part => part.name).join(", ") }
 
@@ -37,11 +38,11 @@ fn expect_true_words(explanation: Str, team: Team, index: Size, second: Int) {
 
 test "each stage's words are true of every second in it, for any team" (seed: Int) {
   team = model.checked_team(seed)
-  var board = team.board()
+  var board = board_of(team)
   for position, shown in copy board.accounts {
-    index = model.index_of(shown)
+    index = index_of(shown)
     for span in shown.timeline.spans.filter(each_span => each_span.verdict != :up) {
-      stages = model.stages_of(edit board, position, span)
+      stages = stages_of(edit board, position, span)
       expect stages.flat_map(stage => seconds_of(stage.period)) == seconds_of(span.period)
       for at, stage in stages {
         expect at == 0 or stages[at - 1].explanation != stage.explanation

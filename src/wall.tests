@@ -4,6 +4,7 @@ import ./model
 import ./plan
 import ./samples { moment }
 import ./screen { Screen, down, has_row }
+import ./team_board { board_of }
 
 test "each service has its state, its allowance, its days and its totals" {
   var shown = Screen.new()
@@ -31,7 +32,7 @@ test "a short screen scrolls to the selected service" {
 
 test "each card has the model's figures, for any team" (seed: Int) {
   team = model.checked_team(seed)
-  var shown = Screen.of(team.board(), (80, 24))
+  var shown = Screen.of(board_of(team), (80, 24))
   rows = shown.text().lines().map(row => "{row.trim()}")
   listed = team.listed(model.february, model.march)
   expect rows.count(row => row.contains("●")) == listed.size
