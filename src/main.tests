@@ -6,7 +6,6 @@ import tasks
 import unix { FakeTerminal }
 import extra/tui
 import ./december
-import ./samples { moment }
 import ./screen { Screen, down, has_row, left, right, up }
 
 fn disk_with_files() -> FakeDisk {
@@ -87,75 +86,6 @@ test "it says so if there's no terminal" {
   expect main() == 1 and Log.lines.any(line => line.contains("can't use the terminal"))
 }
 
-test "the warning goes once the checks can be read again" {
-  var (services_file, services) = PlanFile.open("services.txt")
-  var state = App { board: Board.new(services, Clock.now()) }, checks = Follower.new("checks.log")
-  io.remove("checks.log")
-  refresh(edit state, edit services_file, edit checks)
-  expect state.read_problem is not none
-  io.save("checks.log", "")
-  refresh(edit state, edit services_file, edit checks)
-  expect state.read_problem is none
-}
-
-test "the warning says why the checks can't be read, however long their path is" {
-  var shown = screen.Screen.new(), checks = Follower.new("./{"c".repeat(each(1, 50, 200))}")
-  var (services_file, _) = PlanFile.open("services.txt")
-  refresh(edit shown.state, edit services_file, edit checks)
-  expect screen.has_row(shown.text(), ["Can't read the checks", "no such file or folder"])
-}
-
-// The program as it's started in January 2027, and turned back to December.
-fn start_on_december() -> (screen.Screen, Follower) {
-  now = moment("2027-01-06T12:00:00Z")
-  var board = Board.new(plan.parse(io.read_text("services.txt")), now)
-  board.turn_month(-1)
-  (screen.Screen.of(board, (80, 24)), Follower.new("checks.log"))
-}
-
-// It has to be the same after a restart.
-fn expect_warning(edit shown: screen.Screen, edit checks: Follower, expected: Text?) {
-  var (restarted, fresh) = start_on_december()
-  expect warning_of(edit shown, edit checks) == expected
-  expect warning_of(edit restarted, edit fresh) == expected
-}
-
-fn warning_of(edit shown: screen.Screen, edit checks: Follower) -> Text? {
-  checks.catch_up(edit shown.state.board)
-  shown.wait(0s)
-  text = shown.text()
-  row = try text.lines().first_where(it => it.contains("Checks begin") or it.contains("No checks"))
-  "{row.trim()}"
-}
-
-test "rotating the checks file brings a warning, which goes once the history is back" {
-  var (shown, checks) = start_on_december()
-  io.save("checks.log", "2026-12-01T00:00:00Z db up\n")
-  expect_warning(edit shown, edit checks, none)
-
-  io.save("checks.log", "2026-12-20T08:00:00Z db up\n")
-  expect_warning(
-    edit shown,
-    edit checks,
-    "Checks begin 2026-12-20 08:00:00 UTC. Earlier time is unknown.",
-  )
-  _ = shown.after(screen.right)
-  expect warning_of(edit shown, edit checks) is none
-  _ = shown.after(screen.left)
-
-  io.append_lines("checks.log", "2026-12-01T00:05:01Z db up\n")
-  expect_warning(
-    edit shown,
-    edit checks,
-    "Checks begin 2026-12-01 00:05:01 UTC. Earlier time is unknown.",
-  )
-  io.append_lines("checks.log", "2026-12-01T00:05:00Z db up\n")
-  expect_warning(edit shown, edit checks, none)
-
-  io.save("checks.log", "")
-  expect_warning(edit shown, edit checks, "No checks yet.")
-}
-
 test "an edit shows within five seconds, as does a mistake" {
   run_as_written()
   Stdin.after(12s, "q")
@@ -177,11 +107,11 @@ test "an edit shows within five seconds, as does a mistake" {
 // The program on the files as they are. A test's clock starts on 1 March 2027.
 type Running { shown: Screen, services_file: PlanFile, checks: Follower }
 
-fn Running.start(services_text: Str) -> Running {
+fn Running.start(services_text: Str, take checks_path: Path = "checks.log") -> Running {
   io.save("services.txt", services_text)
   (services_file, services) = PlanFile.open("services.txt")
   shown = Screen.of(Board.new(services, Clock.now()), (80, 24))
-  Running { shown, services_file, checks: Follower.new("checks.log") }
+  Running { shown, services_file, checks: Follower.new(checks_path) }
 }
 
 fn Running.after(edit self, keys: Str = "") -> Text {
@@ -195,11 +125,58 @@ fn Running.after_saving(edit self, services_text: Str) -> Text {
 }
 
 const shop = "service shop promises 99.9% needs db\n"
+const to_december = left.repeat(3)
+
+test "the warning goes once the checks can be read again" {
+  var running = Running.start(shop)
+  io.remove("checks.log")
+  expect running.after().contains("Can't read the checks")
+  io.save("checks.log", "")
+  expect not running.after().contains("Can't read the checks")
+}
+
+test "the warning says why the checks can't be read, however long their path is" {
+  var running = Running.start(shop, "./{"c".repeat(each(1, 50, 200))}")
+  expect has_row(running.after(), ["Can't read the checks", "no such file or folder"])
+}
+
+fn missing_history_row(text: Str) -> Text? {
+  row = try text.lines().first_where(it => it.contains("Checks begin") or it.contains("No checks"))
+  "{row.trim()}"
+}
+
+// December is on show, and it has to be the same after a restart.
+fn expect_warning(edit running: Running, expected: Text?) {
+  var restarted = Running.start(shop)
+  expect missing_history_row(running.after()) == expected
+  expect missing_history_row(restarted.after(to_december)) == expected
+}
+
+test "rotating the checks file brings a warning, which goes once the history is back" {
+  var running = Running.start(shop)
+  _ = running.after(to_december)
+  io.save("checks.log", "2026-12-01T00:00:00Z db up\n")
+  expect_warning(edit running, none)
+
+  io.save("checks.log", "2026-12-20T08:00:00Z db up\n")
+  expect_warning(edit running, "Checks begin 2026-12-20 08:00:00 UTC. Earlier time is unknown.")
+  _ = running.after(right)
+  expect missing_history_row(running.after()) is none
+  _ = running.after(left)
+
+  io.append_lines("checks.log", "2026-12-01T00:05:01Z db up\n")
+  expect_warning(edit running, "Checks begin 2026-12-01 00:05:01 UTC. Earlier time is unknown.")
+  io.append_lines("checks.log", "2026-12-01T00:05:00Z db up\n")
+  expect_warning(edit running, none)
+
+  io.save("checks.log", "")
+  expect_warning(edit running, "No checks yet.")
+}
 
 test "a change that's added shows on the same page, and a mistake leaves it there" {
   io.save("checks.log", december.checks_file(["db", "db2"], december.db_is_replaced()))
   var running = Running.start(shop)
-  before = running.after(left.repeat(3) + "\r")
+  before = running.after(to_december + "\r")
   expect before.contains("unknown 16d 23h 56m 00s") and before.contains("24,480 lines skipped")
 
   changed = "{shop}change shop at 2026-12-15T00:00:00Z needs db2\n"
@@ -265,7 +242,7 @@ test "a printer's lines don't mask an unreadable one, which can be corrected in 
   good = december.checks_file(["db", "printer"], [])
   io.save("checks.log", good.replace("02T10:00:00.000Z db up", "02T10:00:00Z db DOWN"))
   var running = Running.start(shop)
-  before = running.after(left.repeat(3))
+  before = running.after(to_december)
   printer = " 44,640 lines skipped. Line 89280: no service needs that part\n"
   expect before.contains("\n 1 line skipped. Line 4081: expected up or down\n{printer}")
   expect before.contains("down 0s · planned 0s · unknown 1m 00s")
