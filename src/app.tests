@@ -28,7 +28,7 @@ test "the selection and the page stay with a service when the month is turned" {
   expect shown.after("\x1b").contains("▶ shop") and shown.after(right).contains("▶ shop")
 }
 
-test "they do when the clock turns it, too" {
+test "the selection and the page stay with a service when the clock turns the month" {
   var shown = comings_and_goings()
   _ = shown.after(down + down + "d")
   shown.wait(24h * 30)

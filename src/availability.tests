@@ -3,7 +3,7 @@ import ./model
 import ./screen { Screen }
 import ./team_board { board_of, index_of }
 
-test "there are three places, or as many as the promise shows" {
+test "the availability has three decimal places, or as many as the promise shows" {
   expect places_for(0) == 3 and places_for(100) == 3
   expect places_for(99.9) == 3 and places_for(99.999) == 3
   expect places_for(99.9999) == 4 and places_for(99.000100) == 4
@@ -18,7 +18,7 @@ test "a share is rounded down" {
   expect share(0, 1, 3) == 0 and share(1, 1, 3) == 100
 }
 
-test "the figure is the model's, in a month that's over and in one that isn't" (seed: Int) {
+test "the availability is the model's, in a month that's over and in one that isn't" (seed: Int) {
   team = model.checked_team(seed)
   var board = board_of(team)
   for (start, end) in [(model.february, model.last_second), (0, model.february)] {
@@ -54,7 +54,7 @@ test "planned time doesn't lower the availability" {
   expect text.contains("down 10m 00s · planned 2h 00m 00s · unknown 0s · 99.977% available\n")
 }
 
-test "the availability reaches the promise just when that was kept" {
+test "the availability reaches the promise just when the promise was kept" {
   (promise, next_minute, recovery, standing, figure) = each(
     ("99.9", "10:45", "10:44:38", "kept", "99.900"),
     ("99.9", "10:45", "10:44:39", "broken", "99.899"),

@@ -14,7 +14,7 @@ fn failing_board() -> Board {
   board
 }
 
-test "an outage over the end of a month is shared between the two" {
+test "an outage over the end of a month is shared between the two months" {
   var board = failing_board()
   expect board.accounts[0].day_count() == 29 and board.accounts[0].totals.down == 60
   board.update(moment("2028-03-01T00:00:30Z"))

@@ -19,7 +19,7 @@ test "a failure that a spare covered isn't blamed" {
   expect cause_of(shop, "db web1") == "db"
 }
 
-test "every combination that was enough is given" {
+test "a cause gives every combination of failures that was enough" {
   expect cause_of(shop, "web1 web3") == "web1 and web3"
   expect cause_of(shop, "db web1 web3") == "db or (web1 and web3)"
   expect cause_of(shop, "web1 web2 web3") == "2 of (web1, web2, web3)"

@@ -61,7 +61,7 @@ fn history_with_result(rest: [u8]) -> History {
   log.histories["db"]
 }
 
-test "whatever follows a time and a part, the check before it isn't believed" (rest: List<u8>) {
+test "whatever an unreadable result says, the check before it isn't believed" (rest: List<u8>) {
   expect history_with_result(rest).reading(60, 15, 999).health == :unknown
 
   // After a newline come other lines, which have their own say in the other seconds.

@@ -263,7 +263,7 @@ test "checks count once their part is needed, and are skipped once it isn't" {
   expect watcher.seconds_down() == 20 and watcher.skipped_count() == 1
 }
 
-test "services that are edited while the checks can't be read apply to those that were" {
+test "services that are edited while the checks can't be read apply to the checks read so far" {
   var watcher = watch(failure + spare_failure)
   expect watcher.seconds_down() == 90
   io.rename("checks.log", "away.log")

@@ -47,7 +47,7 @@ test "the wall outlasts a missing checks file, and reads the new one" {
   expect code == 0 and Stdout.out.contains("● down")
 }
 
-test "it doesn't start without both files" {
+test "the program doesn't start without both files" {
   name = each("services.txt", "checks.log")
   io.remove("./{name}")
   expect main() == 1 and Log.lines.any(line => line.contains(name))
@@ -58,7 +58,7 @@ test "a mistake in the services is reported with its line" {
   expect main() == 1 and Log.lines == ["uptime: services.txt: line 2: expected `promises`"]
 }
 
-test "so is a change, a launch or a retirement that clashes with another" {
+test "a change, a launch or a retirement that clashes with another is reported with its line" {
   statements = each(
     "change shop at 2026-12-15T00:00:00Z needs a\nchange shop at 2026-12-15T01:00:00+01:00 needs b",
     "launch shop at 2026-12-10T00:00:00Z\nlaunch shop at 2026-12-11T00:00:00Z",
@@ -81,12 +81,12 @@ test "the terminal is put back after SIGTERM" {
   expect Terminal.mode is :normal and Signals.exit_signal == :term
 }
 
-test "it says so if there's no terminal" {
+test "the program reports that there's no terminal" {
   Terminal.attached = false
   expect main() == 1 and Log.lines.any(line => line.contains("can't use the terminal"))
 }
 
-test "an edit shows within five seconds, as does a mistake" {
+test "an edit of the services shows within five seconds, as does a mistake in them" {
   run_as_written()
   Stdin.after(12s, "q")
   (code, _) = tasks.all(
@@ -127,7 +127,7 @@ fn Running.after_saving(edit self, services_text: Str) -> Text {
 const shop = "service shop promises 99.9% needs db\n"
 const to_december = left.repeat(3)
 
-test "the warning goes once the checks can be read again" {
+test "the warning that the checks can't be read goes once they can" {
   var running = Running.start(shop)
   io.remove("checks.log")
   expect running.after().contains("Can't read the checks")
@@ -173,7 +173,7 @@ test "rotating the checks file brings a warning, which goes once the history is 
   expect_warning(edit running, "No checks yet.")
 }
 
-test "a change that's added shows on the same page, and a mistake leaves it there" {
+test "a change that's added shows on the same page, and stays after a mistake in the services" {
   io.save("checks.log", december.checks_file(["db", "db2"], december.db_is_replaced()))
   var running = Running.start(shop)
   before = running.after(to_december + "\r")
@@ -209,7 +209,7 @@ test "the last good services are kept while the file can't be read" {
   expect running.after_saving(shop) == good
 }
 
-test "an edit is seen though it leaves the file's size and time as they were" {
+test "an edit of the services is seen though it leaves the file's size and time as they were" {
   var running = Running.start(shop)
   _ = running.after()
   io.open_to_write("services.txt").write_at(0, shop.replace("99.9", "99.5"))

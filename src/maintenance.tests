@@ -79,7 +79,7 @@ test "checks that are paused for the service's window raise no doubt" {
   ])
 }
 
-test "checks that stay paused after the window do raise doubt" {
+test "checks that stay paused after the service's window raise doubt" {
   expect_unknown(paused("12:00"), "in doubt", [
     "Wed 02 10:04:00 for 1h 56m 00s",
     "No usable check: db",

@@ -39,7 +39,7 @@ test "unknown time is listed apart, with the parts that weren't checked" {
   expect text.contains("unknown until now") and text.contains("No usable check: smtp")
 }
 
-test "the month can be turned from here, and Esc goes back" {
+test "the month can be turned from the list of outages, and Esc goes back to the wall" {
   var shown = Screen.new()
   expect shown.after("\r{down}{left}").contains("None in this month.")
   expect shown.after("\x1b").contains("admin")

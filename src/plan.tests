@@ -66,7 +66,7 @@ test "a promise is a percentage" {
     == "line 1: expected a promise from 0% to 100%, with at most six decimal places"
 }
 
-test "other mistakes are refused, with their line" {
+test "a file with no service, or with a bad or repeated statement, is refused with its reason" {
   expect refusal("# nothing") == "it describes no service"
   expect refusal("{shop}{shop}") == "line 2: there's already a service named shop"
   expect refusal("{shop}servise")

@@ -33,7 +33,7 @@ test "a service that keeps working through maintenance is up" {
   expect judge(shop(), [working, switched_off, working, working]) == :up
 }
 
-test "it's unknown if unchecked parts would decide between planned and charged" {
+test "a second is unknown if unchecked parts would decide between planned and charged" {
   expect judge(shop(), [switched_off, failed, unchecked, working]) == :unknown
   expect judge(shop(), [paused, switched_off, failed, working]) == :unknown
 }

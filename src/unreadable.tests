@@ -51,7 +51,7 @@ test "a line with no result leaves its part unknown until the next check, whenev
   }
 }
 
-test "an unreadable result in an outage isn't taken to be down either" {
+test "an unreadable result in an outage isn't taken to be down" {
   var shown =
     in_december("db", [], [reading("DOWN", "10:05", "10:06"), failing("db", "10:00", "10:10")])
   text = shown.after("\r")
