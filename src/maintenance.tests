@@ -123,3 +123,26 @@ test "a window that begins before the month and ends after it covers all of it" 
   strip = explanation_rows(text)[4]
   expect strip.starts_with("db ▒") and strip.replace("▒", "") == "db "
 }
+
+test "a window excuses the seconds inside it, even of a failure that began earlier" {
+  var shown =
+    in_december("db", [window("service shop", "10:10", "12:00")], [failing("db", "10:00", "12:00")])
+  text = shown.after("\r")
+  expect text.contains("Outages (2)") and has_row(text, ["█ Wed 02 10:00:00", "  10m 00s"])
+  expect has_row(text, ["▒ Wed 02 10:10:00", " 1h 50m 00s"])
+  expect has_row(text, ["99.9% kept", " 34m 38s left of 44m 38s"])
+  expect text.contains(" · 99.977% available\n")
+}
+
+test "a window that's written in another time zone can be the month's last hour" {
+  target = each("service shop", "part db")
+  var shown = in_december(
+    "db",
+    ["maintenance of {target} from 2027-01-01T00:00:00+01:00 to 2027-01-01T01:00:00+01:00"],
+    [failing("db", "31T22:30", month_end)],
+  )
+  shown.wait(1s)  // In the second that it ends, an outage is said to last until now.
+  text = shown.after("\r")
+  expect text.contains("down 30m 00s · planned 1h 00m 00s · unknown 0s · 99.932% available\n")
+  expect text.contains("planned until Fri 01 00:00:00")
+}

@@ -1,3 +1,4 @@
+import ./december { failing, in_december }
 import ./model { Team }
 import ./screen { Screen, down, explanation_rows, has_row, left }
 import ./team_board { board_of, stages_of }
@@ -30,6 +31,16 @@ test "a new outage doesn't move the selection" {
   _ = shown.after("\r")
   shown.add_check("2027-01-03T11:00:00Z db down")
   expect shown.text().contains("Outages (3)") and shown.text().contains("▶ █ Sat 02 10:00:00")
+}
+
+test "if a late check does away with the selected outage, the next one in time is selected" {
+  spells = ["10", "12", "14"].map(hour => failing("db", "{hour}:00", "{hour}:01"))
+  var shown = in_december("db", [], spells)
+  expect shown.after("\r{down}").contains("▶ █ Wed 02 12:00:00")
+  shown.add_check("2026-12-02T12:00:00Z db up")
+  text = shown.text()
+  expect text.contains("Outages (2)") and text.contains("▶ █ Wed 02 14:00:00")
+  expect text.contains("down 2m 00s · planned 0s · unknown 1m 00s · 99.995% available at best\n")
 }
 
 test "unknown time is listed apart, with the parts that weren't checked" {

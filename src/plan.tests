@@ -1,4 +1,6 @@
+import ./december { failing, in_december, month_end, month_start }
 import ./phases { Walk }
+import ./screen { down, explanation_rows, has_row }
 
 const shop = "service shop promises 99.9% needs db and 2 of (web1, web2, web3)\n"
 const first_minute = "from 1970-01-01T00:00:00Z to 1970-01-01T01:01:00+01:00"
@@ -28,6 +30,20 @@ test "a part that's named twice is one part" {
   expect parse("service s promises 99% needs (a and b) or (a and c)  # a is shared")[0].setups
       .at(0).need
     == :at_least(1, [:at_least(2, [:part(0), :part(1)]), :at_least(2, [:part(0), :part(2)])])
+}
+
+test "a name after `needs` is a part, even if a service has the same name" {
+  var shown = in_december("db", ["service site promises 99.9% needs shop"], [])
+  wall = shown.text()
+  expect has_row(wall, ["shop  ●", "99.9% kept"]) and wall.contains(" · 100.000% available\n")
+  site = shown.after("{down}u")
+  expect has_row(site, ["site  ●", "99.9% in doubt"]) and site.contains("unknown 31d 00h 00m 00s")
+  expect explanation_rows(site)[1] == "No usable check: shop"
+}
+
+test "the same parts in another order are another choice" {
+  var shown = in_december("2 of (a and b, b and a, c)", [], [failing("c", month_start, month_end)])
+  expect shown.text().contains("down 0s · planned 0s · unknown 0s · 100.000% available\n")
 }
 
 test "trust applies to every service, wherever it's written" {
