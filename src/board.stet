@@ -3,9 +3,10 @@ import time { YearMonth }
 import ./account { Account, day_seconds }
 import ./checks { CheckLog }
 import ./history { Outcome }
+import ./period { Period }
 import ./phases { Histories, agree_before, first_check, has_check, is_checked_at }
 import ./postmortem { Postmortem }
-import ./service { Period, Service }
+import ./service { Service }
 import ./timeline { Span }
 
 // How far back the checks go, compared with the time in service of the month on show.

@@ -2,7 +2,7 @@
 import extra/term_ui as ui
 import extra/tui { Run }
 import ./account { Account, day_seconds }
-import ./service { Period }
+import ./period { Period }
 import ./strips { muted }
 import ./wall { scrollbar_width }
 import ./wording

@@ -2,9 +2,10 @@
 import extra/term_ui as ui
 import extra/tui { Run, Style }
 import ./app { App, Page }
+import ./period { Period }
 import ./phases { Histories }
 import ./postmortem { Postmortem }
-import ./service { Period, Verdict }
+import ./service { Verdict }
 import ./stages { Stage }
 import ./strips { muted }
 import ./timeline { Span, Timeline }

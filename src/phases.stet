@@ -1,7 +1,8 @@
 // Cuts a period into phases, during each of which neither a service's needs nor any of their
 // parts changes.
 import ./history { History, Outcome, same_checks_same_health }
-import ./service { PartState, Period, Service }
+import ./period { Period, covers }
+import ./service { PartState, Service }
 
 // Each part's history, by its name. A part that has never been checked needn't have one.
 pub type Histories = Map<Text, History>
@@ -93,10 +94,6 @@ spec fn are_windows_of(windows: [Period], part: Text, service: Service, period: 
   every second in period.start..period.end {
     covers(windows, second) == is_maintained(part, service, second)
   }
-}
-
-spec fn covers(windows: [Period], second: Int) -> Bool {
-  any window in windows { window.start <= second < window.end }
 }
 
 pub spec fn Phase.is_true_of(self, service: Service, histories: Histories) -> Bool {

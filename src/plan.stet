@@ -2,7 +2,8 @@
 import scan { Scanner }
 import time
 import ./need { Need }
-import ./service { Percent, Period, Promise, Service }
+import ./period { Period }
+import ./service { Percent, Promise, Service }
 import ./setups { Setup, Setups }
 
 const default_trust = 5m

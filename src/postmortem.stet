@@ -1,7 +1,8 @@
 // All that's shown of one outage, or one stretch of unknown time. It can take seconds to work out,
 // so it's kept, and only what new checks or the clock have changed is worked out again.
+import ./period { Period }
 import ./phases { Histories, News, agree_before, touching }
-import ./service { Period, Service, Verdict }
+import ./service { Service, Verdict }
 import ./setups { Setup, Setups }
 import ./stages { Stages }
 import ./timeline { Span, Timeline }

@@ -1,5 +1,4 @@
 import ./model { PartName, Team }
-import ./service { Period }
 import ./team_board { board_of, index_of, postmortem_of }
 
 fn model_cell(team: Team, index: Size, part: PartName, second: Int) -> Verdict {

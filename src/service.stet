@@ -2,13 +2,11 @@
 import ./need {
   Health, Need, health_is_certain, health_of, is_possible, meets, more_parts_never_hurt,
 }
+import ./period { Period }
 import ./setups { Setup, Setups }
 
 pub type Percent = Decimal(6)
 pub type Promise = Percent where 0 <= it <= 100
-
-// The seconds from `start` up to, but not including, `end`.
-pub data Period { start: Int, end: Int }
 
 pub data Service {
   name: Text,
@@ -25,8 +23,6 @@ pub data PartState { health: Health, is_in_maintenance: Bool = false }
 
 // How a second is counted. Only `down` is charged to the allowance.
 pub type Verdict = up | down | planned | unknown
-
-pub fn Period.seconds(self) -> Int { @end - @start }
 
 pub fn Service.is_in_service(self, second: Int) -> Bool {
   (@launch else second) <= second and not (@retirement is some(end) and end <= second)

@@ -1,6 +1,6 @@
 // What a service needs, and how that changes over time.
 import ./need { Need }
-import ./service { Period }
+import ./period { Period }
 
 // The parts are in the order that the need first names them, and it knows them by position.
 pub data Setup { need: Need, parts: List<Text> }

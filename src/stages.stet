@@ -1,11 +1,12 @@
 // Explains an outage, or a stretch of unknown time, one stage after another.
 import ./cause
 import ./need { Need }
+import ./period { Period, run_from }
 import ./phases {
   Histories, News, Walk, agree_before, first_touched, is_touched, same_checks_same_states,
   states_at, states_in,
 }
-import ./service { PartState, Period, Service, Verdict, is_all_up_outside_maintenance }
+import ./service { PartState, Service, Verdict, is_all_up_outside_maintenance }
 import ./setups { Setup }
 import ./timeline { Span, is_waived_at, verdict_at }
 import ./wording { formula }
@@ -163,15 +164,6 @@ pub proof fn the_past_is_kept(before: Service, after: Service, histories: Histor
     == explanation_of(before.setups.in_force(second), states_at(before, histories, second), verdict)
 
   prove states_at(after, histories, second) == states_at(before, histories, second)
-}
-
-// Whether they go from `start` to `end`, with no gap and no overlap.
-spec fn run_from(periods: [Period], start: Int, end: Int) -> Bool {
-  if periods.size == 0 { return start == end }
-  periods[0].start == start
-    and periods[periods.size - 1].end == end
-    and (every period in periods { start <= period.start < period.end <= end })
-    and every i in 1..periods.size { periods[i - 1].end == periods[i].start }
 }
 
 pub spec fn explanation_at(

@@ -1,5 +1,5 @@
 // A set of seconds that grows and shrinks at its end.
-import ./service { Period }
+import ./period { Period, covers }
 
 pub type Stretches { periods: List<Period> = [] }
   claim are_in_order(@periods)
@@ -8,10 +8,6 @@ spec fn are_in_order(periods: [Period]) -> Bool {
   every i, period in periods {
     period.start < period.end and every j in 0..i { periods[j].end < period.start }
   }
-}
-
-spec fn covers(periods: [Period], second: Int) -> Bool {
-  any period in periods { period.start <= second < period.end }
 }
 
 pub fn Stretches.new() -> Stretches { Stretches {} }

@@ -1,7 +1,8 @@
 // Draws stretches of time as rows of cells.
 import extra/tui { Color, Run, Style }
+import ./period { Period }
 import ./phases { Histories }
-import ./service { Period, Service, Verdict }
+import ./service { Service, Verdict }
 import ./timeline { Timeline, verdict_at }
 
 // Each verdict has a shape of its own, so the board can be read without color.

@@ -1,11 +1,10 @@
 // One verdict for each second of a service's month so far.
+import ./period { Period, run_from }
 import ./phases {
   Histories, News, Walk, agree_before, first_touched, is_touched, same_checks_same_states,
   states_at,
 }
-import ./service {
-  Period, Service, Verdict, is_all_up_outside_maintenance, is_waived, judge, verdict_of,
-}
+import ./service { Service, Verdict, is_all_up_outside_maintenance, is_waived, judge, verdict_of }
 import ./stretches { Stretches }
 
 pub data Span { period: Period, verdict: Verdict }
@@ -16,14 +15,7 @@ pub type Timeline {
   pub readonly spans: List<Span> = [],
   waived: Stretches = Stretches.new(),  // the unknown time that isn't held against the promise
 }
-  // The spans run from start to end, with no gap and no overlap.
-  claim if @spans.size == 0 {
-    @start == @end
-  } else {
-    @spans[0].period.start == @start and @spans[@spans.size - 1].period.end == @end
-  }
-  claim every span in @spans { @start <= span.period.start < span.period.end <= @end }
-  claim every i in 1..@spans.size { @spans[i - 1].period.end == @spans[i].period.start }
+  claim run_from(@spans.map(span => span.period), @start, @end)
 
   // One outage is one span, however many failures took turns to keep it going.
   claim every i in 1..@spans.size { @spans[i - 1].verdict != @spans[i].verdict }
