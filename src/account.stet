@@ -2,11 +2,12 @@
 import ./need { is_possible }
 import ./period { Period }
 import ./phases { Histories, News, agree_before, states_at, states_in }
-import ./service { Service, Verdict, judge, outcome, verdict_is_certain, waived_is_never_down }
+import ./service { Service }
 import ./timeline {
   Timeline, count_seconds, count_waived, is_waived_at, only_one_is_true, same_checks_same_verdict,
   stays_true, totals_add_up, verdict_at,
 }
+import ./verdict { Verdict, judge, outcome, verdict_is_certain, waived_is_never_down }
 
 pub const day_seconds = 86_400
 

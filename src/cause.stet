@@ -3,7 +3,7 @@
 // A cause is itself a Need, which is met by failed parts and not by working ones. So "db or
 // (web1 and web2)" gives every combination that was enough, though a list of them could be huge.
 import ./need { Need, meets }
-import ./service { PartState, Verdict, verdict_of }
+import ./verdict { PartState, Verdict, verdict_of }
 
 // For charged time, a part in maintenance is blamed only if the other failures weren't enough.
 pub fn explain(needed: Need, parts: [PartState], verdict: Verdict) -> Need? {

@@ -1,4 +1,5 @@
 import ./plan
+import ./verdict { judge }
 import ./wording
 
 const shop = "db and 2 of (web1, web2, web3)"
@@ -10,7 +11,7 @@ fn cause_of(needs: Str, failed: Str, in_maintenance: Str = "") -> Text? {
     is_in_maintenance: in_maintenance.contains(part),
   })
 
-  cause = try explain(described.need, parts, service.judge(described.need, parts))
+  cause = try explain(described.need, parts, judge(described.need, parts))
   wording.formula(cause, described.parts)
 }
 

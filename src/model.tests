@@ -3,7 +3,7 @@
 // files to the real board.
 import random { Rng }
 import ./samples { stamp }
-import ./service { Verdict }
+import ./verdict { Verdict, is_waived }
 
 pub type PartName = a | b | c | d
 pub type Rule = part(PartName) | at_least(Int, List<Rule>)

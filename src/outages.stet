@@ -5,10 +5,10 @@ import ./app { App, Page }
 import ./period { Period }
 import ./phases { Histories }
 import ./postmortem { Postmortem }
-import ./service { Verdict }
 import ./stages { Stage }
 import ./strips { muted }
 import ./timeline { Span, Timeline }
+import ./verdict { Verdict }
 import ./wording { day_and_clock, duration }
 
 const list_width = 39

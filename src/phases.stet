@@ -2,7 +2,8 @@
 // parts changes.
 import ./history { History, Outcome, same_checks_same_health }
 import ./period { Period, covers }
-import ./service { PartState, Service }
+import ./service { Service }
+import ./verdict { PartState }
 
 // Each part's history, by its name. A part that has never been checked needn't have one.
 pub type Histories = Map<Text, History>

@@ -2,10 +2,11 @@
 // so it's kept, and only what new checks or the clock have changed is worked out again.
 import ./period { Period }
 import ./phases { Histories, News, agree_before, touching }
-import ./service { Service, Verdict }
+import ./service { Service }
 import ./setups { Setup, Setups }
 import ./stages { Stages }
 import ./timeline { Span, Timeline }
+import ./verdict { Verdict }
 
 pub type Postmortem {
   pub readonly service: Service,

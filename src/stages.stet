@@ -6,9 +6,10 @@ import ./phases {
   Histories, News, Walk, agree_before, first_touched, is_touched, same_checks_same_states,
   states_at, states_in,
 }
-import ./service { PartState, Service, Verdict, is_all_up_outside_maintenance }
+import ./service { Service }
 import ./setups { Setup }
 import ./timeline { Span, is_waived_at, verdict_at }
+import ./verdict { PartState, Verdict, is_all_up_outside_maintenance, is_waived }
 import ./wording { formula }
 
 // A stretch of an outage that has one explanation.
@@ -16,7 +17,7 @@ pub data Stage { period: Period, explanation: Text }
 
 // What an explanation says, before it's put into words.
 type Finding =
-  | unchecked(names: List<Text>, is_waived: Bool)
+  | unchecked(names: List<Text>, raises_no_doubt: Bool)
   | failed(enough: Need, excused: List<Text>)
 
 // The stages of the part of an outage that has been explained so far. There can be a million, each
@@ -182,9 +183,9 @@ pub spec fn explanation_at(
 
 fn explanation_of(setup: Setup, states: [PartState], verdict: Verdict) -> Text {
   match finding_of(setup, states, verdict) {
-    :unchecked(names, is_waived) => {
+    :unchecked(names, raises_no_doubt) => {
       text = "No usable check: {names.join(", ")}"
-      if is_waived { "{text}\nIn maintenance, so not held against the promise" } else { text }
+      if raises_no_doubt { "{text}\nIn maintenance, so not held against the promise" } else { text }
     }
     :failed(enough, excused) => {
       text = "Enough to cause it: {formula(enough, setup.parts)}"
@@ -197,9 +198,9 @@ fn finding_of(setup: Setup, states: [PartState], verdict: Verdict) -> Finding {
   claim (result is :unchecked(_, _)) == (verdict == :unknown)
 
   // Unknown time names each part that had no usable check, and no other, and says if it's waived.
-  claim if result is :unchecked(names, is_waived) {
+  claim if result is :unchecked(names, raises_no_doubt) {
     are_names_of(names, setup.parts, states.map(state => state.health == :unknown))
-      and is_waived == is_all_up_outside_maintenance(states)
+      and raises_no_doubt == is_all_up_outside_maintenance(states)
   }
 
   // An outage gives its proved cause, and excuses just the parts that were down in maintenance.
@@ -214,7 +215,7 @@ fn finding_of(setup: Setup, states: [PartState], verdict: Verdict) -> Finding {
 
   if verdict is :unknown {
     names = names_where(setup, states, part => part.health is :unknown)
-    return :unchecked(names, service.is_waived(verdict, states))
+    return :unchecked(names, is_waived(verdict, states))
   }
 
   :failed(

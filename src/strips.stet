@@ -2,8 +2,9 @@
 import extra/tui { Color, Run, Style }
 import ./period { Period }
 import ./phases { Histories }
-import ./service { Service, Verdict }
+import ./service { Service }
 import ./timeline { Timeline, verdict_at }
+import ./verdict { Verdict }
 
 // Each verdict has a shape of its own, so the board can be read without color.
 table look(verdict: Verdict) -> (Str, Color) {

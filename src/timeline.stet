@@ -4,8 +4,9 @@ import ./phases {
   Histories, News, Walk, agree_before, first_touched, is_touched, same_checks_same_states,
   states_at,
 }
-import ./service { Service, Verdict, is_all_up_outside_maintenance, is_waived, judge, verdict_of }
+import ./service { Service }
 import ./stretches { Stretches }
+import ./verdict { Verdict, is_all_up_outside_maintenance, is_waived, judge, verdict_of }
 
 pub data Span { period: Period, verdict: Verdict }
 

@@ -4,8 +4,8 @@ import extra/tui { Run, Style }
 import ./account { Account, Standing }
 import ./app { App }
 import ./availability
-import ./service { Verdict }
 import ./strips { muted }
+import ./verdict { Verdict }
 import ./wording { duration }
 
 const indent = 2
