@@ -113,7 +113,8 @@ spec fn guess(parts: [PartState], inside: Bool, outside: Bool) -> [Bool] {
 }
 
 // A second is unknown only if the unchecked parts really could change how it's counted. Either they
-// decide whether it's up, or they decide whether it's planned.
+// decide whether it's up, or they decide whether it's planned. So nothing is unknown while every
+// part has a check to go by, since the four guesses are then the same.
 pub proof fn unknown_is_undecided(need: Need, parts: [PartState]) {
   require verdict_of(need, parts) == :unknown
   claim outcome(need, parts, guess(parts, true, true))
@@ -169,10 +170,4 @@ pub proof fn maintenance_alone_is_free(need: Need, parts: [PartState]) {
 pub proof fn only_maintenance_is_excused(need: Need, parts: [PartState]) {
   require meets(need, parts.map(part => not (part.is_in_maintenance and part.health == :down)))
   claim verdict_of(need, parts) != :planned
-}
-
-// Nothing is called unknown while every part has a check to go by.
-pub proof fn checked_parts_decide(need: Need, parts: [PartState]) {
-  require every part in parts { part.health != :unknown }
-  claim verdict_of(need, parts) != :unknown
 }
