@@ -1,7 +1,9 @@
 // One service's figures for one month.
+import ./histories { Histories }
 import ./need { is_possible }
+import ./news { News, agree_before }
 import ./period { Period }
-import ./phases { Histories, News, agree_before, states_at, states_in }
+import ./phases { states_at, states_in }
 import ./service { Service }
 import ./timeline {
   Timeline, count_seconds, count_waived, is_waived_at, only_one_is_true, same_checks_same_verdict,

@@ -1,6 +1,6 @@
 // The share of a service's time in service so far that wasn't charged.
 import ./account { Account }
-import ./phases { Histories }
+import ./histories { Histories }
 import ./service { Percent, Promise }
 import ./timeline { totals_add_up }
 

@@ -2,9 +2,10 @@
 import time { YearMonth }
 import ./account { Account, day_seconds }
 import ./checks { CheckLog }
+import ./histories { Histories, first_check, has_check, is_checked_at }
 import ./history { Outcome }
+import ./news { agree_before }
 import ./period { Period }
-import ./phases { Histories, agree_before, first_check, has_check, is_checked_at }
 import ./postmortem { Postmortem }
 import ./service { Service }
 import ./timeline { Span }

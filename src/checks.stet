@@ -1,8 +1,9 @@
 // Turns the bytes of the checks file into each part's history. A line is a time, a part, and up or
 // down, as in "2027-01-06T05:00:00Z db up".
 import time
+import ./histories { Histories, has_check }
 import ./history { Check, History, Outcome }
-import ./phases { Histories, News, agree_before, has_check }
+import ./news { News, agree_before }
 import ./service { Service }
 
 pub table Problem | message: Str {

@@ -2,8 +2,8 @@
 import extra/term_ui as ui
 import extra/tui { Run, Style }
 import ./app { App, Page }
+import ./histories { Histories }
 import ./period { Period }
-import ./phases { Histories }
 import ./postmortem { Postmortem }
 import ./stages { Stage }
 import ./strips { muted }

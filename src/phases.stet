@@ -1,75 +1,16 @@
 // Cuts a period into phases, during each of which neither a service's needs nor any of their
 // parts changes.
-import ./history { History, Outcome, same_checks_same_health }
+import ./histories { Histories }
 import ./period { Period, covers }
 import ./service { Service }
 import ./verdict { PartState }
-
-// Each part's history, by its name. A part that has never been checked needn't have one.
-pub type Histories = Map<Text, History>
-
-// The time of each part's earliest new check, by its name, if it has any.
-pub type News = Map<Text, Int>
+import ./windows { is_open, next_edge, touching }
 
 // The parts are those that are needed then, in the order of those needs.
 pub data Phase { period: Period, parts: List<PartState> }
 
 // A part's state from some second on, and the first second at which it may be different.
 data Steady { state: PartState, until: Int }
-
-pub spec fn has_check(histories: Histories, name: Text, at: Int, outcome: Outcome) -> Bool {
-  histories.get(name) is some(known) and known.has(at, outcome)
-}
-
-pub spec fn is_checked_at(histories: Histories, at: Int) -> Bool {
-  any _, known in histories { known.has(at, :passed) or known.has(at, :failed) }
-}
-
-// The time of the earliest readable check of any part.
-pub fn first_check(histories: Histories) -> Int? {
-  claim if result is some(first) { is_checked_at(histories, first) }
-  claim every at: Int {
-    if is_checked_at(histories, at) { result is some(first) and first <= at }
-  }
-
-  histories.filter_map((_, known) => known.first()).min()
-}
-
-// Whether this part has a new check at or before this second.
-spec fn has_news(news: News, name: Text, second: Int) -> Bool {
-  news.get(name) is some(earliest) and earliest <= second
-}
-
-// Whether both have the same checks of each part before its news, or altogether if it has none.
-pub spec fn agree_before(a: Histories, b: Histories, news: News) -> Bool {
-  every name: Text, at: Int, outcome: Outcome {
-    has_news(news, name, at) or has_check(a, name, at, outcome) == has_check(b, name, at, outcome)
-  }
-}
-
-// Whether the new checks could have a say in this second, since one of its parts has one by then.
-pub spec fn is_touched(service: Service, news: News, second: Int) -> Bool {
-  any part in service.setups.in_force(second).parts { has_news(news, part, second) }
-}
-
-// Returns the first second of the period that has to be judged again, or else its end.
-pub fn first_touched(service: Service, news: News, period: Period) -> Int {
-  claim every second in period.start..result { not is_touched(service, news, second) }
-
-  // A check of a part that it doesn't need then costs it nothing.
-  claim result == period.end
-    or (period.start <= result < period.end and is_touched(service, news, result))
-
-  var start = period.start
-  while start < period.end {
-    end = service.setups.next_change(Period { start, end: period.end })
-    earliest = service.setups.at(start).parts.filter_map(part => news.get(part)).min() else end
-    if earliest < end { return max(earliest, start) }
-    start = end
-  }
-
-  period.end
-}
 
 pub spec fn state_at(part: Text, service: Service, histories: Histories, second: Int) -> PartState {
   PartState {
@@ -202,14 +143,6 @@ fn windows_during(parts: [Text], service: Service, period: Period) -> List<List<
   parts.map(part => shared_by_all + touching(service.windows_of(part), period))
 }
 
-pub fn touching(windows: [Period], period: Period) -> List<Period> {
-  claim every second in period.start..period.end {
-    covers(result, second) == covers(windows, second)
-  }
-
-  windows.filter(window => window.start < period.end and period.start < window.end)
-}
-
 fn look_up(
   part: Text,
   windows: [Period],
@@ -229,50 +162,4 @@ fn look_up(
     else return Steady { state: PartState { health: :unknown, is_in_maintenance }, until }
   reading = known.reading(service.trust, rest.start, until)
   Steady { state: PartState { health: reading.health, is_in_maintenance }, until: reading.until }
-}
-
-fn is_open(windows: [Period], second: Int) -> Bool {
-  claim result == covers(windows, second)
-
-  windows.any(window => window.start <= second < window.end)
-}
-
-// Returns the next time that a window opens or closes, or else the end of `rest`.
-fn next_edge(windows: [Period], rest: Period) -> Int {
-  proved require rest.start < rest.end
-  claim rest.start < result <= rest.end
-  claim every second in rest.start..result {
-    covers(windows, second) == covers(windows, rest.start)
-  }
-
-  var edge = rest.end
-  for window in windows {
-    if rest.start < window.start < edge { edge = window.start }
-    if rest.start < window.end < edge { edge = window.end }
-  }
-
-  edge
-}
-
-// A check changes nothing before its own time, or while its part isn't needed.
-pub proof fn same_checks_same_states(
-  service: Service,
-  a: Histories,
-  b: Histories,
-  news: News,
-  second: Int,
-) {
-  require agree_before(a, b, news), not is_touched(service, news, second)
-  claim states_at(service, a, second) == states_at(service, b, second)
-
-  prove every part in service.setups.in_force(second).parts {
-    state_at(part, service, a, second) == state_at(part, service, b, second)
-  } by {
-    same_checks_same_health(
-      a.get(part) else History.new(),
-      b.get(part) else History.new(),
-      service.trust,
-      second,
-    )
-  }
 }

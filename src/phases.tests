@@ -1,4 +1,4 @@
-import ./history { Check }
+import ./history { Check, History }
 import ./setups { Setup, Setups }
 
 test "a phase ends when a check changes or expires, or maintenance begins or ends" {

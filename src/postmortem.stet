@@ -1,12 +1,14 @@
 // All that's shown of one outage, or one stretch of unknown time. It can take seconds to work out,
 // so it's kept, and only what new checks or the clock have changed is worked out again.
+import ./histories { Histories }
+import ./news { News, agree_before }
 import ./period { Period }
-import ./phases { Histories, News, agree_before, touching }
 import ./service { Service }
 import ./setups { Setup, Setups }
 import ./stages { Stages }
 import ./timeline { Span, Timeline }
 import ./verdict { Verdict }
+import ./windows { touching }
 
 pub type Postmortem {
   pub readonly service: Service,

@@ -1,11 +1,10 @@
 // Explains an outage, or a stretch of unknown time, one stage after another.
 import ./cause
+import ./histories { Histories }
 import ./need { Need }
+import ./news { News, agree_before, first_touched, is_touched, same_checks_same_states }
 import ./period { Period, run_from }
-import ./phases {
-  Histories, News, Walk, agree_before, first_touched, is_touched, same_checks_same_states,
-  states_at, states_in,
-}
+import ./phases { Walk, states_at, states_in }
 import ./service { Service }
 import ./setups { Setup }
 import ./timeline { Span, is_waived_at, verdict_at }

@@ -1,7 +1,7 @@
 // Draws stretches of time as rows of cells.
 import extra/tui { Color, Run, Style }
+import ./histories { Histories }
 import ./period { Period }
-import ./phases { Histories }
 import ./service { Service }
 import ./timeline { Timeline, verdict_at }
 import ./verdict { Verdict }

@@ -1,9 +1,8 @@
 // One verdict for each second of a service's month so far.
+import ./histories { Histories }
+import ./news { News, agree_before, first_touched, is_touched, same_checks_same_states }
 import ./period { Period, run_from }
-import ./phases {
-  Histories, News, Walk, agree_before, first_touched, is_touched, same_checks_same_states,
-  states_at,
-}
+import ./phases { Walk, states_at }
 import ./service { Service }
 import ./stretches { Stretches }
 import ./verdict { Verdict, is_all_up_outside_maintenance, is_waived, judge, verdict_of }
