@@ -39,14 +39,14 @@ pub type Account {
 pub spec fn Account.is_true_of(self, histories: Histories, now: Int) -> Bool {
   end = max(@term.start, min(now, @term.end))
   @timeline.end == end
-    and @timeline.is_true_of(@service, histories)
-    and @totals.up == count_seconds(@service, histories, :up, @term.start, end)
-    and @totals.down == count_seconds(@service, histories, :down, @term.start, end)
-    and @totals.planned == count_seconds(@service, histories, :planned, @term.start, end)
-    and @totals.unknown == count_seconds(@service, histories, :unknown, @term.start, end)
-    and @doubtful == @totals.unknown - count_waived(@service, histories, @term.start, end)
+    and @timeline.is_true_of(@service.criteria, histories)
+    and @totals.up == count_seconds(@service.criteria, histories, :up, @term.start, end)
+    and @totals.down == count_seconds(@service.criteria, histories, :down, @term.start, end)
+    and @totals.planned == count_seconds(@service.criteria, histories, :planned, @term.start, end)
+    and @totals.unknown == count_seconds(@service.criteria, histories, :unknown, @term.start, end)
+    and @doubtful == @totals.unknown - count_waived(@service.criteria, histories, @term.start, end)
     and if @service.is_in_service(now) {
-      @current == verdict_at(@service, histories, now)
+      @current == verdict_at(@service.criteria, histories, now)
     } else {
       @current is none
     }
@@ -62,18 +62,19 @@ pub fn Account.new(take described: Service, month: Period) -> Account {
 pub fn Account.update(edit self, histories: Histories, news: News, now: Int) {
   claim @service == old @service and @month == old @month
   claim every before: Histories {
-    if (old @timeline).is_true_of(@service, before) and agree_before(before, histories, news) {
+    if (old @timeline).is_true_of(@service.criteria, before)
+        and agree_before(before, histories, news) {
       @is_true_of(histories, now)
     }
   }
 
-  @timeline.forget_touched(@service, news)
+  @timeline.forget_touched(@service.criteria, news)
   @timeline.rewind(now)  // The clock may have been set back.
-  @timeline.advance(@service, histories, min(now, @term.end))
+  @timeline.advance(@service.criteria, histories, min(now, @term.end))
   @totals = @totals_in(@term)
   @doubtful = @totals.unknown - @timeline.waived_seconds()
   @current = if @service.is_in_service(now) {
-    judge(@service.setups.at(now).need, states_in(@service, histories, now))
+    judge(@service.criteria.setups.at(now).need, states_in(@service.criteria, histories, now))
   } else {
     none
   }
@@ -154,7 +155,7 @@ pub proof fn nothing_is_uncounted(shown: Account, histories: Histories, now: Int
   }
 
   // The totals add up to the length of the timeline, and that is the count of those seconds.
-  totals_add_up(shown.service, histories, shown.term.start, shown.timeline.end)
+  totals_add_up(shown.service.criteria, histories, shown.term.start, shown.timeline.end)
   count_in_service(shown.service, shown.month, shown.term, min(now, shown.month.end))
 }
 
@@ -176,14 +177,18 @@ spec fn Account.real_outcome(
   second: Int,
 ) -> Verdict {
   working = reality.get(second - @term.start) else []
-  outcome(@service.setups.in_force(second).need, states_at(@service, histories, second), working)
+  outcome(
+    @service.criteria.setups.in_force(second).need,
+    states_at(@service.criteria, histories, second),
+    working,
+  )
 }
 
 spec fn Account.could_be(self, histories: Histories, reality: [List<Bool>]) -> Bool {
   every second in @term.start..@timeline.end {
     is_possible(
       reality.get(second - @term.start) else [],
-      states_at(@service, histories, second).map(part => part.health),
+      states_at(@service.criteria, histories, second).map(part => part.health),
     )
   }
 }
@@ -221,17 +226,17 @@ proof fn only_doubt_hides_downtime(
 
   claim range_list(start, end)
       .count(second => shown.real_outcome(histories, reality, second) == :down)
-    <= count_seconds(shown.service, histories, :down, start, end)
-      + count_seconds(shown.service, histories, :unknown, start, end)
-      - count_waived(shown.service, histories, start, end)
+    <= count_seconds(shown.service.criteria, histories, :down, start, end)
+      + count_seconds(shown.service.criteria, histories, :unknown, start, end)
+      - count_waived(shown.service.criteria, histories, start, end)
 
   if start < end {
     only_doubt_hides_downtime(shown, histories, reality, end - 1)
-    parts = states_at(shown.service, histories, end - 1)
+    parts = states_at(shown.service.criteria, histories, end - 1)
     working = reality.get(end - 1 - start) else []
-    needed = shown.service.setups.in_force(end - 1).need
+    needed = shown.service.criteria.setups.in_force(end - 1).need
     verdict_is_certain(needed, parts, working)
-    if is_waived_at(shown.service, histories, end - 1) {
+    if is_waived_at(shown.service.criteria, histories, end - 1) {
       waived_is_never_down(needed, parts, working)
     }
   }
@@ -253,12 +258,13 @@ pub proof fn same_checks_same_figures(
   claim a.doubtful == b.doubtful
 
   prove every second: Int {
-    verdict_at(a.service, a_checks, second) == verdict_at(a.service, b_checks, second)
+    verdict_at(a.service.criteria, a_checks, second)
+      == verdict_at(a.service.criteria, b_checks, second)
   }
 
-  same_checks_same_verdict(a.service, a_checks, b_checks, Map(), now)
+  same_checks_same_verdict(a.service.criteria, a_checks, b_checks, Map(), now)
 
   // So both timelines are true of the same checks, and only one can be.
-  stays_true(a.timeline, a.service, a_checks, b_checks, Map())
-  only_one_is_true(a.timeline, b.timeline, a.service, b_checks)
+  stays_true(a.timeline, a.service.criteria, a_checks, b_checks, Map())
+  only_one_is_true(a.timeline, b.timeline, a.service.criteria, b_checks)
 }

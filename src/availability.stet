@@ -88,7 +88,7 @@ pub proof fn figure_agrees_with_standing(shown: Account, histories: Histories, n
     }
   }
 
-  totals_add_up(shown.service, histories, shown.term.start, shown.timeline.end)
+  totals_add_up(shown.service.criteria, histories, shown.term.start, shown.timeline.end)
   if reached(shown) is some(figure) {
     so_far = shown.timeline.end - shown.term.start
     length = shown.term.end - shown.term.start

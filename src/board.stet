@@ -97,15 +97,15 @@ pub fn Board.update(edit self, now: Moment) {
 pub fn Board.examine(edit self, index: Size, span: Span) {
   require span.period.start < span.period.end
   claim @examined is some(made)
-    and made.service == @accounts[index].service
+    and made.criteria == @accounts[index].service.criteria
     and made.stages.span == span
-    and every line in made.part_lines {
-      line.start == span.period.start and line.end == span.period.end
+    and every part in made.parts {
+      part.timeline.start == span.period.start and part.timeline.end == span.period.end
     }
 
-  described = @accounts[index].service
-  if not (@examined is some(last) and last.is_about(described, span)) {
-    @examined = Postmortem.new(described, @accounts[index].month, span.period.start, span.verdict)
+  criteria = @accounts[index].service.criteria
+  if not (@examined is some(last) and last.is_about(criteria, span)) {
+    @examined = Postmortem.new(criteria, @accounts[index].month, span.period.start, span.verdict)
   }
 
   edit kept = @examined else panic("it has just been made")
@@ -118,7 +118,7 @@ pub fn Board.coverage(self) -> Coverage {
   // They're late if some service has been in service for more than the trust period by then.
   claim (result == :whole_month) == any at: Int {
     is_checked_at(@log.histories, at)
-      and every shown in @accounts { at <= shown.term.start + shown.service.trust }
+      and every shown in @accounts { at <= shown.term.start + shown.service.criteria.trust }
   }
 
   claim if result is :begins_late(first) {
@@ -128,7 +128,7 @@ pub fn Board.coverage(self) -> Coverage {
   }
 
   first = first_check(@log.histories) else return :no_checks
-  is_late = @accounts.any(shown => first > shown.term.start + shown.service.trust)
+  is_late = @accounts.any(shown => first > shown.term.start + shown.service.criteria.trust)
   if is_late { :begins_late(first) } else { :whole_month }
 }
 
@@ -163,7 +163,7 @@ fn open_accounts(
 
   services.filter(described => described.serves_in(period_of(month))).map(described => {
     var opened = Account.new(described, period_of(month))
-    prove opened.timeline.is_true_of(opened.service, histories)
+    prove opened.timeline.is_true_of(opened.service.criteria, histories)
       and agree_before(histories, histories, Map())
     opened.update(histories, Map(), now.seconds())
     opened

@@ -156,7 +156,6 @@ test "an explanation that was kept is the one that a restart would give" (seed: 
     kept = postmortem_of(edit board, position, span)
     expect stages_of(edit board, position, span) == stages_of(edit fresh, position, span)
     expect kept.parts == expected.parts
-    expect kept.part_lines.map(line => line.spans) == expected.part_lines.map(line => line.spans)
   }
 }
 

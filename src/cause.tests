@@ -5,7 +5,7 @@ import ./wording
 const shop = "db and 2 of (web1, web2, web3)"
 
 fn cause_of(needs: Str, failed: Str, in_maintenance: Str = "") -> Text? {
-  described = plan.parse("service s promises 99% needs {needs}")[0].setups.at(0)
+  described = plan.parse("service s promises 99% needs {needs}")[0].criteria.setups.at(0)
   parts = described.parts.map(part => PartState {
     health: if failed.contains(part) { :down } else { :up },
     is_in_maintenance: in_maintenance.contains(part),

@@ -30,7 +30,7 @@ pub type CheckLog {
 }
 
 pub fn CheckLog.new(services: [Service]) -> CheckLog {
-  parts = services.flat_map(described => described.setups.all_parts().keys())
+  parts = services.flat_map(described => described.criteria.setups.all_parts().keys())
   CheckLog { pending: Map.of(parts, part => (part, List<Check>())) }
 }
 

@@ -62,7 +62,7 @@ pub fn in_december(
   services = plan.parse("service shop promises {promise}% needs {needs}\n{statements.join("\n")}")
   var board = Board.new(services, first_moment() + 24h * 31)
   board.turn_month(-1)
-  board.feed(checks_file(services[0].setups.all_parts().keys(), spells))
+  board.feed(checks_file(services[0].criteria.setups.all_parts().keys(), spells))
   board.update(board.now)
   Screen.of(board, (120, 30))
 }

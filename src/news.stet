@@ -1,9 +1,9 @@
 // Which seconds a batch of new checks could change, so that only those are judged again.
+import ./criteria { Criteria }
 import ./histories { Histories, has_check }
 import ./history { History, Outcome, same_checks_same_health }
 import ./period { Period }
 import ./phases { state_at, states_at }
-import ./service { Service }
 
 // The time of each part's earliest new check, by its name, if it has any.
 pub type News = Map<Text, Int>
@@ -21,22 +21,22 @@ pub spec fn agree_before(a: Histories, b: Histories, news: News) -> Bool {
 }
 
 // Whether the new checks could have a say in this second, since one of its parts has one by then.
-pub spec fn is_touched(service: Service, news: News, second: Int) -> Bool {
-  any part in service.setups.in_force(second).parts { has_news(news, part, second) }
+pub spec fn is_touched(criteria: Criteria, news: News, second: Int) -> Bool {
+  any part in criteria.setups.in_force(second).parts { has_news(news, part, second) }
 }
 
 // Returns the first second of the period that has to be judged again, or else its end.
-pub fn first_touched(service: Service, news: News, period: Period) -> Int {
-  claim every second in period.start..result { not is_touched(service, news, second) }
+pub fn first_touched(criteria: Criteria, news: News, period: Period) -> Int {
+  claim every second in period.start..result { not is_touched(criteria, news, second) }
 
   // A check of a part that it doesn't need then costs it nothing.
   claim result == period.end
-    or (period.start <= result < period.end and is_touched(service, news, result))
+    or (period.start <= result < period.end and is_touched(criteria, news, result))
 
   var start = period.start
   while start < period.end {
-    end = service.setups.next_change(Period { start, end: period.end })
-    earliest = service.setups.at(start).parts.filter_map(part => news.get(part)).min() else end
+    end = criteria.setups.next_change(Period { start, end: period.end })
+    earliest = criteria.setups.at(start).parts.filter_map(part => news.get(part)).min() else end
     if earliest < end { return max(earliest, start) }
     start = end
   }
@@ -46,22 +46,22 @@ pub fn first_touched(service: Service, news: News, period: Period) -> Int {
 
 // A check changes nothing before its own time, or while its part isn't needed.
 pub proof fn same_checks_same_states(
-  service: Service,
+  criteria: Criteria,
   a: Histories,
   b: Histories,
   news: News,
   second: Int,
 ) {
-  require agree_before(a, b, news), not is_touched(service, news, second)
-  claim states_at(service, a, second) == states_at(service, b, second)
+  require agree_before(a, b, news), not is_touched(criteria, news, second)
+  claim states_at(criteria, a, second) == states_at(criteria, b, second)
 
-  prove every part in service.setups.in_force(second).parts {
-    state_at(part, service, a, second) == state_at(part, service, b, second)
+  prove every part in criteria.setups.in_force(second).parts {
+    state_at(part, criteria, a, second) == state_at(part, criteria, b, second)
   } by {
     same_checks_same_health(
       a.get(part) else History.new(),
       b.get(part) else History.new(),
-      service.trust,
+      criteria.trust,
       second,
     )
   }

@@ -86,12 +86,12 @@ fn details(found: Postmortem, histories: Histories, now: Moment) {
   ui.panel("{span.verdict.name} until {until}", width: :fill, () => {
     ui.scroll_list("details", stage_count + 1 + parts.size, index => {
       if index < stage_count {
-        stage_rows(found.stages.stage(index, found.service, histories), span.verdict)
+        stage_rows(found.stages.stage(index, found.criteria, histories), span.verdict)
       } else if index == stage_count {
         ui.separator()
       } else {
-        part = index - stage_count - 1
-        part_strip(parts[part].name, name_width, found.part_lines[part])
+        part = parts[index - stage_count - 1]
+        part_strip(part.name, name_width, part.timeline)
       }
     })
   })

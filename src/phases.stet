@@ -1,8 +1,8 @@
 // Cuts a period into phases, during each of which neither a service's needs nor any of their
 // parts changes.
+import ./criteria { Criteria }
 import ./histories { Histories }
 import ./period { Period, covers }
-import ./service { Service }
 import ./verdict { PartState }
 import ./windows { is_open, next_edge, touching }
 
@@ -12,36 +12,41 @@ pub data Phase { period: Period, parts: List<PartState> }
 // A part's state from some second on, and the first second at which it may be different.
 data Steady { state: PartState, until: Int }
 
-pub spec fn state_at(part: Text, service: Service, histories: Histories, second: Int) -> PartState {
+pub spec fn state_at(
+  part: Text,
+  criteria: Criteria,
+  histories: Histories,
+  second: Int,
+) -> PartState {
   PartState {
     health: if histories.get(part) is some(known) {
-      known.health_at(service.trust, second)
+      known.health_at(criteria.trust, second)
     } else {
       :unknown
     },
-    is_in_maintenance: is_maintained(part, service, second),
+    is_in_maintenance: is_maintained(part, criteria, second),
   }
 }
 
-pub spec fn states_at(service: Service, histories: Histories, second: Int) -> [PartState] {
-  service.setups.in_force(second).parts.map(part => state_at(part, service, histories, second))
+pub spec fn states_at(criteria: Criteria, histories: Histories, second: Int) -> [PartState] {
+  criteria.setups.in_force(second).parts.map(part => state_at(part, criteria, histories, second))
 }
 
-spec fn is_maintained(part: Text, service: Service, second: Int) -> Bool {
-  covers(service.maintenance, second) or covers(service.windows_of(part), second)
+spec fn is_maintained(part: Text, criteria: Criteria, second: Int) -> Bool {
+  covers(criteria.maintenance, second) or covers(criteria.windows_of(part), second)
 }
 
 // Whether these windows say just when the part is in maintenance, all through the period.
-spec fn are_windows_of(windows: [Period], part: Text, service: Service, period: Period) -> Bool {
+spec fn are_windows_of(windows: [Period], part: Text, criteria: Criteria, period: Period) -> Bool {
   every second in period.start..period.end {
-    covers(windows, second) == is_maintained(part, service, second)
+    covers(windows, second) == is_maintained(part, criteria, second)
   }
 }
 
-pub spec fn Phase.is_true_of(self, service: Service, histories: Histories) -> Bool {
+pub spec fn Phase.is_true_of(self, criteria: Criteria, histories: Histories) -> Bool {
   @period.start < @period.end and every second in @period.start..@period.end {
-    states_at(service, histories, second) == @parts
-      and service.setups.in_force(second) == service.setups.in_force(@period.start)
+    states_at(criteria, histories, second) == @parts
+      and criteria.setups.in_force(second) == criteria.setups.in_force(@period.start)
   }
 }
 
@@ -57,34 +62,37 @@ pub type Walk {
   windows: List<List<Period>> = [],
 }
 
-pub spec fn Walk.is_true_of(self, service: Service, histories: Histories) -> Bool {
-  setup = service.setups.in_force(@rest.start)
+pub spec fn Walk.is_true_of(self, criteria: Criteria, histories: Histories) -> Bool {
+  setup = criteria.setups.in_force(@rest.start)
   @next_change <= @rest.start
-    or (are_steady(@known, setup.parts, service, histories, @rest.start)
+    or (are_steady(@known, setup.parts, criteria, histories, @rest.start)
       and @windows.size == setup.parts.size
       and (every i, part in setup.parts {
-        are_windows_of(@windows[i], part, service, Period { start: @rest.start, end: @next_change })
+        are_windows_of(@windows[i], part, criteria, Period {
+          start: @rest.start,
+          end: @next_change,
+        })
       })
-      and every second in @rest.start..@next_change { service.setups.in_force(second) == setup })
+      and every second in @rest.start..@next_change { criteria.setups.in_force(second) == setup })
 }
 
 spec fn are_steady(
   known: [Steady],
   parts: [Text],
-  service: Service,
+  criteria: Criteria,
   histories: Histories,
   start: Int,
 ) -> Bool {
   known.size == parts.size and every i in 0..known.size {
     every second in start..known[i].until {
-      state_at(parts[i], service, histories, second) == known[i].state
+      state_at(parts[i], criteria, histories, second) == known[i].state
     }
   }
 }
 
 pub fn Walk.new(period: Period) -> Walk {
   claim result.rest == period
-    and every service: Service, histories: Histories { result.is_true_of(service, histories) }
+    and every criteria: Criteria, histories: Histories { result.is_true_of(criteria, histories) }
 
   Walk { rest: period, next_change: period.start }
 }
@@ -92,9 +100,9 @@ pub fn Walk.new(period: Period) -> Walk {
 pub fn Walk.is_done(self) -> Bool { @rest.start >= @rest.end }
 
 // Only the parts whose known state has run out are looked up again, so each check is visited once.
-pub fn Walk.next(edit self, service: Service, histories: Histories) -> Phase {
-  proved require not @is_done(), @is_true_of(service, histories)
-  claim @is_true_of(service, histories) and result.is_true_of(service, histories)
+pub fn Walk.next(edit self, criteria: Criteria, histories: Histories) -> Phase {
+  proved require not @is_done(), @is_true_of(criteria, histories)
+  claim @is_true_of(criteria, histories) and result.is_true_of(criteria, histories)
 
   // The phase and what's left make up what was left before.
   claim result.period.start == old @rest.start
@@ -102,12 +110,12 @@ pub fn Walk.next(edit self, service: Service, histories: Histories) -> Phase {
     and @rest.start <= @rest.end
     and @rest.end == old @rest.end
 
-  parts = service.setups.at(@rest.start).parts
+  parts = criteria.setups.at(@rest.start).parts
   if @next_change <= @rest.start {
-    @next_change = service.setups.next_change(@rest)
+    @next_change = criteria.setups.next_change(@rest)
     expired = Steady { state: PartState { health: :unknown }, until: @rest.start }
     @known = List.filled(parts.size, expired)
-    @windows = windows_during(parts, service, Period { start: @rest.start, end: @next_change })
+    @windows = windows_during(parts, criteria, Period { start: @rest.start, end: @next_change })
   }
 
   // Checks from after the next change aren't looked at, since the part may not be needed then.
@@ -115,10 +123,10 @@ pub fn Walk.next(edit self, service: Service, histories: Histories) -> Phase {
   var end = unchanged.end
   for index, part in parts {
     invariant @rest.start < end <= unchanged.end and every i in 0..index { end <= @known[i].until }
-    invariant are_steady(@known, parts, service, histories, @rest.start)
+    invariant are_steady(@known, parts, criteria, histories, @rest.start)
 
     if @known[index].until <= @rest.start {
-      @known[index] = look_up(part, @windows[index], service, histories, unchanged)
+      @known[index] = look_up(part, @windows[index], criteria, histories, unchanged)
     }
 
     end = min(end, @known[index].until)
@@ -128,38 +136,38 @@ pub fn Walk.next(edit self, service: Service, histories: Histories) -> Phase {
   Phase { period: Period { start, end }, parts: @known.map(steady => steady.state) }
 }
 
-pub fn states_in(service: Service, histories: Histories, second: Int) -> List<PartState> {
-  claim result == states_at(service, histories, second)
+pub fn states_in(criteria: Criteria, histories: Histories, second: Int) -> List<PartState> {
+  claim result == states_at(criteria, histories, second)
 
   var walk = Walk.new(Period { start: second, end: second + 1 })
-  walk.next(service, histories).parts
+  walk.next(criteria, histories).parts
 }
 
-fn windows_during(parts: [Text], service: Service, period: Period) -> List<List<Period>> {
+fn windows_during(parts: [Text], criteria: Criteria, period: Period) -> List<List<Period>> {
   claim result.size == parts.size
-    and every i, part in parts { are_windows_of(result[i], part, service, period) }
+    and every i, part in parts { are_windows_of(result[i], part, criteria, period) }
 
-  shared_by_all = touching(service.maintenance, period)
-  parts.map(part => shared_by_all + touching(service.windows_of(part), period))
+  shared_by_all = touching(criteria.maintenance, period)
+  parts.map(part => shared_by_all + touching(criteria.windows_of(part), period))
 }
 
 fn look_up(
   part: Text,
   windows: [Period],
-  service: Service,
+  criteria: Criteria,
   histories: Histories,
   rest: Period,
 ) -> Steady {
-  proved require rest.start < rest.end, are_windows_of(windows, part, service, rest)
+  proved require rest.start < rest.end, are_windows_of(windows, part, criteria, rest)
   claim rest.start < result.until
   claim every second in rest.start..result.until {
-    state_at(part, service, histories, second) == result.state
+    state_at(part, criteria, histories, second) == result.state
   }
 
   is_in_maintenance = is_open(windows, rest.start)
   until = next_edge(windows, rest)
   known = histories.get(part)
     else return Steady { state: PartState { health: :unknown, is_in_maintenance }, until }
-  reading = known.reading(service.trust, rest.start, until)
+  reading = known.reading(criteria.trust, rest.start, until)
   Steady { state: PartState { health: reading.health, is_in_maintenance }, until: reading.until }
 }

@@ -9,9 +9,7 @@ test "a phase ends when a check changes or expires, or maintenance begins or end
     Check { at: 40, outcome: :failed },
   ])
   windows: List<Period> = [Period { start: 55, end: 80 }, Period { start: 50, end: 55 }]
-  pair = Service {
-    name: "Pair",
-    promise: 99,
+  pair = Criteria {
     setups: Setups.new(Setup {
       need: :at_least(1, [:part(0), :part(1)]),
       parts: ["a", "never-checked"],

@@ -1,6 +1,7 @@
 // Reads the file that describes the services, what happens to them and their planned maintenance.
 import scan { Scanner }
 import time
+import ./criteria { Criteria }
 import ./need { Need }
 import ./period { Period }
 import ./service { Percent, Promise, Service }
@@ -63,7 +64,7 @@ pub fn parse(text: Str) -> List<Service> {
   events.sort_by(((_, _, event)) => event is :retirement)
   for (line, subject, event) in events { apply(edit services, subject, event, line) }
 
-  parts = services.map(described => described.setups.all_parts())
+  parts = services.map(described => described.criteria.setups.all_parts())
   for (line, planned) in windows {
     if not schedule(edit services, parts, planned) {
       fail PlanError { line, message: "there's no {planned.scope.name} named {planned.name}" }
@@ -71,7 +72,7 @@ pub fn parse(text: Str) -> List<Service> {
   }
 
   if trust is some(seconds) {
-    for edit described in services { described.trust = seconds }
+    for edit described in services { described.criteria.trust = seconds }
   }
 
   services
@@ -107,8 +108,9 @@ fn schedule(edit services: List<Service>, parts: [Set<Text>], planned: Maintenan
   for index, edit described in services {
     match planned.scope {
       :part if parts[index].has(planned.name) =>
-        described.part_maintenance.get_or_insert(planned.name, []).push(planned.window)
-      :service if described.name == planned.name => described.maintenance.push(planned.window)
+        described.criteria.part_maintenance.get_or_insert(planned.name, []).push(planned.window)
+      :service if described.name == planned.name =>
+        described.criteria.maintenance.push(planned.window)
       else => continue
     }
 
@@ -156,12 +158,8 @@ fn parse_service(edit input: Scanner) -> Service {
   expect_keyword(edit input, "promises")
   promise = parse_promise(edit input)
     else fail input.error("expected a promise from 0% to 100%, with at most six decimal places")
-  Service {
-    name,
-    promise,
-    setups: Setups.new(parse_setup(edit input)),
-    trust: default_trust.seconds(),
-  }
+  setups = Setups.new(parse_setup(edit input))
+  Service { name, promise, criteria: Criteria { setups, trust: default_trust.seconds() } }
 }
 
 // needs db and 2 of (web1, web2, web3)

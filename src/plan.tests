@@ -1,5 +1,6 @@
 import ./december { failing, in_december, month_end, month_start }
 import ./phases { Walk }
+import ./samples
 import ./screen { down, explanation_rows, has_row }
 
 const shop = "service shop promises 99.9% needs db and 2 of (web1, web2, web3)\n"
@@ -17,18 +18,18 @@ test "a service is read with its promise, its parts and its need" {
     Service {
       name: "shop",
       promise: 99.9,
-      setups: Setups.new(Setup {
-        need: :at_least(2, [:part(0), :at_least(2, [:part(1), :part(2), :part(3)])]),
-        parts: ["db", "web1", "web2", "web3"],
-      }),
-      trust: 300,
+      criteria: Criteria {
+        setups: Setups.new(Setup { need: samples.shop(), parts: ["db", "web1", "web2", "web3"] }),
+        trust: 300,
+      },
     },
   ]
 }
 
 test "a part that's named twice is one part" {
-  expect parse("service s promises 99% needs (a and b) or (a and c)  # a is shared")[0].setups
-      .at(0).need
+  expect parse(
+    "service s promises 99% needs (a and b) or (a and c)  # a is shared"
+  )[0].criteria.setups.at(0).need
     == :at_least(1, [:at_least(2, [:part(0), :part(1)]), :at_least(2, [:part(0), :part(2)])])
 }
 
@@ -47,20 +48,20 @@ test "the same parts in another order are another choice" {
 }
 
 test "trust applies to every service, wherever it's written" {
-  expect parse("{shop}trust checks for 1m30s")[0].trust == 90
+  expect parse("{shop}trust checks for 1m30s")[0].criteria.trust == 90
 }
 
 // For each part that's needed at this second.
 fn in_maintenance(described: Service, second: Int) -> List<Bool> {
   var walk = Walk.new(Period { start: second, end: second + 1 })
-  walk.next(described, Map()).parts.map(part => part.is_in_maintenance)
+  walk.next(described.criteria, Map()).parts.map(part => part.is_in_maintenance)
 }
 
 test "a part's maintenance reaches each service that uses it, and a service's reaches no other" {
   both = "{shop}service admin promises 99% needs db"
   of_part = parse("maintenance of part db {first_minute}\n{both}")
   expect in_maintenance(of_part[0], 0) == [true, false, false, false]
-  expect of_part[1].windows_of("db") == [Period { start: 0, end: 60 }]
+  expect of_part[1].criteria.windows_of("db") == [Period { start: 0, end: 60 }]
 
   of_service = parse("maintenance of service shop {first_minute}\n{both}")
   expect in_maintenance(of_service[0], 0) == [true, true, true, true]
@@ -101,8 +102,9 @@ test "a file with no service, or with a bad or repeated statement, is refused wi
 test "each second has the needs of the latest change at or before it, wherever they're written" {
   early = "change shop at 1970-01-01T00:00:10.9Z needs b and a\n"
   late = "change shop at 1970-01-01T01:00:20+01:00 needs c\n"
-  setups =
-    parse(each("{shop}{early}{late}", "{late}{shop}{early}", "{late}{early}{shop}"))[0].setups
+  setups = parse(
+    each("{shop}{early}{late}", "{late}{shop}{early}", "{late}{early}{shop}")
+  )[0].criteria.setups
   expect [9, 10, 19, 20, 99].map(second => setups.at(second).parts.join(" "))
     == ["db web1 web2 web3", "b a", "b a", "c", "c"]
 }

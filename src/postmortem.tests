@@ -20,7 +20,7 @@ test "an outage has a true strip for each part that it needed, for any team" (se
       for at, part in needed {
         for second in seconds {
           cell = Period { start: second, end: second + 1 }
-          expect found.part_lines[at].has(model_cell(team, index, part, second), cell)
+          expect found.parts[at].timeline.has(model_cell(team, index, part, second), cell)
         }
       }
     }

@@ -1,6 +1,7 @@
 // A service, its time in service, and the promise that was made for it.
+import ./criteria { Criteria }
 import ./period { Period }
-import ./setups { Setup, Setups }
+import ./setups { Setup }
 
 pub type Percent = Decimal(6)
 pub type Promise = Percent where 0 <= it <= 100
@@ -8,10 +9,7 @@ pub type Promise = Percent where 0 <= it <= 100
 pub data Service {
   name: Text,
   promise: Promise,
-  setups: Setups,
-  trust: Int,                      // how many seconds a check is believed for
-  maintenance: List<Period> = [],  // the service's own windows, which cover whatever it needs
-  part_maintenance: Map<Text, List<Period>> = Map(),
+  criteria: Criteria,
   launch: Int? = none,
   retirement: Int? = none,
 }
@@ -41,11 +39,12 @@ pub fn Service.serves_in(self, period: Period) -> Bool {
 
 // Whether they have the same say in how this second is judged.
 pub spec fn Service.is_same_at(self, other: Service, second: Int) -> Bool {
+  (ours, theirs) = (@criteria, other.criteria)
   @is_in_service(second) == other.is_in_service(second)
-    and @setups.in_force(second) == other.setups.in_force(second)
-    and @trust == other.trust
-    and @maintenance == other.maintenance
-    and identical(@part_maintenance, other.part_maintenance)
+    and ours.setups.in_force(second) == theirs.setups.in_force(second)
+    and ours.trust == theirs.trust
+    and ours.maintenance == theirs.maintenance
+    and identical(ours.part_maintenance, theirs.part_maintenance)
 }
 
 // Returns false if there's already a change in this second.
@@ -54,10 +53,10 @@ pub fn Service.change(edit self, at: Int, take setup: Setup) -> Bool {
     if second < at { @is_same_at(old self, second) }
   }
 
-  claim result == not (old @setups).changes_at(at)
-  claim if result { @setups.in_force(at) == old setup }
+  claim result == not (old @criteria.setups).changes_at(at)
+  claim if result { @criteria.setups.in_force(at) == old setup }
 
-  @setups.add(at, setup)
+  @criteria.setups.add(at, setup)
 }
 
 pub fn Service.retire(edit self, at: Int) {
@@ -67,13 +66,6 @@ pub fn Service.retire(edit self, at: Int) {
   }
 
   @retirement = at
-}
-
-// The part's own windows, without the service's.
-pub fn Service.windows_of(self, part: Text) -> [Period] {
-  from self
-
-  if @part_maintenance.get(part) is some(windows) { windows } else { [] }
 }
 
 // The seconds of downtime that the promise permits in a period of this length.

@@ -1,5 +1,6 @@
 // Explains an outage, or a stretch of unknown time, one stage after another.
 import ./cause
+import ./criteria { Criteria }
 import ./histories { Histories }
 import ./need { Need }
 import ./news { News, agree_before, first_touched, is_touched, same_checks_same_states }
@@ -25,15 +26,14 @@ pub type Stages { pub readonly span: Span, pub readonly periods: List<Period> = 
   claim run_from(@periods, @span.period.start, @span.period.end)
 
 // Each stage has one explanation all through, and a new one begins only where that changes.
-pub spec fn Stages.are_true_of(self, described: Service, histories: Histories) -> Bool {
+pub spec fn Stages.are_true_of(self, criteria: Criteria, histories: Histories) -> Bool {
   every i, period in @periods {
-    explanation = explanation_at(described, histories, @span.verdict, period.start)
+    explanation = explanation_at(criteria, histories, @span.verdict, period.start)
     (every second in period.start..period.end {
-      explanation_at(described, histories, @span.verdict, second) == explanation
+      explanation_at(criteria, histories, @span.verdict, second) == explanation
     })
       and (i == 0
-        or explanation_at(described, histories, @span.verdict, @periods[i - 1].start)
-          != explanation)
+        or explanation_at(criteria, histories, @span.verdict, @periods[i - 1].start) != explanation)
   }
 }
 
@@ -42,35 +42,35 @@ pub fn Stages.new(start: Int, verdict: Verdict) -> Stages {
 }
 
 // It looks up one second of each part, so it's cheap enough to call for each frame.
-pub fn Stages.stage(self, index: Size, described: Service, histories: Histories) -> Stage {
+pub fn Stages.stage(self, index: Size, criteria: Criteria, histories: Histories) -> Stage {
   require index < @periods.size
   claim result.period == @periods[index]
   claim result.explanation
-    == explanation_at(described, histories, @span.verdict, result.period.start)
+    == explanation_at(criteria, histories, @span.verdict, result.period.start)
 
   // Its words are the explanation of every second in it.
-  claim if @are_true_of(described, histories) {
+  claim if @are_true_of(criteria, histories) {
     every second in result.period.start..result.period.end {
-      result.explanation == explanation_at(described, histories, @span.verdict, second)
+      result.explanation == explanation_at(criteria, histories, @span.verdict, second)
     }
   }
 
   period = @periods[index]
-  states = states_in(described, histories, period.start)
-  setup = described.setups.at(period.start)
+  states = states_in(criteria, histories, period.start)
+  setup = criteria.setups.at(period.start)
   Stage { period, explanation: explanation_of(setup, states, @span.verdict) }
 }
 
 // Explains the seconds before `end` that haven't been yet. They must all have the span's verdict.
-pub fn Stages.advance(edit self, described: Service, histories: Histories, end: Int) {
+pub fn Stages.advance(edit self, criteria: Criteria, histories: Histories, end: Int) {
   claim @span.verdict == old @span.verdict and @span.period.start == old @span.period.start
   claim @span.period.end == max(old @span.period.end, end)
-  claim if (old self).are_true_of(described, histories) { @are_true_of(described, histories) }
+  claim if (old self).are_true_of(criteria, histories) { @are_true_of(criteria, histories) }
 
   if end <= @span.period.end { return }
   var latest: Text? = none
   if not @periods.is_empty() {
-    latest = @stage(@periods.size - 1, described, histories).explanation
+    latest = @stage(@periods.size - 1, criteria, histories).explanation
   }
 
   var walk = Walk.new(Period { start: @span.period.end, end })
@@ -79,14 +79,14 @@ pub fn Stages.advance(edit self, described: Service, histories: Histories, end: 
       and @span.period.end <= end
       and walk.rest.end == end
     invariant if @periods.last() is some(last) {
-      latest == explanation_at(described, histories, @span.verdict, last.start)
+      latest == explanation_at(criteria, histories, @span.verdict, last.start)
     }
 
-    phase = walk.next(described, histories)
-    setup = described.setups.at(phase.period.start)
+    phase = walk.next(criteria, histories)
+    setup = criteria.setups.at(phase.period.start)
     explanation = explanation_of(setup, phase.parts, @span.verdict)
     prove every second in phase.period.start..phase.period.end {
-      explanation_at(described, histories, @span.verdict, second) == explanation
+      explanation_at(criteria, histories, @span.verdict, second) == explanation
     }
 
     @span.period.end = phase.period.end
@@ -103,8 +103,8 @@ pub fn Stages.advance(edit self, described: Service, histories: Histories, end: 
 pub fn Stages.rewind(edit self, second: Int) {
   claim @span.verdict == old @span.verdict and @span.period.start == old @span.period.start
   claim @span.period.end == max(@span.period.start, min(old @span.period.end, second))
-  claim every described: Service, histories: Histories {
-    if (old self).are_true_of(described, histories) { @are_true_of(described, histories) }
+  claim every criteria: Criteria, histories: Histories {
+    if (old self).are_true_of(criteria, histories) { @are_true_of(criteria, histories) }
   }
 
   if second >= @span.period.end { return }
@@ -115,69 +115,67 @@ pub fn Stages.rewind(edit self, second: Int) {
 }
 
 // Forgets the explanations from the first that these new checks could change.
-pub fn Stages.forget_touched(edit self, described: Service, news: News) {
+pub fn Stages.forget_touched(edit self, criteria: Criteria, news: News) {
   claim @span.verdict == old @span.verdict and @span.period.start == old @span.period.start
-  claim @span.period.end == old @span.period.end or is_touched(described, news, @span.period.end)
+  claim @span.period.end == old @span.period.end or is_touched(criteria, news, @span.period.end)
   claim every before: Histories, after: Histories {
-    if (old self).are_true_of(described, before) and agree_before(before, after, news) {
-      @are_true_of(described, after)
+    if (old self).are_true_of(criteria, before) and agree_before(before, after, news) {
+      @are_true_of(criteria, after)
     }
   } by {
-    stays_true(self, described, before, after, news)
+    stays_true(self, criteria, before, after, news)
   }
 
-  @rewind(first_touched(described, news, @span.period))
+  @rewind(first_touched(criteria, news, @span.period))
 }
 
 // The stages that no new check touches are still true.
 proof fn stays_true(
   stages: Stages,
-  described: Service,
+  criteria: Criteria,
   before: Histories,
   after: Histories,
   news: News,
 ) {
   spec period = stages.span.period
 
-  require stages.are_true_of(described, before), agree_before(before, after, news)
-  require every second in period.start..period.end { not is_touched(described, news, second) }
+  require stages.are_true_of(criteria, before), agree_before(before, after, news)
+  require every second in period.start..period.end { not is_touched(criteria, news, second) }
 
-  claim stages.are_true_of(described, after)
+  claim stages.are_true_of(criteria, after)
 
   prove every second in period.start..period.end {
-    states_at(described, before, second) == states_at(described, after, second)
+    states_at(criteria, before, second) == states_at(criteria, after, second)
   } by {
-    same_checks_same_states(described, before, after, news, second)
+    same_checks_same_states(criteria, before, after, news, second)
   }
 }
 
 // With the claims on `Service.change` and `Service.retire`, this says that adding either never
 // alters how an earlier second is counted or explained.
 pub proof fn the_past_is_kept(before: Service, after: Service, histories: Histories, second: Int) {
-  spec verdict = verdict_at(before, histories, second)
+  spec verdict = verdict_at(before.criteria, histories, second)
 
   require after.is_same_at(before, second)
 
-  claim verdict_at(after, histories, second) == verdict
-  claim is_waived_at(after, histories, second) == is_waived_at(before, histories, second)
-  claim explanation_of(after.setups.in_force(second), states_at(after, histories, second), verdict)
-    == explanation_of(before.setups.in_force(second), states_at(before, histories, second), verdict)
+  claim verdict_at(after.criteria, histories, second) == verdict
+  claim is_waived_at(after.criteria, histories, second)
+    == is_waived_at(before.criteria, histories, second)
+  claim explanation_at(after.criteria, histories, verdict, second)
+    == explanation_at(before.criteria, histories, verdict, second)
 
-  prove states_at(after, histories, second) == states_at(before, histories, second)
+  prove states_at(after.criteria, histories, second)
+    == states_at(before.criteria, histories, second)
 }
 
 pub spec fn explanation_at(
-  described: Service,
+  criteria: Criteria,
   histories: Histories,
   verdict: Verdict,
   second: Int,
 ) -> Text {
   opaque
-  explanation_of(
-    described.setups.in_force(second),
-    states_at(described, histories, second),
-    verdict,
-  )
+  explanation_of(criteria.setups.in_force(second), states_at(criteria, histories, second), verdict)
 }
 
 fn explanation_of(setup: Setup, states: [PartState], verdict: Verdict) -> Text {

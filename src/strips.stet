@@ -1,8 +1,8 @@
 // Draws stretches of time as rows of cells.
 import extra/tui { Color, Run, Style }
+import ./criteria { Criteria }
 import ./histories { Histories }
 import ./period { Period }
-import ./service { Service }
 import ./timeline { Timeline, verdict_at }
 import ./verdict { Verdict }
 
@@ -36,15 +36,15 @@ spec fn severity(verdict: Verdict) -> Int {
 // One of the seconds has the verdict that's shown, and none has a worse one.
 spec fn is_worst(
   shown: Verdict?,
-  service: Service,
+  criteria: Criteria,
   histories: Histories,
   start: Int,
   end: Int,
 ) -> Bool {
   verdict = shown else return start >= end
-  (any second in start..end { verdict_at(service, histories, second) == verdict })
+  (any second in start..end { verdict_at(criteria, histories, second) == verdict })
     and every second in start..end {
-      severity(verdict_at(service, histories, second)) <= severity(verdict)
+      severity(verdict_at(criteria, histories, second)) <= severity(verdict)
     }
 }
 
@@ -52,8 +52,8 @@ spec fn is_worst(
 pub fn worst(line: Timeline, period: Period) -> Verdict? {
   spec start = max(period.start, line.start)
   spec end = min(period.end, line.end)
-  claim every service: Service, histories: Histories {
-    if line.is_true_of(service, histories) { is_worst(result, service, histories, start, end) }
+  claim every criteria: Criteria, histories: Histories {
+    if line.is_true_of(criteria, histories) { is_worst(result, criteria, histories, start, end) }
   }
 
   worst_first: [Verdict; 4] = [:down, :unknown, :planned, :up]

@@ -10,7 +10,7 @@ fn drawn(failed_at: Int, width: Size) -> Text {
   }))
 
   services = plan.parse("trust checks for 1s\nservice s promises 99% needs db")
-  line.advance(services[0], Map.of_pairs([("db", checked)]), 80)
+  line.advance(services[0].criteria, Map.of_pairs([("db", checked)]), 80)
   strip(line, Period { start: 0, end: 100 }, width).map(run => run.text).join("")
 }
 
@@ -40,7 +40,7 @@ test "a second that's unknown shows, unless its cell has one that's down" {
     service s promises 99% needs db
     maintenance of part db from 1970-01-01T00:00:01Z to 1970-01-01T00:00:02Z
     """)
-  line.advance(services[0], Map.of_pairs([("db", checked)]), 4)
+  line.advance(services[0].criteria, Map.of_pairs([("db", checked)]), 4)
   shown = [1, 2, 3, 4].map(end => strip(line, Period { start: 0, end }, 1)[0].text)
   expect shown == ["▄", "▒", "?", "█"]
   expect strip(line, Period { start: 0, end: 4 }, 8).map(run => run.text).join("") == "▄▄▒▒??██"

@@ -25,7 +25,7 @@ pub fn stages_of(edit board: Board, index: Size, span: Span) -> List<Stage> {
   found = postmortem_of(edit board, index, span)
   List.filled_by(
     found.stages.periods.size,
-    at => found.stages.stage(at, found.service, board.log.histories),
+    at => found.stages.stage(at, found.criteria, board.log.histories),
   )
 }
 

@@ -3,10 +3,8 @@ import ./setups { Setup, Setups }
 
 const all_time = Period { start: 0, end: 1000 }
 
-fn both() -> Service {
-  Service {
-    name: "Both",
-    promise: 99,
+fn both() -> Criteria {
+  Criteria {
     setups: Setups.new(Setup { need: :at_least(2, [:part(0), :part(1)]), parts: ["a", "b"] }),
     trust: 50,
   }

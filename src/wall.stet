@@ -40,7 +40,7 @@ pub fn heading(state: App, page_rows: Size) {
     card(shown, columns)
   })
 
-  setup = shown.service.setups.at(shown.latest_second(state.board.now.seconds()))
+  setup = shown.service.criteria.setups.at(shown.latest_second(state.board.now.seconds()))
   ui.column(
     height: :at_most(max(page_rows / 5, 1)),
     padding: (indent, 0),

@@ -4,14 +4,14 @@ import ./plan
 
 test "a need is written as it was read" {
   text = each("db", "db and 2 of (a, b, c)", "(a and b) or (a and c)", "2 of (a and b, c or d, e)")
-  described = plan.parse("service s promises 99% needs {text}")[0].setups.at(0)
+  described = plan.parse("service s promises 99% needs {text}")[0].criteria.setups.at(0)
   expect formula(described.need, described.parts) == text
 }
 
 test "any need is written in words that mean the same" (seed: Int) {
   var rng = random.new(seed)
   rule = model.any_rule(edit rng, 3)
-  described = plan.parse("service s promises 99% needs {rule.text()}")[0].setups.at(0)
+  described = plan.parse("service s promises 99% needs {rule.text()}")[0].criteria.setups.at(0)
   as_read = model.read_rule(formula(described.need, described.parts))
   for working in model.subsets(model.PartName.all) {
     expect as_read.holds(working) == rule.holds(working)
