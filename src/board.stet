@@ -19,7 +19,7 @@ pub type Board {
   pub readonly now: Moment,
   pub readonly month: YearMonth,
   pub readonly accounts: List<Account>,
-  pub readonly examined: Postmortem? = none,
+  examined: Postmortem? = none,  // the last that was asked for, which is kept for the next frame
 }
   // Each service that's in service during the month has its account, and no figure in it is ever
   // stale.
@@ -93,8 +93,14 @@ pub fn Board.update(edit self, now: Moment) {
   for edit each_account in @accounts { each_account.update(@log.histories, news, now.seconds()) }
 }
 
-// Makes `examined` the postmortem of a span in this account's timeline, other than one that's up.
-pub fn Board.examine(edit self, index: Size, span: Span) {
+// Lends `look` the postmortem of a span in this account's timeline, other than one that's up, and
+// the checks that it's true of. The postmortem is too large to copy for each frame.
+pub fn Board.examine<R: Owned>(
+  edit self,
+  index: Size,
+  span: Span,
+  look: fn(Postmortem, Histories) -> R,
+) -> R {
   require span.period.start < span.period.end
   claim @examined is some(made)
     and made.criteria == @accounts[index].service.criteria
@@ -103,13 +109,16 @@ pub fn Board.examine(edit self, index: Size, span: Span) {
       part.timeline.start == span.period.start and part.timeline.end == span.period.end
     }
 
-  criteria = @accounts[index].service.criteria
-  if not (@examined is some(last) and last.is_about(criteria, span)) {
-    @examined = Postmortem.new(criteria, @accounts[index].month, span.period.start, span.verdict)
+  shown = @accounts[index]
+  var kept = match @examined.take() {
+    some(last) if last.is_about(shown.service.criteria, span) => last
+    else => Postmortem.new(shown.service.criteria, shown.month, span.period.start, span.verdict)
   }
 
-  edit kept = @examined else panic("it has just been made")
   kept.cover(@log.histories, span.period.end)
+  answer = look(kept, @log.histories)
+  @examined = kept
+  answer
 }
 
 pub fn Board.coverage(self) -> Coverage {

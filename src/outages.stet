@@ -45,12 +45,10 @@ fn panels(edit state: App, title: Str, listed: [Span], width: ui.Length) {
 
   // Each outage's details have their own scroll position.
   span = listed[selected]
-  state.board.examine(state.selected_service, span)
-  found = state.board.examined else panic("it has just been examined")
-  ui.component(
-    "{span.period.start}",
-    () => details(found, state.board.log.histories, state.board.now),
-  )
+  now = state.board.now
+  state.board.examine(state.selected_service, span, (found, histories) => {
+    ui.component("{span.period.start}", () => details(found, histories, now))
+  })
 }
 
 table is_listed(verdict: Verdict, page: Page) -> Bool {

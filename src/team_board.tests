@@ -17,16 +17,16 @@ pub fn board_of(team: Team) -> Board {
 
 // What the board has to say about one of its spans.
 pub fn postmortem_of(edit board: Board, index: Size, span: Span) -> Postmortem {
-  board.examine(index, span)
-  board.examined else panic("it has just been examined")
+  board.examine(index, span, (found, _) => copy found)
 }
 
 pub fn stages_of(edit board: Board, index: Size, span: Span) -> List<Stage> {
-  found = postmortem_of(edit board, index, span)
-  List.filled_by(
-    found.stages.periods.size,
-    at => found.stages.stage(at, found.criteria, board.log.histories),
-  )
+  board.examine(index, span, (found, histories) => {
+    List.filled_by(
+      found.stages.periods.size,
+      at => found.stages.stage(at, found.criteria, histories),
+    )
+  })
 }
 
 // Which of the team's services this is, going by its name.
