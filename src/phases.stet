@@ -52,49 +52,46 @@ pub spec fn Phase.is_true_of(self, criteria: Criteria, histories: Histories) -> 
 
 // Gives a period's phases one at a time. A month can have millions, each with the state of every
 // part, so a list of them could take gigabytes.
-pub type Walk {
-  pub readonly rest: Period,
-  next_change: Int,
+pub type Walk { pub readonly rest: Period, era: Era }
 
-  // These are for each of the parts that are needed until `next_change`. Its windows are only those
-  // that touch that time, since every look-up goes through them, and a file can have years of them.
-  known: List<Steady> = [],
-  windows: List<List<Period>> = [],
-}
+// The time until the needs next change or the walk ends, and the parts that are needed in it.
+// Checks from after it aren't looked at, since their part may not be needed then.
+data Era { end: Int, parts: List<TrackedPart> }
+
+// Its windows are only those that touch the era, since every look-up goes through them, and a file
+// can have years of them.
+data TrackedPart { windows: List<Period>, steady: Steady }
 
 pub spec fn Walk.is_true_of(self, criteria: Criteria, histories: Histories) -> Bool {
-  setup = criteria.setups.in_force(@rest.start)
-  @next_change <= @rest.start
-    or (are_steady(@known, setup.parts, criteria, histories, @rest.start)
-      and @windows.size == setup.parts.size
-      and (every i, part in setup.parts {
-        are_windows_of(@windows[i], part, criteria, Period {
-          start: @rest.start,
-          end: @next_change,
-        })
-      })
-      and every second in @rest.start..@next_change { criteria.setups.in_force(second) == setup })
+  @era.end <= @rest.end
+    and (@era.end <= @rest.start or @era.is_true_from(@rest.start, criteria, histories))
 }
 
-spec fn are_steady(
-  known: [Steady],
-  parts: [Text],
+spec fn Era.is_true_from(self, start: Int, criteria: Criteria, histories: Histories) -> Bool {
+  setup = criteria.setups.in_force(start)
+  rest = Period { start, end: @end }
+  (every second in start..@end { criteria.setups.in_force(second) == setup })
+    and @parts.size == setup.parts.size
+    and every i, name in setup.parts { @parts[i].is_true_of(name, criteria, histories, rest) }
+}
+
+spec fn TrackedPart.is_true_of(
+  self,
+  name: Text,
   criteria: Criteria,
   histories: Histories,
-  start: Int,
+  rest: Period,
 ) -> Bool {
-  known.size == parts.size and every i in 0..known.size {
-    every second in start..known[i].until {
-      state_at(parts[i], criteria, histories, second) == known[i].state
-    }
+  are_windows_of(@windows, name, criteria, rest) and every second in rest.start..@steady.until {
+    state_at(name, criteria, histories, second) == @steady.state
   }
 }
 
-pub fn Walk.new(period: Period) -> Walk {
-  claim result.rest == period
-    and every criteria: Criteria, histories: Histories { result.is_true_of(criteria, histories) }
+pub fn Walk.new(criteria: Criteria, histories: Histories, period: Period) -> Walk {
+  proved require period.start < period.end
+  claim result.rest == period and result.is_true_of(criteria, histories)
 
-  Walk { rest: period, next_change: period.start }
+  Walk { rest: period, era: first_era(criteria, histories, period) }
 }
 
 pub fn Walk.is_done(self) -> Bool { @rest.start >= @rest.end }
@@ -110,45 +107,49 @@ pub fn Walk.next(edit self, criteria: Criteria, histories: Histories) -> Phase {
     and @rest.start <= @rest.end
     and @rest.end == old @rest.end
 
-  parts = criteria.setups.at(@rest.start).parts
-  if @next_change <= @rest.start {
-    @next_change = criteria.setups.next_change(@rest)
-    expired = Steady { state: PartState { health: :unknown }, until: @rest.start }
-    @known = List.filled(parts.size, expired)
-    @windows = windows_during(parts, criteria, Period { start: @rest.start, end: @next_change })
-  }
+  if @era.end <= @rest.start { @era = first_era(criteria, histories, @rest) }
 
-  // Checks from after the next change aren't looked at, since the part may not be needed then.
-  unchanged = Period { start: @rest.start, end: min(@next_change, @rest.end) }
+  names = criteria.setups.at(@rest.start).parts
+  unchanged = Period { start: @rest.start, end: @era.end }
   var end = unchanged.end
-  for index, part in parts {
-    invariant @rest.start < end <= unchanged.end and every i in 0..index { end <= @known[i].until }
-    invariant are_steady(@known, parts, criteria, histories, @rest.start)
+  for index, name in names {
+    invariant @rest.start < end <= unchanged.end
+      and every i in 0..index { end <= @era.parts[i].steady.until }
+    invariant @era.end == unchanged.end and @era.is_true_from(@rest.start, criteria, histories)
 
-    if @known[index].until <= @rest.start {
-      @known[index] = look_up(part, @windows[index], criteria, histories, unchanged)
+    edit part = @era.parts[index]
+    if part.steady.until <= unchanged.start {
+      part.steady = look_up(name, part.windows, criteria, histories, unchanged)
     }
 
-    end = min(end, @known[index].until)
+    end = min(end, part.steady.until)
   }
 
   start = replace(edit @rest.start, end)
-  Phase { period: Period { start, end }, parts: @known.map(steady => steady.state) }
+  Phase { period: Period { start, end }, parts: @era.parts.map(part => part.steady.state) }
 }
 
 pub fn states_in(criteria: Criteria, histories: Histories, second: Int) -> List<PartState> {
   claim result == states_at(criteria, histories, second)
 
-  var walk = Walk.new(Period { start: second, end: second + 1 })
+  var walk = Walk.new(criteria, histories, Period { start: second, end: second + 1 })
   walk.next(criteria, histories).parts
 }
 
-fn windows_during(parts: [Text], criteria: Criteria, period: Period) -> List<List<Period>> {
-  claim result.size == parts.size
-    and every i, part in parts { are_windows_of(result[i], part, criteria, period) }
+// Each of its parts is looked up as it is at the start of `rest`.
+fn first_era(criteria: Criteria, histories: Histories, rest: Period) -> Era {
+  proved require rest.start < rest.end
+  claim rest.start < result.end <= rest.end and result.is_true_from(rest.start, criteria, histories)
 
+  period = Period { start: rest.start, end: criteria.setups.next_change(rest) }
   shared_by_all = touching(criteria.maintenance, period)
-  parts.map(part => shared_by_all + touching(criteria.windows_of(part), period))
+  parts = criteria.setups.at(period.start).parts.map(name => {
+    windows = shared_by_all + touching(criteria.windows_of(name), period)
+    steady = look_up(name, windows, criteria, histories, period)
+    TrackedPart { windows, steady }
+  })
+
+  Era { end: period.end, parts }
 }
 
 fn look_up(

@@ -19,7 +19,7 @@ test "a phase ends when a check changes or expires, or maintenance begins or end
   }
 
   histories: Histories = Map.of_pairs([("a", checked)])
-  var walk = Walk.new(Period { start: 10, end: 100 }), found = List<Phase>()
+  var walk = Walk.new(pair, histories, Period { start: 10, end: 100 }), found = List<Phase>()
   while not walk.is_done() { found.push(walk.next(pair, histories)) }
 
   expect found.map(phase => phase.period.start) == [10, 40, 50, 55, 70, 80]

@@ -1,5 +1,5 @@
 import ./december { failing, in_december, month_end, month_start }
-import ./phases { Walk }
+import ./phases { states_in }
 import ./samples
 import ./screen { down, explanation_rows, has_row }
 
@@ -53,8 +53,7 @@ test "trust applies to every service, wherever it's written" {
 
 // For each part that's needed at this second.
 fn in_maintenance(described: Service, second: Int) -> List<Bool> {
-  var walk = Walk.new(Period { start: second, end: second + 1 })
-  walk.next(described.criteria, Map()).parts.map(part => part.is_in_maintenance)
+  states_in(described.criteria, Map(), second).map(part => part.is_in_maintenance)
 }
 
 test "a part's maintenance reaches each service that uses it, and a service's reaches no other" {

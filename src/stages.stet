@@ -73,7 +73,7 @@ pub fn Stages.advance(edit self, criteria: Criteria, histories: Histories, end: 
     latest = @stage(@periods.size - 1, criteria, histories).explanation
   }
 
-  var walk = Walk.new(Period { start: @span.period.end, end })
+  var walk = Walk.new(criteria, histories, Period { start: @span.period.end, end })
   while not walk.is_done() {
     invariant @span.period.end == walk.rest.start
       and @span.period.end <= end

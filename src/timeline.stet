@@ -50,7 +50,7 @@ pub fn Timeline.advance(edit self, criteria: Criteria, histories: Histories, end
   claim if (old self).is_true_of(criteria, histories) { @is_true_of(criteria, histories) }
 
   if end <= @end { return }
-  var walk = Walk.new(Period { start: @end, end })
+  var walk = Walk.new(criteria, histories, Period { start: @end, end })
   while not walk.is_done() {
     phase = walk.next(criteria, histories)
     setup = criteria.setups.at(phase.period.start)
