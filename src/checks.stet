@@ -10,11 +10,18 @@ pub table Problem | message: Str {
   wrong_shape     | "expected a time, a part, and up or down"
   bad_time        | "expected a time such as 2027-01-06T05:00:00Z"
   bad_result      | "expected up or down"
-  unknown_part    | "no service needs that part"
+  unneeded_part   | "no service needs that part"
 }
 
 // How many lines of one kind were skipped, and the number and problem of the last.
 pub data Skipped { count: Size, line: Int, problem: Problem }
+
+// What a line says, before it's known whether any service needs its part.
+type Line =
+  | blank
+  | check(part: [u8], Check)
+  | unreadable_result(part: [u8], at: Int, Problem)  // only its time and its part can be read
+  | garbled(Problem)                                 // not even those can
 
 pub type CheckLog {
   pub readonly histories: Histories = Map(),
@@ -54,10 +61,7 @@ pub fn CheckLog.feed(edit self, bytes: [u8]) {
   text.extend(whole_lines)
   for line in text.split('\n') {
     @line_count += 1
-    @add_line(line) catch problem {
-      edit skipped = if problem is :unknown_part { @unneeded_lines } else { @unreadable_lines }
-      skipped = Skipped { count: (skipped?.count else 0) + 1, line: @line_count, problem }
-    }
+    @add_line(parse_line(line))
   }
 }
 
@@ -98,31 +102,49 @@ pub fn CheckLog.settle(edit self) -> News {
   news
 }
 
-// Fails if the line is to be reported as skipped. Its part is told of an unreadable result first.
-fn CheckLog.add_line(edit self, line: [u8]) {
+fn parse_line(line: [u8]) -> Line {
   (content, _) = (line.strip_prefix("\u{feff}") else line).cut('#')
   words = content.words().list()
-  if words.is_empty() { return }
-  [stamp, part, ..] = words else fail Problem.wrong_shape
-  moment = time.parse(stamp)
-  outcome: Outcome = match words {
-    [_, _, "up"] => :passed
-    [_, _, "down"] => :failed
-    else => :unreadable
+  if words.is_empty() { return :blank }
+  [stamp, part, ..] = words else return :garbled(:wrong_shape)
+  moment =
+    time.parse(stamp) else return :garbled(if words.size == 3 { :bad_time } else { :wrong_shape })
+  at = moment.seconds()
+  match words {
+    [_, _, "up"] => :check(part, Check { at, outcome: :passed })
+    [_, _, "down"] => :check(part, Check { at, outcome: :failed })
+    [_, _, _] => :unreadable_result(part, at, :bad_result)
+    else => :unreadable_result(part, at, :wrong_shape)
   }
-
-  is_added = moment is some(known) and @add_check(part, Check { at: known.seconds(), outcome })
-  if words.size != 3 { fail Problem.wrong_shape }
-  if moment is none { fail Problem.bad_time }
-  if outcome is :unreadable { fail Problem.bad_result }
-  if not is_added { fail Problem.unknown_part }
-  @check_count += 1
 }
 
-// Returns false if no service ever needs the part.
-fn CheckLog.add_check(edit self, part: [u8], check: Check) -> Bool {
+// A check is stored, or else reported. An unreadable result is both, so that it ends the trust in
+// the check before it. A garbled line is only reported.
+fn CheckLog.add_line(edit self, line: Line) {
+  match line {
+    :blank => {}
+    :check(part, check) => {
+      is_stored = @store(part, check)
+      if is_stored { @check_count += 1 } else { @report(:unneeded_part) }
+    }
+    :unreadable_result(part, at, problem) => {
+      _ = @store(part, Check { at, outcome: :unreadable })
+      @report(problem)
+    }
+    :garbled(problem) => @report(problem)
+  }
+}
+
+// Returns false, and stores nothing, if no service ever needs the part.
+fn CheckLog.store(edit self, part: [u8], check: Check) -> Bool {
   name = part.utf8() else return false
   edit waiting = @pending.get(name) else return false
   waiting.push(check)
   true
+}
+
+// Counts the latest line as skipped.
+fn CheckLog.report(edit self, problem: Problem) {
+  edit skipped = if problem is :unneeded_part { @unneeded_lines } else { @unreadable_lines }
+  skipped = Skipped { count: (skipped?.count else 0) + 1, line: @line_count, problem }
 }

@@ -31,13 +31,13 @@ test "a line that can't be used is reported, and the rest are still read" {
     ("1970-01-01T00:00:20Z db", Problem.wrong_shape),
     ("1970-01-01T00:00:20 db up", Problem.bad_time),
     ("1970-01-01T00:00:20Z db fine", Problem.bad_result),
-    ("1970-01-01T00:00:20Z bd up", Problem.unknown_part),
-    ("1970-01-01T00:00:20Z DB up", Problem.unknown_part),
+    ("1970-01-01T00:00:20Z bd up", Problem.unneeded_part),
+    ("1970-01-01T00:00:20Z DB up", Problem.unneeded_part),
   )
   var log = empty_log()
   log.feed("{two_checks}{line}\n{two_checks}")
   expect log.check_count == 4
-  (reported, other) = if problem is :unknown_part {
+  (reported, other) = if problem is :unneeded_part {
     (log.unneeded_lines, log.unreadable_lines)
   } else {
     (log.unreadable_lines, log.unneeded_lines)
