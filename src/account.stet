@@ -9,7 +9,7 @@ import ./timeline {
   Timeline, count_seconds, count_waived, is_waived_at, only_one_is_true, same_checks_same_verdict,
   stays_true, totals_add_up, verdict_at,
 }
-import ./verdict { Verdict, judge, outcome, verdict_is_certain, waived_is_never_down }
+import ./verdict { Verdict, judge, verdict_if_working, verdict_is_certain, waived_is_never_down }
 
 pub const day_seconds = 86_400
 
@@ -170,14 +170,14 @@ proof fn count_in_service(described: Service, month: Period, term: Period, end: 
 
 // How a second would have been counted with nothing unchecked. `reality` says which parts were
 // working in each second of the term.
-spec fn Account.real_outcome(
+spec fn Account.real_verdict(
   self,
   histories: Histories,
   reality: [List<Bool>],
   second: Int,
 ) -> Verdict {
   working = reality.get(second - @term.start) else []
-  outcome(
+  verdict_if_working(
     @service.criteria.setups.in_force(second).need,
     states_at(@service.criteria, histories, second),
     working,
@@ -206,7 +206,7 @@ pub proof fn kept_is_certain(
   claim if shown.can_afford(shown.totals.down + shown.doubtful) {
     shown.can_afford(
       range_list(shown.term.start, shown.timeline.end)
-        .count(second => shown.real_outcome(histories, reality, second) == :down)
+        .count(second => shown.real_verdict(histories, reality, second) == :down)
     )
   }
 
@@ -225,7 +225,7 @@ proof fn only_doubt_hides_downtime(
   decreases end - start
 
   claim range_list(start, end)
-      .count(second => shown.real_outcome(histories, reality, second) == :down)
+      .count(second => shown.real_verdict(histories, reality, second) == :down)
     <= count_seconds(shown.service.criteria, histories, :down, start, end)
       + count_seconds(shown.service.criteria, histories, :unknown, start, end)
       - count_waived(shown.service.criteria, histories, start, end)

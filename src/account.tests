@@ -26,7 +26,7 @@ fn possible_states(samples: [Sample], part: PartName, second: Int) -> List<Bool>
   if latest.is_empty() { [true, false] } else { Set.of(latest.map(sample => sample.is_up)).keys() }
 }
 
-fn model_outcome(db: Bool, a: Bool, b: Bool, c: Bool, second: Int) -> Verdict {
+fn model_verdict_if(db: Bool, a: Bool, b: Bool, c: Bool, second: Int) -> Verdict {
   if db and Int(a) + Int(b) + Int(c) >= 2 { return :up }
 
   // The maintenance of a is never enough by itself, so only the service's own window is planned.
@@ -34,18 +34,18 @@ fn model_outcome(db: Bool, a: Bool, b: Bool, c: Bool, second: Int) -> Verdict {
 }
 
 fn model_verdict(samples: [Sample], second: Int) -> Verdict {
-  var outcomes = List<Verdict>()
+  var possible = List<Verdict>()
   for db in possible_states(samples, :db, second) {
     for a in possible_states(samples, :a, second) {
       for b in possible_states(samples, :b, second) {
         for c in possible_states(samples, :c, second) {
-          outcomes.push_unique(model_outcome(db, a, b, c, second))
+          possible.push_unique(model_verdict_if(db, a, b, c, second))
         }
       }
     }
   }
 
-  if outcomes is [only] { only } else { :unknown }
+  if possible is [only] { only } else { :unknown }
 }
 
 fn record(edit log: CheckLog, samples: [Sample]) {

@@ -263,10 +263,10 @@ pub fn Team.in_maintenance(self, index: Size, second: Int) -> List<PartName> {
 pub fn Team.verdict(self, index: Size, second: Int) -> Verdict {
   (up, down) = (@known(true, second), @known(false, second))
   (rule, planned) = (@rule(index, second), @in_maintenance(index, second))
-  var outcomes = List<Verdict>()
+  var possible = List<Verdict>()
   for lucky in subsets(PartName.all.filter(part => not up.has(part) and not down.has(part))) {
     lost = PartName.all.filter(part => not up.has(part) and not lucky.has(part))
-    outcomes.push_unique(
+    possible.push_unique(
       if not rule.is_broken_by(lost) {
         :up
       } else if rule.is_broken_by(lost.filter(part => planned.has(part)))
@@ -278,7 +278,7 @@ pub fn Team.verdict(self, index: Size, second: Int) -> Verdict {
     )
   }
 
-  if outcomes is [only] { only } else { :unknown }
+  if possible is [only] { only } else { :unknown }
 }
 
 // Whether it's unknown time that doesn't count toward "in doubt".

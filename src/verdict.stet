@@ -73,7 +73,7 @@ spec fn with_only_losses(parts: [PartState], working: [Bool], in_maintenance: Bo
 }
 
 // How a second would be counted if it was known that just these parts were working.
-pub spec fn outcome(need: Need, parts: [PartState], working: [Bool]) -> Verdict {
+pub spec fn verdict_if_working(need: Need, parts: [PartState], working: [Bool]) -> Verdict {
   if meets(need, working) { return :up }
   if are_enough(need, parts, working, true) and not are_enough(need, parts, working, false) {
     :planned
@@ -86,7 +86,7 @@ pub spec fn outcome(need: Need, parts: [PartState], working: [Bool]) -> Verdict 
 pub proof fn verdict_is_certain(need: Need, parts: [PartState], working: [Bool]) {
   require is_possible(working, parts.map(part => part.health))
   claim verdict_of(need, parts) == :unknown
-    or verdict_of(need, parts) == outcome(need, parts, working)
+    or verdict_of(need, parts) == verdict_if_working(need, parts, working)
 
   // A verdict comes from three healths, and each is certain.
   health_is_certain(need, parts.map(part => part.health), working)
@@ -117,10 +117,10 @@ spec fn guess(parts: [PartState], inside: Bool, outside: Bool) -> [Bool] {
 // part has a check to go by, since the four guesses are then the same.
 pub proof fn unknown_is_undecided(need: Need, parts: [PartState]) {
   require verdict_of(need, parts) == :unknown
-  claim outcome(need, parts, guess(parts, true, true))
-      != outcome(need, parts, guess(parts, false, false))
-    or outcome(need, parts, guess(parts, false, true))
-      != outcome(need, parts, guess(parts, true, false))
+  claim verdict_if_working(need, parts, guess(parts, true, true))
+      != verdict_if_working(need, parts, guess(parts, false, false))
+    or verdict_if_working(need, parts, guess(parts, false, true))
+      != verdict_if_working(need, parts, guess(parts, true, false))
 
   spec healths = parts.map(part => part.health)
   spec planned = parts.map(part => if part.is_in_maintenance { part.health } else { Health.up })
@@ -142,7 +142,7 @@ pub proof fn unknown_is_undecided(need: Need, parts: [PartState]) {
 pub proof fn waived_is_never_down(need: Need, parts: [PartState], working: [Bool]) {
   require verdict_of(need, parts) == :unknown, is_all_up_outside_maintenance(parts)
   require is_possible(working, parts.map(part => part.health))
-  claim outcome(need, parts, working) != :down
+  claim verdict_if_working(need, parts, working) != :down
 
   prove with_only_losses(parts, working, true) == working
 
