@@ -4,6 +4,7 @@ import io
 import system { Stat }
 import xxh { Xxh64 }
 import ./board { Board }
+import ./reading
 import ./service { Service }
 
 const tail_bytes = 4096
@@ -59,9 +60,8 @@ pub fn Follower.switch_services(edit self, edit target: Board, take services: Li
 }
 
 pub fn Follower.open(self) -> io.File {
-  // Opening a named pipe would freeze the screen until something wrote to it.
-  if io.stat(@path) is some(found) and found.kind is not :file { fail io.error(@path, :not_file) }
-
+  // A folder is refused too, since it would open, and be taken for a file that had been replaced.
+  reading.refuse_other_than([:file], @path)
   io.open(@path)
 }
 

@@ -70,6 +70,15 @@ test "a file that goes missing is a failure, and its checks are kept" {
   expect watcher.shown.log.check_count == 1
 }
 
+test "a folder in the file's place is refused as a pipe is, before any check is forgotten" {
+  var watcher = watch(failure)
+  expect watcher.seconds_down() == 90
+  io.remove("checks.log")
+  io.make_folders("checks.log")
+  expect watcher.seconds_down() fails io.Error { reason: :not_file, .. }
+  expect watcher.shown.log.check_count == 1
+}
+
 type Second = Int where 0 <= it < 60
 type Cut = Int where 0 <= it <= 30
 

@@ -14,6 +14,7 @@ import ./board { Board }
 import ./follower { Follower }
 import ./plan
 import ./plan_file { PlanFile }
+import ./reading
 import ./view
 
 // Shows how much permitted downtime each service has left this month.
@@ -38,9 +39,7 @@ fn refresh(edit state: App, edit services_file: PlanFile, edit checks: Follower)
 
   state.plan_problem = services_file.problem
   state.read_problem = none
-  checks.catch_up(edit state.board) catch e {
-    state.read_problem = "{e.reason} ({e.path})"  // The path is last, since it may not fit.
-  }
+  checks.catch_up(edit state.board) catch e { state.read_problem = reading.warning_for(e) }
 
   state.change_board((edit shown) => shown.update(Clock.now()))
 }

@@ -1,7 +1,12 @@
 // Watches the services file for edits.
 import io
+import system { FileKind }
 import ./plan
+import ./reading
 import ./service { Service }
+
+// A folder is left for the read to refuse, which says that it's a folder.
+const not_pipes: [FileKind; 2] = [:file, :folder]
 
 pub type PlanFile {
   path: Path,
@@ -11,7 +16,7 @@ pub type PlanFile {
 }
 
 pub fn PlanFile.open(take path: Path) -> (PlanFile, List<Service>) {
-  is_pipe = is_special(path)
+  is_pipe = reading.is_other_than(not_pipes, path)
   text = io.read_text(path)
   services = plan.parse(text)
   (PlanFile { path, is_pipe, last_text: text }, services)
@@ -23,7 +28,7 @@ pub fn PlanFile.edited(edit self) -> List<Service>? {
   if @is_pipe { return none }
   text = @read() catch e {
     @last_text = none
-    @problem = "{e.reason} ({e.path})"  // The path is last, since it may not fit.
+    @problem = reading.warning_for(e)
     return none
   }
 
@@ -37,12 +42,6 @@ pub fn PlanFile.edited(edit self) -> List<Service>? {
 }
 
 fn PlanFile.read(self) -> Text {
-  // Opening a named pipe would freeze the screen until something wrote to it.
-  if is_special(@path) { fail io.error(@path, :not_file) }
-
+  reading.refuse_other_than(not_pipes, @path)
   io.read_text(@path)
-}
-
-fn is_special(path: Path) -> Bool {
-  io.stat(path) is some(found) and found.kind is not :file | :folder
 }
