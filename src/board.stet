@@ -25,10 +25,10 @@ pub type Board {
   // stale.
   claim are_true_of(@accounts, @services, period_of(@month), @log.histories, @now.seconds())
   claim if @examined is some(kept) { kept.is_true_of(@log.histories) }
-  claim every method except [set_services] { @services == old @services }
+  claim every method except [set_services, start_over] { @services == old @services }
 
   // No check that has been read is lost.
-  claim every method except [forget_checks] {
+  claim every method except [start_over] {
     every name: Text, at: Int, outcome: Outcome {
       if (old @log).has(name, at, outcome) { @log.has(name, at, outcome) }
     }
@@ -58,9 +58,12 @@ pub fn Board.new(take services: List<Service>, now: Moment) -> Board {
 // The figures don't show these bytes until the next `update`.
 pub fn Board.feed(edit self, bytes: [u8]) { @log.feed(bytes) }
 
-pub fn Board.forget_checks(edit self) {
+// Forgets every check, so that the file can be read again for these services.
+pub fn Board.start_over(edit self, take services: List<Service>) {
+  claim identical(@services, old services) and @month == old @month
   claim every name: Text, at: Int, outcome: Outcome { not @log.has(name, at, outcome) }
 
+  @services = services
   @log = CheckLog.new(@services)
   @examined = none
   @accounts = open_accounts(@services, @month, @log.histories, @now)

@@ -41,7 +41,7 @@ test "a month that hasn't begun is never shown" {
 
 test "forgotten checks leave the month unknown" {
   var board = failing_board()
-  board.forget_checks()
+  board.start_over(board.services)
   expect board.accounts[0].totals == account.Totals { unknown: 29 * day_seconds - 60 }
 }
 
@@ -94,7 +94,7 @@ test "any team's figures match the model, however its checks arrive and the cloc
 
     match rng.below(12) {
       0 => {
-        board.forget_checks()
+        board.start_over(board.services)
         team.samples.clear()
       }
       1 | 2 => board.turn_month(if board.is_present_month() { -1 } else { 1 })
@@ -126,7 +126,7 @@ test "an explanation that was kept is the one that a restart would give" (seed: 
   for _ in 0..20 {
     match rng.below(12) {
       0 => {
-        board.forget_checks()
+        board.start_over(board.services)
         team.samples.clear()
       }
       1 => index = 1 - index

@@ -19,21 +19,33 @@ pub type Follower {
   hash: Xxh64 = Xxh64.new(),  // of all the bytes before `offset`
   last_stat: Stat? = none,
   next_audit: MonotonicTime = MonotonicTime.distant_past(),
-  was_read_for_old_services: Bool = false,
+  is_reread_due: Bool = false,
 }
 
 pub fn Follower.new(take path: Path) -> Follower { Follower { path } }
 
 // Feeds the board what's new. After a failure, the next call carries on where this one stopped.
-pub fn Follower.catch_up(edit self, edit target: Board) {
-  file = @open()
-  stat = file.stat()
-  if @was_read_for_old_services or @is_plainly_rewritten(file, stat) or @audit_finds_edit(file) {
-    target.forget_checks()
+//
+// If the services have just been edited, `edited` has them, and the board takes them at once. They
+// decide which lines count, so the file is read again from its start as soon as it can be.
+pub fn Follower.catch_up(edit self, edit target: Board, take edited: List<Service>? = none) {
+  // Even if it fails, an edit is applied, and nothing else changes the services.
+  claim target.services == ((old edited) else old target.services)
+
+  if edited is not none { @is_reread_due = true }
+
+  (file, stat) = @open() catch e {
+    // Until then, the board judges the new services by the checks that it has.
+    if take edited is some(services) { target.set_services(services) }
+    fail e
+  }
+
+  if @is_reread_due or @is_plainly_rewritten(file, stat) or @audit_finds_edit(file) {
+    target.start_over(edited else target.services)
     @offset = 0
     @tail.clear()
     @hash = Xxh64.new()
-    @was_read_for_old_services = false
+    @is_reread_due = false
   }
 
   @last_stat = stat
@@ -45,24 +57,12 @@ pub fn Follower.catch_up(edit self, edit target: Board) {
   })
 }
 
-// The services decide which lines count, so the next `catch_up` starts again. For as long as the
-// file can't be read, the board goes by the checks that it has.
-pub fn Follower.switch_services(edit self, edit target: Board, take services: List<Service>) {
-  // Forgetting first saves working out a month of figures only to throw them away. If the file
-  // can't be opened, `catch_up` reports that.
-  {
-    _ = @open()
-    target.forget_checks()
-  } catch _ {}
-
-  target.set_services(services)
-  @was_read_for_old_services = true
-}
-
-pub fn Follower.open(self) -> io.File {
+pub fn Follower.open(self) -> (io.File, Stat) {
   // A folder is refused too, since it would open, and be taken for a file that had been replaced.
   reading.refuse_other_than([:file], @path)
-  io.open(@path)
+  file = io.open(@path)
+  stat = file.stat()
+  (file, stat)
 }
 
 // These signs are cheap enough to look for every time, but an edit needn't leave any of them.

@@ -7,7 +7,8 @@ with Fs, Disk, FileInfo, FileControl = FakeDisk.new()
 const failure = "1970-01-01T00:00:10Z db down\n"
 const recovery = "1970-01-01T00:00:30Z db up\n"
 
-type Watcher { follower: Follower, shown: Board }
+// `edited` is an edit of the services that the follower hasn't been told of yet.
+type Watcher { follower: Follower, shown: Board, edited: List<Service>? = none }
 
 fn watch(contents: Str) -> Watcher {
   io.save("checks.log", contents)
@@ -18,8 +19,10 @@ fn watch(contents: Str) -> Watcher {
   }
 }
 
+fn Watcher.catch_up(edit self) { @follower.catch_up(edit @shown, @edited.take()) }
+
 fn Watcher.seconds_down(edit self) -> Int {
-  @follower.catch_up(edit @shown)
+  @catch_up()
   @shown.update(@shown.now)
   @shown.accounts[0].totals.down
 }
@@ -111,14 +114,14 @@ fn Line.text(self) -> Text {
 // Edits the services to have this one change, or none.
 fn Watcher.move_to_spare(edit self, second: Int?) {
   change = second.map(at => "change s at {Moment.from_seconds(at)} needs spare") else ""
-  @follower.switch_services(edit @shown, plan.parse("service s promises 99% needs db\n{change}"))
+  @edited = plan.parse("service s promises 99% needs db\n{change}")
 }
 
 // The board has to be the one that a restart would give.
 fn Watcher.expect_as_new(edit self) {
   var fresh = Watcher {
     follower: Follower.new("checks.log"),
-    shown: Board.new(@shown.services, @shown.now),
+    shown: Board.new(@edited else @shown.services, @shown.now),
   }
 
   expect @seconds_down() == fresh.seconds_down()
@@ -161,7 +164,7 @@ test "a read that fails partway loses no check, and repeats none" {
   more = recovery.repeat(5000)  // This takes several reads.
   if is_replaced { io.save("checks.log", more) } else { io.open_to_write("checks.log").add(more) }
   simulate(() => {
-    watcher.follower.catch_up(edit watcher.shown) catch _ {}
+    watcher.catch_up() catch _ {}
   })
 
   expect watcher.seconds_down() == if is_replaced { 0 } else { 20 }
@@ -255,7 +258,7 @@ test "an audit that fails partway doesn't lose the edit" {
   io.open_to_write("checks.log").write_at(0, failure.replace("down", "up  "))
   _ = tasks.sleep(1m)
   simulate(() => {
-    watcher.follower.catch_up(edit watcher.shown) catch _ {}
+    watcher.catch_up() catch _ {}
   })
 
   expect watcher.seconds_down() == 0 and watcher.shown.log.check_count == 5001
@@ -288,7 +291,7 @@ test "failures while the services are switched lose no check for good, and repea
   expect watcher.seconds_down() == 20
   simulate(() => {
     watcher.move_to_spare(60)
-    watcher.follower.catch_up(edit watcher.shown) catch _ {}
+    watcher.catch_up() catch _ {}
   })
 
   expect watcher.seconds_down() == 60 and watcher.shown.log.check_count == 5002

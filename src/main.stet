@@ -33,14 +33,16 @@ const refresh_interval = 500ms
 
 // If the checks can't be read, the wall stays up, and those that it has age into unknown time.
 fn refresh(edit state: App, edit services_file: PlanFile, edit checks: Follower) {
-  if services_file.edited() is some(services) and services != state.board.services {
-    state.change_board((edit shown) => checks.switch_services(edit shown, services))
-  }
-
+  var edited = services_file.edited()
+  if edited == state.board.services { edited = none }  // Only a comment or the layout was edited.
   state.plan_problem = services_file.problem
-  state.read_problem = none
-  checks.catch_up(edit state.board) catch e { state.read_problem = reading.warning_for(e) }
 
+  var read_problem: Text? = none
+  state.change_board((edit shown) => {
+    checks.catch_up(edit shown, edited.take()) catch e { read_problem = reading.warning_for(e) }
+  })
+
+  state.read_problem = read_problem
   state.change_board((edit shown) => shown.update(Clock.now()))
 }
 

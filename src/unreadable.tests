@@ -42,7 +42,7 @@ test "a line with no result leaves its part unknown until the next check, whenev
   arrivals: List<List<Text>> = [["{line}\n{good}"], [good + line], [good, line]]
   var shown = in_december("db", [], [])
   for batches in arrivals {
-    shown.state.board.forget_checks()
+    shown.state.board.start_over(shown.state.board.services)
     for batch in batches { shown.add_check(batch) }
     text = shown.text()
     expect text.contains("down 0s · planned 0s · unknown {unknown} · ")
