@@ -14,7 +14,7 @@ import ./board { Board }
 import ./follower { Follower }
 import ./plan
 import ./plan_file { PlanFile }
-import ./reading
+import ./sources { Sources }
 import ./view
 
 // Shows how much permitted downtime each service has left this month.
@@ -31,31 +31,12 @@ const time_to_stop = 5s
 // This is under a second so that the countdown doesn't skip any.
 const refresh_interval = 500ms
 
-// If the checks can't be read, the wall stays up, and those that it has age into unknown time.
-fn refresh(edit state: App, edit services_file: PlanFile, edit checks: Follower) {
-  var edited = services_file.edited()
-  if edited == state.board.services { edited = none }  // Only a comment or the layout was edited.
-  state.plan_problem = services_file.problem
-
-  var read_problem: Text? = none
-  state.change_board((edit shown) => {
-    checks.catch_up(edit shown, edited.take()) catch e { read_problem = reading.warning_for(e) }
-  })
-
-  state.read_problem = read_problem
-  state.change_board((edit shown) => shown.update(Clock.now()))
-}
-
 // Takes over the terminal, reads the checks, runs the view until it ends, and puts the terminal
 // back.
-fn run_on_screen(
-  edit state: App,
-  edit services_file: PlanFile,
-  edit checks: Follower,
-) -> ui.Ending {
+fn run_on_screen(edit state: App, edit files: Sources) -> ui.Ending {
   (ending, received) = terminal.full_screen(time_to_stop, screen => with ScreenIo = screen.io() {
     // Taking the terminal drops what was typed before, so the slow work of starting comes after.
-    checks.catch_up(edit state.board) catch e {
+    files.checks.catch_up(edit state.board) catch e {
       if tasks.is_canceled() { return :interrupted }
       fail e
     }
@@ -67,9 +48,7 @@ fn run_on_screen(
 
     // `ui.run` would copy every check at each event, and there's no unsaved work to protect.
     ui.run_without_undo(options, (edit provider) => with ui.View = edit provider {
-      if ui.every("refresh", refresh_interval) {
-        refresh(edit state, edit services_file, edit checks)
-      }
+      if ui.every("refresh", refresh_interval) { files.refresh(edit state) }
 
       view.show(edit state)
     })
@@ -83,7 +62,7 @@ fn run_on_screen(
 fn main() -> u8 {
   options = cli.read<Options>("uptime") catch e { return cli.report(e) }
   path = options.services.path()
-  var (services_file, services) = PlanFile.open(path) catch e {
+  (services_file, services) = PlanFile.open(path) catch e {
     return match e {
       io.Error(problem) => io.report(1, "uptime: {problem}")
       plan.PlanError(mistake) =>
@@ -92,12 +71,12 @@ fn main() -> u8 {
   }
 
   var state = App { board: Board.new(services, Clock.now()) }
-  var checks = Follower.new(options.checks.path())
+  var files = Sources { services_file, checks: Follower.new(options.checks.path()) }
 
   // This is said before the screen is cleared, and even if there's no terminal.
-  _ = checks.open() catch e { return io.report(1, "uptime: {e}") }
+  _ = files.checks.open() catch e { return io.report(1, "uptime: {e}") }
 
-  ending = run_on_screen(edit state, edit services_file, edit checks) catch e {
+  ending = run_on_screen(edit state, edit files) catch e {
     return match e {
       io.Error(problem) => io.report(1, "uptime: {problem}")
       else => io.report(1, "uptime: can't use the terminal: {e}")
