@@ -1,12 +1,16 @@
 # Uptime Allowance Board
 
-A full-screen status wall that counts down how much downtime each service may still have this month, and shows the availability that it has reached. It allows for redundant parts and planned maintenance, draws a strip for each day, and shows which failed parts were enough to cause each outage.
+This is a status wall for a team that has promised to keep its services available for nearly all of each month. It reads a description of the services and a growing file of health checks, and counts down how much downtime each service may still have. It allows for redundant parts and planned maintenance, draws a strip for each day, and shows which failed parts were enough to cause each outage.
 
 ## Try it
+
+Run these commands in a terminal, from the top of the project. The second writes a made-up team's services and checks, and the third opens the board on those two files.
 
     stet build
     python3 demo/make.py tmp/demo
     tmp/main tmp/demo/services.txt tmp/demo/checks.log
+
+The wall has a card for each service, and the demo starts with `shop` down. Press Enter to see why.
 
 | Key | What it does |
 |-|-|
@@ -35,14 +39,14 @@ The first describes the services. In both files, `#` starts a comment.
     change shop at 2026-12-15T00:00:00Z needs db2 and 2 of (web1, web2, web3)
     retire search at 2027-03-01T00:00:00Z
 
-To replace a part, add a `change`, since editing the service's own line would judge its past by the new needs too. Times may be past or future, and the statements may be in any order. Edits show within five seconds, plus the time that it takes to start and to turn to the month on show. If one has a mistake, the board keeps the last good file, and says why at the foot of the screen. The services can't be piped in on standard input, which is where the keys come from.
+To replace a part, add a `change`, since editing the service's own line would judge its past by the new needs too. A change is in force from its own second until the next one. Times may be past or future, and the statements may be in any order. Mixing `and` with `or` takes parentheses.
 
-The second has the health checks, in any order. The board reads new lines as they're added, and sees a correction anywhere in the file within a minute. It goes only by what the file holds, so the foot of the screen warns if the checks begin late in the month, as they do once the file is rotated.
+You can edit this file while the board runs. If an edit has a mistake, the board keeps the last good file, and says why at the foot of the screen.
+
+The second file has the health checks, in any order. The board reads new lines as they're added, and notices a correction anywhere in the file.
 
     2027-01-06T05:00:00Z db up
     2027-01-06T05:00:00Z web1 down
-
-A late check costs nothing to the services that don't need its part. Each one that does is judged again from the check's time, or from the start of the month on show if that's later, and keys wait meanwhile. So if many wide services need the part, an old check can take as long as turning to the month: about 8 seconds for 20 services of 100 parts that are often checked late. Lines that are added together pay that once.
 
 If a result is anything but `up` or `down`, as in `db DOWN` or `db down timeout`, the board doesn't guess. The part is unknown from that second until its next good check in a later second. The foot of the screen counts unreadable lines apart from those of parts that no service needs.
 
@@ -65,32 +69,41 @@ Neither planned nor unknown time lowers it. So if there's any unknown time of th
 
 Months and days are those of UTC. NOTES.md has the finer rules.
 
+## Limits and costs
+
+The times here are from one machine, so take them as a guide. Keys that you type while the board is busy wait their turn.
+
+- **The board knows only what the checks file holds.** Rotating the file loses that history, and the foot of the screen then warns that the checks begin late. One early check of any part is enough to stop the warning, so history can be missing without one.
+- **New checks show within half a second,** plus the time to judge again the services that need their parts. Those are judged from the check's time, or from the start of the month on show if that's later. So if many wide services need the part, an old check can take as long as turning to the month: about 8 seconds for 20 services of 100 parts that are often checked late. Lines that are added together pay that once, and the other services pay nothing.
+- **A correction shows within a minute.** The board looks for one every 20 seconds, which takes about 25 ms for two million checks, and reads the whole file again if it finds one. An edit that leaves no other sign is found by a 64-bit hash, which someone could fool on purpose.
+- **An edit of the services shows within five seconds,** plus the time that it takes to start and to turn to the month on show, since the checks are read again. Giving 20 services a change on each day of a month of two million checks takes under a second. A file that's caught half written is taken as it is until the next look, half a second later.
+- **A month of two million checks for 20 services takes about a second and 70 MB.** Maintenance in other months adds next to nothing, even if there are three years of nightly windows.
+- **Wide services take longer.** Turning to a month, or opening an outage that lasts one, takes about 1.5 seconds for a service of 200 parts that are often checked late. Once a page is open, keys and fresh checks stay cheap. Explaining such a month takes about 40 MB for 200 parts, and 80 MB for 500.
+- **A retirement shrinks its month's allowance,** so earlier downtime may then break the promise.
+- **The pages are laid out for 80 columns by 24 rows, or more.** At 80 columns, a wall that scrolls can cut a standing short, as in `in dou…`.
+- **The checks can't come from a pipe.** The services can, and are then read just once, but not from standard input, which is where the keys come from.
+- **Names are made of ASCII letters, digits and `- _ . : / +`,** and parentheses can nest about 500 deep.
+
 ## What's proved, and what's only tested
 
-These are proved for any needs, changes, checks and maintenance. The proofs start from the services and checks as they were parsed, so they know nothing of a skipped line, unless it's an unreadable result. They take each check as true until it expires, or another contradicts it or can't be read. They stop short of the screen: its words, digits, shapes and colors are only tested. Below, *doubtful time* is the unknown time, leaving out that when every part outside maintenance was known to be up.
-- **The figures match the checks that have been read.** After late checks, a jump of the clock, a turn of the month or a switch to edited services, each service's outages, totals and present state are what judging each second afresh would give. Each update takes in all those checks. None is lost, except when the board forgets them all to read the file again. How soon a new line shows, and that a late one holds up no other service, are only tested.
-- **After an unreadable result, it takes a later check to call its part up or down.** Which lines are read as such results is only tested.
-- **No second is counted twice or left out.** Up, down, planned and unknown each total just the seconds in service of that kind, and the four add up to the month's seconds in service so far. No second outside those is in an outage. The board has figures for just the services that are in service at some time in the month.
-- **A change or a retirement never alters how an earlier second is counted or explained.** A retirement does shrink its month's allowance, so earlier downtime may then break the promise. A change is in force from its own second until the next change, in whatever order they're added. The checks of a part that isn't needed in a second can't affect how it's counted, or make it doubtful.
-- **Up, down, planned and unknown mean what the list above says.** The first three are right whatever the unchecked parts were really doing. A second is unknown only if those parts really could change how it's counted. Maintenance by itself is never charged, for a service that works when all its parts do, and it never excuses an outage that it wasn't enough to cause.
-- **The order of checks doesn't matter,** and nor does when they arrived. The same checks give the same outages and totals.
-- **The allowance and what remains of it are exact** to the second, for the month's time in service, and only down time is charged. A promise is broken just when the down time exceeds the allowance. It's kept just when the down and doubtful time together fit in the allowance. So a promise that's called kept has held so far, whatever the unchecked parts were doing.
-- **The availability is the uncharged share of the time in service so far, rounded down** to three decimal places, or to more if the promise has more. There's a figure as soon as one second in service has passed. It's below 100% just when some time was charged, and it's "at best" just when there's doubtful time. A broken promise's figure is always below what was promised. Once the month is over, the figure of a promise that's kept or in doubt is at least what was promised.
-- **Every second that's down or planned has a cause.** It names only parts that had failed, and gives exactly the combinations of them that were enough. Charged time is blamed on a part in maintenance only if the known failures outside it weren't enough.
-- **An outage's stages cover all of it,** and a stage's explanation holds for every second in it, even after late checks. Of the parts that were needed, an outage lists as down for maintenance just those that were. Unknown time names just those that had no usable check, and says whether it's doubtful. There's a strip for just the parts that were needed at some time in the outage. What a part's strip shows, and the order of the parts, are only tested.
-- **The board knows when the checks begin late:** just when it has none, or the earliest comes more than the trust period after the month's first second in service, of any service. One early check of any part is enough to stop the warning, so history can be missing without one.
-- **The selection follows its service's name** when the board's services or month change, and the page stays. If the service is gone, the board goes back to the wall and selects the first. That keys, edits and the clock all go this way is only tested.
-- **A cell of a strip stands for the worst of its seconds in service,** so a cell with unknown time is never up. Each cell covers its own share of the strip's time, with no second left out. Which period a page's strip covers is only tested.
+The proofs hold for any needs, changes, checks and maintenance. They start from the two files as they were parsed, and they stop short of the screen. They take each check as true until it expires, or another contradicts it or can't be read. They prove these things:
 
-These are only tested:
-- **Reading both files,** from made-up teams and by examples. The whole board is compared with a second-by-second model that shares no code with it, as checks arrive in any order and the clock jumps.
-- **Following the checks file** as it grows, is edited anywhere, is cut short or replaced, or can't be read. An edit that leaves no other sign is found by a 64-bit hash of the file, which someone could fool on purpose.
-- **Following the services file:** noticing an edit, keeping the last good file, and reading the checks again so that the figures come to those of a restart. A file that's caught half written is taken as it is until the next look, half a second later.
-- **The calendar:** where months and days begin and end, and which month is shown.
-- **The words of needs and causes,** which are read back and tried on every combination of failures, for made-up teams.
-- **All that's drawn.** The wall's cards and the list of outages are compared with the model, and the rest with examples, which include the `needs` line, and services with many parts and long names.
-- **Keys** that arrive together, or while a month loads, lead to the same screen as keys that are each drawn before the next.
-- **Speed.** One script runs a month of two million checks for 20 services through the built program, which takes about a second and 70 MB. Another checks that keys and new checks stay cheap on every page, for services of 100 parts. A third corrects a growing file of two million checks in place. Looking for such edits takes about 25 ms every 20 seconds, and once one is found, keys wait while the file is read again, as at the start. They do after an edit of the services too. A fourth script gives 20 services a change on each day of a month of two million checks, while the board runs, which takes under a second. A fifth adds late checks beside 20 services of 100 parts that don't need them. A sixth adds three years of nightly windows before a month or after it, which add next to nothing to its time. Turning to a month, or opening an outage that lasts one, takes about 1.5 seconds for a service of 200 parts that are often checked late.
-- **Memory.** A script opens every page of a month whose explanation changes every few seconds, and allows a megabyte for each part. It takes about 40 MB for a service of 200 parts, and 80 MB for one of 500.
+- **The figures match the checks that have been read,** whatever their order and whenever they arrived. After late checks, a jump of the clock, a turn of the month or an edit of the services, they're what judging each second afresh would give. No check is lost, except when the board forgets them all to read the file again.
+- **Each second in service so far is counted exactly once,** and no other second is. The board has figures for just the services that are in service during the month.
+- **Up, down, planned and unknown mean what the list above says.** The first three are right whatever the unchecked parts were doing, and a second is unknown only if those parts could change how it's counted. Maintenance by itself is never charged, for a service that works when all its parts do.
+- **After an unreadable result, it takes a later check to call its part up or down.**
+- **A change or a retirement never alters how an earlier second is counted or explained,** and a part that isn't needed in a second can't affect how it's counted, or raise doubt over it.
+- **The allowance, the standing and the availability are exactly as described above.** A promise that's called kept has held so far, whatever the unchecked parts were doing. The availability is below 100% just when some time was charged. A broken promise's figure is always below what was promised, and once the month is over, any other's reaches it.
+- **Every second of an outage has a true explanation.** It names only parts that had failed, and gives exactly the combinations of them that were enough. Unknown time names just the parts that had no usable check. An outage has a strip for just the parts that were needed during it.
+- **A cell of a strip stands for the worst of its seconds in service,** and no second falls between two cells.
+- **The board knows when the checks begin late,** and when the services or the month change, the selection stays with its service if that's still on the wall.
 
-Nothing proves that the program can't panic. Indexes and arithmetic are checked as it runs, such as that a need refers only to the parts that it named.
+These things are only tested:
+
+- **Parsing the two files** is tested by examples and on made-up teams, including which lines are skipped or taken as unreadable results. The whole board is compared with a separate model that judges one second at a time.
+- **Following the two files** is tested as they're edited, replaced or can't be read, and as the checks grow or are cut short.
+- **The calendar and the keys** are tested, including that keys, edits and the clock all keep the selection in that way, and that keys do the same however close together they arrive.
+- **All that's drawn** is tested against the model or by examples. That includes the words of needs and causes, the period that each strip covers, what a part's strip shows, and the order of the parts.
+- **Speed and memory** are tested by scripts that run the built program on large files. They allow a wide service a megabyte for each part.
+
+Nothing proves that the program can't panic. Indexes and arithmetic are checked as it runs.
