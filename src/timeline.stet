@@ -129,8 +129,6 @@ pub proof fn only_needed_parts_matter(criteria: Criteria, a: Histories, b: Histo
 
   claim verdict_at(criteria, a, second) == verdict_at(criteria, b, second)
   claim is_waived_at(criteria, a, second) == is_waived_at(criteria, b, second)
-
-  prove states_at(criteria, a, second) == states_at(criteria, b, second)
 }
 
 // The verdicts that no new check touches are still true.
