@@ -23,7 +23,7 @@ These are the ones that neither SPEC.md nor README.md gives.
 
 ### Counting
 - Times are cut to whole seconds. A check says nothing about the time before it, so one that's dated in the future waits for its time. Two checks of a part that disagree in the same second leave it unknown until its next check.
-- The second of a retirement is out of service. Time out of service is in no list, and raises no doubt, but a change may be dated in it.
+- A service is already out of service in the second of its retirement. Time out of service is in no list, and raises no doubt, but a change may be dated in it.
 - The allowance is rounded down. The seconds that it's a share of include those still to come, and those in maintenance.
 - Checks count, and maintenance may be given, for any part that any needs name, past or future. A service's window covers whatever it needs in each second, and doesn't excuse other services that use those parts.
 - A window doesn't stand in for checks, so unchecked time in it is unknown. A service that keeps working through one is up.
@@ -47,7 +47,7 @@ These are the ones that neither SPEC.md nor README.md gives.
 ### The checks file
 - A line counts once its newline is written. It's an unreadable result only if it begins with a good time and a part that some service ever needs. Any other line that can't be read has no effect on the figures, and nor does one of an unneeded part, until an edit makes that part needed.
 - All of those are reported as skipped, and none adds to the number of checks or counts as the earliest. The row for unreadable lines comes before that for unneeded parts, and each has its own count and last line. A line that's both, such as `printer DOWN` after a time, is counted only as unreadable.
-- The checks begin late if the earliest, of any part, is more than the trust period after the first second of the month on show in which any service is in service. The foot then says `Checks begin 2026-12-20 08:00:00 UTC. Earlier time is unknown.`, with that check's time, even if it's in the future. It doesn't in a month with no service. If there's no check at all, it says `No checks yet.`
+- The checks begin late if the earliest, of any part, is more than the trust period after the first second of the month on show in which any service is in service. The foot then says `Checks begin 2026-12-20 08:00:00 UTC. Earlier time is unknown.`, with that check's time, even if it's in the future. It doesn't in a month with no service. If no line counts as a check, it says `No checks yet.`
 - If the file becomes unreadable, the board warns, keeps what it has and tries again. Meanwhile, an edit of the services applies to the checks that it has.
 
 ### The services file
