@@ -82,6 +82,7 @@ spec fn TrackedPart.is_true_of(
   histories: Histories,
   rest: Period,
 ) -> Bool {
+  opaque
   are_windows_of(@windows, name, criteria, rest) and every second in rest.start..@steady.until {
     state_at(name, criteria, histories, second) == @steady.state
   }
